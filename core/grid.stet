@@ -1,0 +1,165 @@
+// Numbers the combinations of several axes, so that their counts fit in one flat list.
+//
+// A combination is a *cell*, and has one position on each axis. Cells are numbered as the digits of
+// a number are, so the last axis changes fastest.
+
+pub type Length = Int where 1 <= it <= 1 << 48
+
+// For each axis, some positions on it. A region holds every cell that can be made from those.
+pub type Region = List<List<Int>>
+
+pub type Grid { pub readonly lengths: List<Length>, pub readonly size: Length }
+  claim @size == product(@lengths)
+
+// Returns none if there would be more cells than a list can hold.
+pub fn Grid.of(lengths: [Length]) -> Grid? {
+  claim if result is some(grid) { grid.lengths == lengths }
+
+  var size: Length = 1
+  for axis, length in lengths {
+    invariant size == product(lengths[..axis])
+
+    size = try Length.of(try size.checked_mul(length))
+  }
+
+  Grid { lengths: copy lengths, size }
+}
+
+// Returns the cell that has these positions.
+pub fn Grid.cell_at(self, positions: [Int]) -> Int {
+  require positions.size == @lengths.size
+  require every axis, position in positions { 0 <= position < @lengths[axis] }
+  claim 0 <= result < @size
+  claim every axis, position in positions { position_in(@lengths, axis, result) == position }
+
+  var cell = 0
+  for axis, length in @lengths {
+    invariant 0 <= cell < product(@lengths[..axis])
+    invariant every earlier in 0..axis {
+      position_in(@lengths[..axis], earlier, cell) == positions[earlier]
+    }
+
+    cell = cell * length + positions[axis]
+  }
+
+  cell
+}
+
+pub fn Grid.position(self, axis: Int, cell: Int) -> Int {
+  require 0 <= axis < @lengths.size, cell >= 0
+  claim result == position_in(@lengths, axis, cell)
+
+  var rest = cell
+  for later in reverse axis + 1..@lengths.size {
+    invariant rest >= 0
+    invariant position_in(@lengths[..later], axis, rest) == position_in(@lengths, axis, cell)
+
+    rest /= @lengths[later]
+  }
+
+  rest % @lengths[axis]
+}
+
+// Lists a region's cells, in time that depends on the region's size and not the grid's.
+pub fn Grid.cells(self, region: Region) -> List<Int> {
+  proved require @fits(region)
+  claim every cell in result { @holds(region, cell) }
+  claim every cell in 0..@size {
+    if @holds(region, cell) { result.has(cell) }
+  }
+
+  var cells: List<Int> = [0]
+  for axis, length in @lengths {
+    invariant every cell in cells { lies_in(@lengths[..axis], region, cell) }
+    invariant every cell in 0..product(@lengths[..axis]) {
+      if lies_in(@lengths[..axis], region, cell) { cells.has(cell) }
+    }
+
+    spec shorter = cells
+    cells = extended(cells, length, region[axis])
+    prove every cell in cells { lies_in(@lengths[..axis + 1], region, cell) } by {
+      one_more_axis(@lengths, region, axis, cell)
+    }
+
+    prove every cell in 0..product(@lengths[..axis + 1]) {
+      if lies_in(@lengths[..axis + 1], region, cell) { cells.has(cell) }
+    } by {
+      one_more_axis(@lengths, region, axis, cell)
+    }
+  }
+
+  cells
+}
+
+// Follows each cell with each of some positions on one more axis.
+fn extended(cells: [Int], length: Length, positions: [Int]) -> List<Int> {
+  proved require every cell in cells { cell >= 0 }
+  proved require every position in positions { 0 <= position < length }
+  claim every longer in result { is_extension(longer, cells, length, positions) }
+  claim every cell in cells {
+    every position in positions { result.has(cell * length + position) }
+  }
+
+  var all = List<Int>()
+  for done, cell in cells {
+    invariant every longer in all { is_extension(longer, cells, length, positions) }
+    invariant every earlier in cells[..done] {
+      every position in positions { all.has(earlier * length + position) }
+    }
+
+    all.append(positions.map(position => cell * length + position))
+  }
+
+  all
+}
+
+// The claims above are written in terms of these definitions, which are never compiled.
+
+// Whether a region has a side for each axis, and only positions that exist.
+pub spec fn Grid.fits(self, region: Region) -> Bool {
+  region.size == @lengths.size and every axis, side in region {
+    every position in side { 0 <= position < @lengths[axis] }
+  }
+}
+
+pub spec fn Grid.holds(self, region: Region, cell: Int) -> Bool { lies_in(@lengths, region, cell) }
+
+pub spec fn lies_in(lengths: [Length], region: Region, cell: Int) -> Bool {
+  0 <= cell < product(lengths)
+    and lengths.size <= region.size
+    and every axis in 0..lengths.size { region[axis].has(position_in(lengths, axis, cell)) }
+}
+
+pub spec fn position_in(lengths: [Length], axis: Int, cell: Int) -> Int {
+  claim if 0 <= axis < lengths.size and cell >= 0 { 0 <= result < lengths[axis] }
+
+  length = lengths.last() else return 0
+  if axis >= lengths.size - 1 { return cell % length }
+  position_in(lengths[..lengths.size - 1], axis, cell / length)
+}
+
+pub spec fn product(lengths: [Length]) -> Int {
+  claim result >= 1
+
+  length = lengths.last() else return 1
+  product(lengths[..lengths.size - 1]) * length
+}
+
+spec fn is_extension(longer: Int, cells: [Int], length: Length, positions: [Int]) -> Bool {
+  longer >= 0 and cells.has(longer / length) and positions.has(longer % length)
+}
+
+proof fn one_more_axis(lengths: [Length], region: Region, axis: Int, cell: Int) {
+  require 0 <= axis < lengths.size, region.size == lengths.size, cell >= 0
+  claim lies_in(lengths[..axis + 1], region, cell)
+    == (lies_in(lengths[..axis], region, cell / lengths[axis])
+      and region[axis].has(cell % lengths[axis]))
+
+  prove every earlier in 0..axis {
+    position_in(lengths[..axis + 1], earlier, cell)
+      == position_in(lengths[..axis], earlier, cell / lengths[axis])
+  }
+
+  prove position_in(lengths[..axis + 1], axis, cell) == cell % lengths[axis]
+  prove product(lengths[..axis + 1]) == product(lengths[..axis]) * lengths[axis]
+}
