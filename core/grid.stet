@@ -91,6 +91,42 @@ pub fn Grid.cells(self, region: Region) -> List<Int> {
   cells
 }
 
+// Returns the region that holds just one cell.
+pub fn Grid.region_at(self, cell: Int) -> Region {
+  proved require 0 <= cell < @size
+  claim @fits(result) and @holds(result, cell)
+  claim every other in 0..@size {
+    if @holds(result, other) { other == cell }
+  } by {
+    same_positions(@lengths, other, cell)
+  }
+
+  List.filled_by(@lengths.size, axis => [@position(axis, cell)])
+}
+
+// Returns the smallest part of a region that still holds some of its cells.
+pub fn Grid.trimmed(self, region: Region, cells: [Int]) -> Region {
+  proved require @fits(region) and every cell in cells { @holds(region, cell) }
+  claim @fits(result)
+  claim every cell in cells { @holds(result, cell) }
+  claim every cell in 0..@size {
+    if @holds(result, cell) { @holds(region, cell) }
+  }
+
+  List.filled_by(region.size, axis => @used_positions(axis, region[axis], cells))
+}
+
+fn Grid.used_positions(self, axis: Int, side: [Int], cells: [Int]) -> List<Int> {
+  proved require 0 <= axis < @lengths.size and every cell in cells { cell >= 0 }
+  claim every position in result { side.has(position) }
+  claim every cell in cells {
+    if side.has(position_in(@lengths, axis, cell)) { result.has(position_in(@lengths, axis, cell)) }
+  }
+
+  used = Set.of(cells.map(cell => @position(axis, cell)))
+  side.filter(position => used.has(position))
+}
+
 // Follows each cell with each of some positions on one more axis.
 fn extended(cells: [Int], length: Length, positions: [Int]) -> List<Int> {
   proved require every cell in cells { cell >= 0 }
@@ -111,6 +147,27 @@ fn extended(cells: [Int], length: Length, positions: [Int]) -> List<Int> {
   }
 
   all
+}
+
+// A cell is decided by its positions, so the region around one cell holds no other.
+proof fn same_positions(lengths: [Length], a: Int, b: Int) {
+  require 0 <= a < product(lengths), 0 <= b < product(lengths)
+  require every axis in 0..lengths.size {
+    position_in(lengths, axis, a) == position_in(lengths, axis, b)
+  }
+
+  claim a == b
+
+  if lengths.last() is some(length) {
+    earlier = lengths[..lengths.size - 1]
+    prove every axis in 0..earlier.size {
+      position_in(lengths, axis, a) == position_in(earlier, axis, a / length)
+        and position_in(lengths, axis, b) == position_in(earlier, axis, b / length)
+    }
+
+    prove position_in(lengths, earlier.size, a) == position_in(lengths, earlier.size, b)
+    same_positions(earlier, a / length, b / length)
+  }
 }
 
 // The claims above are written in terms of these definitions, which are never compiled.

@@ -1,0 +1,211 @@
+// Condenses a grid's unmet cells into a few broad regions.
+//
+// Finding the very fewest is NP-hard, so this works as a logic minimizer does. It grows a region
+// around each unmet cell that isn't covered yet, and then drops those that the others make
+// needless.
+import ./grid { Grid, Region, position_in }
+
+// An excluded cell is ignored or forbidden. It has no goal, so a region may reach across it.
+pub type Status = met | unmet | excluded
+
+// Returns regions that hold every unmet cell and no met one.
+pub fn find(grid: Grid, statuses: [Status]) -> List<Region> {
+  require statuses.size == grid.size
+  claim every region in result { is_clear(grid, statuses, region) }
+  claim covers_unmet(grid, statuses, result)
+
+  without_needless(grid, statuses, grow_all(grid, statuses))
+}
+
+pub fn unmet_cells(grid: Grid, statuses: [Status], region: Region) -> List<Int> {
+  proved require statuses.size == grid.size and grid.fits(region)
+  claim every cell in result { grid.holds(region, cell) and statuses[cell] is :unmet }
+  claim every cell, status in statuses {
+    if status is :unmet and grid.holds(region, cell) { result.has(cell) }
+  }
+
+  grid.cells(region).into_filtered(cell => statuses[cell] is :unmet)
+}
+
+fn grow_all(grid: Grid, statuses: [Status]) -> List<Region> {
+  proved require statuses.size == grid.size
+  claim every region in result { is_clear(grid, statuses, region) }
+  claim covers_unmet(grid, statuses, result)
+
+  var regions = List<Region>(), covered = List.filled(statuses.size, false)
+  for seed, status in statuses {
+    invariant covered.size == statuses.size
+    invariant every region in regions { is_clear(grid, statuses, region) }
+    invariant every cell, is_covered in covered {
+      if is_covered { covers(grid, regions, cell) }
+    }
+
+    invariant every cell in 0..seed {
+      if statuses[cell] is :unmet { covered[cell] }
+    }
+
+    if status is not :unmet or covered[seed] { continue }
+    region = best_around(grid, statuses, covered, seed)
+    set_all(edit covered, grid.cells(region), true)
+    regions.push(region)
+  }
+
+  regions
+}
+
+// The axis that's widened first limits the others, so this tries starting from each, and keeps the
+// region that covers the most unmet cells that weren't covered yet.
+fn best_around(grid: Grid, statuses: [Status], covered: [Bool], seed: Int) -> Region {
+  proved require statuses.size == grid.size and 0 <= seed < grid.size and statuses[seed] is :unmet
+  claim is_clear(grid, statuses, result) and grid.holds(result, seed)
+
+  var best = grid.region_at(seed), best_gain = 0
+  for first_axis in 0..grid.lengths.size {
+    invariant is_clear(grid, statuses, best) and grid.holds(best, seed)
+
+    region = grown(grid, statuses, seed, first_axis)
+    unmet = unmet_cells(grid, statuses, region)
+    gain = unmet.count(cell => not covered[cell])
+    if gain > best_gain {
+      // This leaves out the positions that only have excluded cells, which would mislead a reader.
+      best = grid.trimmed(region, unmet)
+      best_gain = gain
+    }
+  }
+
+  best
+}
+
+// Widens a single cell until no position can be added. The first round only takes whole axes, since
+// a description needn't mention those.
+fn grown(grid: Grid, statuses: [Status], seed: Int, first_axis: Int) -> Region {
+  proved require statuses.size == grid.size and 0 <= seed < grid.size and statuses[seed] is :unmet
+  require first_axis >= 0
+  claim is_clear(grid, statuses, result) and grid.holds(result, seed)
+
+  axis_count = grid.lengths.size
+  var region = grid.region_at(seed)
+  for turn in 0..2 * axis_count {
+    invariant is_clear(grid, statuses, region) and grid.holds(region, seed)
+
+    axis = (first_axis + turn) % axis_count
+    if region[axis].size == grid.lengths[axis] { continue }
+    side = widest_side(grid, statuses, region, axis)
+    if turn >= axis_count or side.size == grid.lengths[axis] { region[axis] = side }
+  }
+
+  region
+}
+
+// Returns every position that one of a region's sides could have without taking in a met cell.
+fn widest_side(grid: Grid, statuses: [Status], region: Region, axis: Int) -> List<Int> {
+  proved require statuses.size == grid.size and is_clear(grid, statuses, region)
+  proved require 0 <= axis < region.size
+  claim is_clear(grid, statuses, region.with_item_at(axis, result))
+  claim every position in region[axis] { result.has(position) }
+
+  whole_axis = List.filled_by(grid.lengths[axis], position => position)
+  var stretched = copy region
+  stretched[axis] = whole_axis
+  met = grid.cells(stretched).into_filtered(cell => statuses[cell] is :met)
+
+  var is_free = List.filled(whole_axis.size, true)
+  set_all(edit is_free, met.map(cell => grid.position(axis, cell)), false)
+  prove every cell in met { not region[axis].has(position_in(grid.lengths, axis, cell)) } by {
+    prove grid.holds(stretched, cell) and not grid.holds(region, cell)
+  }
+
+  prove every position in region[axis] { is_free[position] and whole_axis[position] == position }
+  whole_axis.filter(position => is_free[position])
+}
+
+// Keeps a region only if it has an unmet cell that's in no region that was kept or is still to
+// come.
+fn without_needless(grid: Grid, statuses: [Status], regions: [Region]) -> List<Region> {
+  proved require statuses.size == grid.size and covers_unmet(grid, statuses, regions)
+  proved require every region in regions { is_clear(grid, statuses, region) }
+  claim every region in result { is_clear(grid, statuses, region) }
+  claim covers_unmet(grid, statuses, result)
+
+  last_holder = last_holders(grid, regions)
+  var kept = List<Region>(), covered = List.filled(statuses.size, false)
+  for at, region in regions {
+    invariant covered.size == statuses.size
+    invariant every each in kept { is_clear(grid, statuses, each) }
+    invariant every cell, is_covered in covered {
+      if is_covered { covers(grid, kept, cell) }
+    }
+
+    invariant every cell, status in statuses {
+      if status is :unmet { covered[cell] or last_holder[cell] >= at }
+    }
+
+    unmet = unmet_cells(grid, statuses, region)
+    if unmet.any(cell => not covered[cell] and last_holder[cell] == at) {
+      set_all(edit covered, unmet, true)
+      kept.push(region)
+    }
+  }
+
+  kept
+}
+
+// For each cell, returns the index of the last region that holds it, or -1 if none does.
+fn last_holders(grid: Grid, regions: [Region]) -> List<Int> {
+  proved require every region in regions { grid.fits(region) }
+  claim result.size == grid.size
+  claim every cell, holder in result {
+    if covers(grid, regions, cell) {
+      0 <= holder < regions.size and grid.holds(regions[holder], cell)
+    }
+  }
+
+  var holders = List.filled(grid.size, -1)
+  for at, region in regions {
+    invariant holders.size == grid.size
+    invariant every cell, holder in holders {
+      if covers(grid, regions[..at], cell) {
+        0 <= holder < at and grid.holds(regions[holder], cell)
+      }
+    }
+
+    set_all(edit holders, grid.cells(region), at)
+  }
+
+  holders
+}
+
+fn set_all<T: Plain>(edit items: List<T>, indexes: [Int], value: T) {
+  claim items.size == old items.size
+  claim every at, item in items {
+    identical(item, if indexes.has(at) { value } else { (old items)[at] })
+  }
+
+  for done, index in indexes {
+    invariant items.size == old items.size
+    invariant every at, item in items {
+      identical(item, if indexes[..done].has(at) { value } else { (old items)[at] })
+    }
+
+    items[index] = value
+  }
+}
+
+// The claims above are written in terms of these definitions, which are never compiled.
+
+// Whether a region is part of the grid, and holds no cell that met its goal.
+pub spec fn is_clear(grid: Grid, statuses: [Status], region: Region) -> Bool {
+  grid.fits(region) and every cell, status in statuses {
+    if status is :met { not grid.holds(region, cell) }
+  }
+}
+
+pub spec fn covers_unmet(grid: Grid, statuses: [Status], regions: [Region]) -> Bool {
+  every cell, status in statuses {
+    if status is :unmet { covers(grid, regions, cell) }
+  }
+}
+
+pub spec fn covers(grid: Grid, regions: [Region], cell: Int) -> Bool {
+  any region in regions { grid.holds(region, cell) }
+}

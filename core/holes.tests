@@ -1,0 +1,54 @@
+// Reads a picture, in which # is met, . is unmet and x is excluded. Spaces are only for the eye.
+fn holes_in(lengths: [grid.Length], picture: Str) -> List<Region> {
+  statuses = picture.replace(" ", "").bytes.map(mark => match mark {
+    '#' => Status.met
+    '.' => :unmet
+    else => :excluded
+  })
+
+  find(Grid.of(lengths) else panic("the picture is small"), statuses)
+}
+
+test "nothing unmet leaves no holes, and nothing met leaves one" {
+  expect holes_in([2, 2], "## #x").is_empty()
+  expect holes_in([2, 3], "... ...") == [[[0, 1], [0, 1, 2]]]
+}
+
+test "a hole takes in positions that aren't next to each other" {
+  expect holes_in([3, 3], ".#. ### .#.") == [[[0, 2], [0, 2]]]
+}
+
+test "holes overlap where that makes them broader" {
+  expect holes_in([3, 3], "... .## .##") == [[[0, 1, 2], [0]], [[0], [0, 1, 2]]]
+}
+
+test "a hole reaches across an excluded cell" {
+  expect holes_in([2, 3], ".x# ..#") == [[[0, 1], [0, 1]]]
+}
+
+test "a hole doesn't list a position that only has excluded cells" {
+  expect holes_in([2, 3], "x.. ###") == [[[0], [1, 2]]]
+}
+
+test "a stray unmet cell doesn't break up a broad hole" {
+  expect holes_in([2, 3, 2], "## .# ##   ## .. ..") == [[[0, 1], [1], [0]], [[1], [1, 2], [0, 1]]]
+}
+
+// These work out positions for themselves, so that they share nothing with Grid.
+fn is_inside(region: Region, cell: Int) -> Bool {
+  region[0].has(cell / 12) and region[1].has(cell / 4 % 3) and region[2].has(cell % 4)
+}
+
+test "every hole is needed, and together they hold all that's unmet" (statuses: [Status; 36]) {
+  regions = find(try Grid.of([3, 3, 4]), statuses)
+  holder_counts = List.filled_by(36, cell => regions.count(region => is_inside(region, cell)))
+  for cell, status in statuses {
+    if status is :unmet { expect holder_counts[cell] > 0 }
+    if status is :met { expect holder_counts[cell] == 0 }
+  }
+
+  only_once = List
+    .filled_by(36, cell => cell)
+    .filter(cell => statuses[cell] is :unmet and holder_counts[cell] == 1)
+  expect regions.all(region => only_once.any(cell => is_inside(region, cell)))
+}
