@@ -4,6 +4,13 @@ pub type Mistake =
   | no_bins(Text)
   | bin_is_empty(point: Text, bin: Text)
   | bins_overlap(point: Text, first: Text, second: Text)
+  | no_points
+  | no_such_point(Text)
+  | point_repeated(Text)
+  | too_many_combinations(Text)
+  | no_such_section(Text)
+  | no_such_bin(within: Text, bin: Text)
+  | wrong_bin_count(section: Text, wanted: Int)
 
 pub Mistake is Shown {
   fn text(self) -> Text {
@@ -13,6 +20,14 @@ pub Mistake is Shown {
       :bin_is_empty(point, bin) => "no value could be in the bin \"{bin}\" of \"{point}\""
       :bins_overlap(point, first, second) =>
         "a value of \"{point}\" could be in both \"{first}\" and \"{second}\""
+      :no_points => "a combination needs at least one point"
+      :no_such_point(name) => "no point is named \"{name}\""
+      :point_repeated(name) => "the point \"{name}\" is given twice"
+      :too_many_combinations(name) => "\"{name}\" has more combinations than memory could hold"
+      :no_such_section(name) => "no point or set of combinations is named \"{name}\""
+      :no_such_bin(within, bin) => "\"{within}\" has no bin \"{bin}\""
+      :wrong_bin_count(section, wanted) =>
+        "a count of \"{section}\" is named by {wanted.with_noun("bin")}"
     }
   }
 }

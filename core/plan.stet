@@ -1,0 +1,85 @@
+// The declarations of what matters. Names are checked and turned into indexes here, so that a typo
+// is refused at once, and a declaration that's refused changes nothing.
+import ./conditions { Condition, Place }
+import ./mistake { Mistake }
+import ./points { Bin, Point, Value }
+import ./tables { Goal, Table }
+
+// One of the values that make up an observation.
+pub data Reading { point: Text, value: Value }
+
+pub type Plan {
+  internal readonly points: List<Point> = [],
+  internal readonly tables: List<Table> = [],
+}
+
+pub fn Plan.new() -> Plan { Plan {} }
+
+// Declares something that tests observe. Each of its bins needs `goal` hits.
+pub fn Plan.point(edit self, name: Str, bins: [Bin], goal: Goal = 1) {
+  claim if fails { identical(self, old self) }
+
+  point = Point.new(name, bins)
+  @add_table(name, goal, [any_bin(@points.size, point)])
+  @points.push(point)
+}
+
+// Declares a point that has one bin for each of these texts.
+pub fn Plan.categories(edit self, name: Str, texts: [Text], goal: Goal = 1) {
+  @point(name, texts.map(text => Bin.one_of(text, [text])), goal)
+}
+
+// Declares that each combination of these points' bins needs `goal` hits.
+pub fn Plan.combinations(edit self, name: Str, points: [Text], goal: Goal = 1) {
+  if points.is_empty() { fail Mistake.no_points }
+  @add_table(name, goal, @indexes_of(points).map(at => any_bin(at, @points[at])))
+}
+
+fn Plan.add_table(edit self, name: Str, goal: Goal, take axes: List<Condition>) {
+  if @tables.any(each => each.name == name) { fail Mistake.name_taken(name) }
+  @tables.push(Table.new(name, goal, axes))
+}
+
+fn any_bin(index: Int, point: Point) -> Condition {
+  Condition { point: index, bins: List.filled_by(point.bins.size, bin => bin) }
+}
+
+fn Plan.index_of(self, name: Str) -> Int {
+  @points.find_where(point => point.name == name) else fail Mistake.no_such_point(name)
+}
+
+fn Plan.indexes_of(self, names: [Text]) -> List<Int> {
+  for at, name in names {
+    if names[..at].has(name) { fail Mistake.point_repeated(name) }
+  }
+
+  names.map(name => @index_of(name))
+}
+
+// Sorts an observation's values into bins, and returns a place for each of the plan's points.
+internal fn Plan.places_for(self, readings: [Reading]) -> List<Place> {
+  var places = List.filled(@points.size, Place.absent)
+  for reading in readings {
+    at = @index_of(reading.point)
+    if places[at] is not :absent { fail Mistake.point_repeated(reading.point) }
+    places[at] = if @points[at].bin_for(reading.value) is some(bin) { :bin(bin) } else { :stray }
+  }
+
+  places
+}
+
+// Returns the index of the table that has this name, and the cell that has these bins.
+internal fn Plan.locate(self, name: Str, bins: [Text]) -> (Int, Int) {
+  index = @tables.find_where(each => each.name == name) else fail Mistake.no_such_section(name)
+  table = @tables[index]
+  if bins.size != table.axes.size { fail Mistake.wrong_bin_count(name, table.axes.size) }
+
+  positions = List.filled_by(bins.size, at => {
+    axis = table.axes[at]
+    point = @points[axis.point]
+    axis.bins.find_where(bin => point.bins[bin].name == bins[at])
+      else fail Mistake.no_such_bin(name, bins[at])
+  })
+
+  (index, table.grid.cell_at(positions))
+}

@@ -1,0 +1,23 @@
+import ./shop
+
+test "points and combinations share one set of names" {
+  var plan = shop.plan()
+  expect plan.categories("action", ["wait"]) fails :name_taken("action")
+  expect plan.categories("payments", ["wait"]) fails :name_taken("payments")
+  expect plan.combinations("items", ["action", "currency"]) fails :name_taken("items")
+  expect plan == shop.plan()
+}
+
+test "a combination is of different points that have been declared" {
+  var plan = shop.plan()
+  expect plan.combinations("c", []) fails :no_points
+  expect plan.combinations("c", ["action", "colour"]) fails :no_such_point("colour")
+  expect plan.combinations("c", ["items", "action", "items"]) fails :point_repeated("items")
+}
+
+test "more combinations than could ever be counted are refused" {
+  var plan = Plan.new()
+  switches = List.filled_by(64, at => "switch {at}")
+  for name in switches { plan.categories(name, ["on", "off"]) }
+  expect plan.combinations("all", switches) fails :too_many_combinations("all")
+}

@@ -1,0 +1,39 @@
+// Counts the observations that tests submit.
+import ./conditions { Scene }
+import ./counts { Counts, add_hits, is_one_more }
+import ./plan { Plan, Reading }
+
+pub type Run { internal readonly plan: Plan, internal readonly counts: Counts }
+  claim @counts.fit(@plan)
+
+// One test of a run.
+pub unique type Test { pub readonly name: Text }
+
+// The run keeps the plan as it is now, so later declarations don't reach it.
+pub fn Run.new(take plan: Plan) -> Run { Run { counts: Counts.zero(plan), plan } }
+
+pub fn Run.start_test(edit self, name: Str) -> Test {
+  @counts.tests += 1
+  Test { name }
+}
+
+// Counts values that were seen together. The points that don't apply can be left out.
+pub fn Run.observe(edit self, edit _test: Test, readings: [Reading]) {
+  claim if fails { identical(self, old self) }
+  claim identical(@plan, old @plan)
+  claim if @plan.places_for(readings) returns places {
+    succeeds and every at, table in @plan.tables {
+      is_one_more(@counts.hits[at], (old @counts).hits[at], table.cell_for(Scene.new(places)))
+    }
+  }
+
+  scene = Scene.new(@plan.places_for(readings))
+  @counts.observations += 1
+  add_hits(edit @counts.hits, @plan.tables, scene)
+}
+
+// Returns the hits on one bin of a point, or on one combination, whose bins go in declared order.
+pub fn Run.hits(self, name: Str, bins: [Text]) -> Int {
+  (table, cell) = @plan.locate(name, bins)
+  @counts.hits[table][cell]
+}
