@@ -2,3 +2,36 @@
 // everything that it missed into a few readable holes.
 
 pub module
+
+import ./core/mistake
+import ./core/plan
+import ./core/points
+import ./core/report
+import ./core/run
+import ./core/sections
+import ./core/tables
+
+// Declaring what matters.
+pub type Plan = plan.Plan
+pub type Bin = points.Bin
+pub type Goal = tables.Goal
+pub type Mistake = mistake.Mistake
+
+// Counting what happens.
+pub type Run = run.Run
+pub type Test = run.Test
+pub type Reading = plan.Reading
+pub type Value = points.Value
+
+// Reading the result.
+pub type Report = report.Report
+pub type Score = sections.Score
+pub type Section = sections.Section
+pub type Hole = sections.Hole
+pub type Side = sections.Side
+
+// A number that was observed at a point.
+pub fn number(point: Str, value: Int) -> Reading { Reading { point, value: :number(value) } }
+
+// A text that was observed at a point.
+pub fn text(point: Str, value: Str) -> Reading { Reading { point, value: :text(value) } }

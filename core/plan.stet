@@ -16,7 +16,7 @@ pub type Plan {
 pub fn Plan.new() -> Plan { Plan {} }
 
 // Declares something that tests observe. Each of its bins needs `goal` hits.
-pub fn Plan.point(edit self, name: Str, bins: [Bin], goal: Goal = 1) {
+pub fn Plan.point(edit self, name: Str, bins: [Bin], goal: Goal = 1) fails Mistake {
   claim if fails { identical(self, old self) }
 
   point = Point.new(name, bins)
@@ -25,12 +25,12 @@ pub fn Plan.point(edit self, name: Str, bins: [Bin], goal: Goal = 1) {
 }
 
 // Declares a point that has one bin for each of these texts.
-pub fn Plan.categories(edit self, name: Str, texts: [Text], goal: Goal = 1) {
+pub fn Plan.categories(edit self, name: Str, texts: [Text], goal: Goal = 1) fails Mistake {
   @point(name, texts.map(text => Bin.one_of(text, [text])), goal)
 }
 
 // Declares that each combination of these points' bins needs `goal` hits.
-pub fn Plan.combinations(edit self, name: Str, points: [Text], goal: Goal = 1) {
+pub fn Plan.combinations(edit self, name: Str, points: [Text], goal: Goal = 1) fails Mistake {
   if points.is_empty() { fail Mistake.no_points }
   @add_table(name, goal, @indexes_of(points).map(at => any_bin(at, @points[at])))
 }

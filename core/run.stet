@@ -1,7 +1,9 @@
 // Counts the observations that tests submit.
 import ./conditions { Scene }
 import ./counts { Counts, add_hits, is_one_more }
+import ./mistake { Mistake }
 import ./plan { Plan, Reading }
+import ./report { Report, report_for }
 
 pub type Run { internal readonly plan: Plan, internal readonly counts: Counts }
   claim @counts.fit(@plan)
@@ -18,7 +20,7 @@ pub fn Run.start_test(edit self, name: Str) -> Test {
 }
 
 // Counts values that were seen together. The points that don't apply can be left out.
-pub fn Run.observe(edit self, edit _test: Test, readings: [Reading]) {
+pub fn Run.observe(edit self, edit _test: Test, readings: [Reading]) fails Mistake {
   claim if fails { identical(self, old self) }
   claim identical(@plan, old @plan)
   claim if @plan.places_for(readings) returns places {
@@ -33,7 +35,14 @@ pub fn Run.observe(edit self, edit _test: Test, readings: [Reading]) {
 }
 
 // Returns the hits on one bin of a point, or on one combination, whose bins go in declared order.
-pub fn Run.hits(self, name: Str, bins: [Text]) -> Int {
+pub fn Run.hits(self, name: Str, bins: [Text]) -> Int fails Mistake {
   (table, cell) = @plan.locate(name, bins)
   @counts.hits[table][cell]
+}
+
+// Scores the run so far, and finds its holes.
+pub fn Run.report(self) -> Report {
+  claim result.is_true_to(@plan, @counts)
+
+  report_for(@plan, @counts)
 }

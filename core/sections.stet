@@ -1,0 +1,80 @@
+// Judges one table's hits against its goal.
+import ./counts { Count }
+import ./grid { Region }
+import ./holes { Status }
+import ./plan { Plan }
+import ./tables { Table }
+
+// How many bins, combinations and sequences have a goal, and how many of those met it.
+pub data Score { met: Int, goals: Int }
+
+// This rounds down, so it's 100 only if every goal was met.
+pub fn Score.percent(self) -> Int {
+  claim if 0 <= @met <= @goals { 0 <= result <= 100 and (result == 100) == (@met == @goals) }
+
+  if @goals == 0 { 100 } else { @met * 100 / @goals }
+}
+
+// The part of a report that's about one declaration.
+pub type Section {
+  pub readonly name: Text,
+  pub readonly goal: Int,
+  pub readonly score: Score,
+
+  // The broadest comes first. They may overlap.
+  pub readonly holes: List<Hole>,
+}
+
+// A gap, made of every combination that takes one bin from each side.
+pub type Hole {
+  pub readonly sides: List<Side>,
+
+  // How many of those combinations have a goal. None of them met it.
+  pub readonly size: Int,
+
+  // How many of those that have a goal weren't hit at all.
+  pub readonly untried: Int,
+
+  internal readonly region: Region,
+}
+
+pub data Side { point: Text, bins: List<Text> }
+
+pub fn section_for(plan: Plan, table: Table, hits: [Count]) -> Section {
+  proved require hits.size == table.grid.size
+  claim result.is_true_to(table, hits)
+
+  statuses = hits.map(count => if count >= table.goal { Status.met } else { :unmet })
+  met = statuses.count(status => status is :met)
+  score = Score { met, goals: statuses.count(status => status is not :excluded) }
+
+  regions = holes.find(table.grid, statuses)
+  found = regions.map(region => hole_for(plan, table, hits, statuses, region))
+  Section { name: table.name, goal: table.goal, score, holes: found.sorted_by(hole => -hole.size) }
+}
+
+fn hole_for(plan: Plan, table: Table, hits: [Count], statuses: [Status], region: Region) -> Hole {
+  proved require statuses.size == table.grid.size and table.grid.fits(region)
+  claim result.region == region
+
+  sides = List.filled_by(table.axes.size, at => {
+    axis = table.axes[at]
+    point = plan.points[axis.point]
+    Side {
+      point: point.name,
+      bins: region[at].map(position => point.bins[axis.bins[position]].name),
+    }
+  })
+
+  unmet = holes.unmet_cells(table.grid, statuses, region)
+  Hole { sides, size: unmet.size, untried: unmet.count(cell => hits[cell] == 0), region }
+}
+
+// Whether a section's score is exact, and its holes hold each unmet cell and no met one.
+internal spec fn Section.is_true_to(self, table: Table, hits: [Count]) -> Bool {
+  @score.goals == hits.size
+    and @score.met == hits.count(count => count >= table.goal)
+    and every cell, count in hits {
+      (count < table.goal) == any hole in @holes { table.grid.holds(hole.region, cell) }
+    }
+}
