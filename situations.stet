@@ -15,6 +15,7 @@ import ./core/tables
 pub type Plan = plan.Plan
 pub type Bin = points.Bin
 pub type Goal = tables.Goal
+pub type Selection = plan.Selection
 pub type Mistake = mistake.Mistake
 
 // Counting what happens.
@@ -28,7 +29,9 @@ pub type Report = report.Report
 pub type Score = sections.Score
 pub type Section = sections.Section
 pub type Hole = sections.Hole
-pub type Side = sections.Side
+
+// Some of a point's bins, for a rule.
+pub fn when(point: Str, bins: [Text]) -> Selection { Selection { point, bins: copy bins } }
 
 // A number that was observed at a point.
 pub fn number(point: Str, value: Int) -> Reading { Reading { point, value: :number(value) } }

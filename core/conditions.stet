@@ -6,6 +6,11 @@ pub type Place = absent | stray | bin(Int)
 // Holds if a point's value is in one of some bins. Both are given by their indexes in the plan.
 pub data Condition { point: Int, bins: List<Int> }
 
+pub fn Condition.has_same_subject(self, other: Condition) -> Bool { @point == other.point }
+
+// Conditions that have to hold together.
+pub type Pattern = List<Condition>
+
 // All that a condition can look at.
 pub type Scene { pub readonly places: List<Place> }
 
@@ -17,6 +22,6 @@ pub fn Scene.bin_for(self, condition: Condition) -> Int? {
   bin
 }
 
-pub fn Scene.meets(self, conditions: [Condition]) -> Bool {
-  conditions.all(condition => @bin_for(condition) is some(bin) and condition.bins.has(bin))
+pub fn Scene.meets(self, pattern: Pattern) -> Bool {
+  pattern.all(condition => @bin_for(condition) is some(bin) and condition.bins.has(bin))
 }

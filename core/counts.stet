@@ -8,6 +8,7 @@ pub type Count = Int where it >= 0
 pub data Counts {
   tests: Count,
   observations: Count,
+  ignored: Count,
 
   // For each of the plan's tables, the hits on each of its cells.
   hits: List<List<Count>>,
@@ -19,6 +20,7 @@ pub fn Counts.zero(plan: Plan) -> Counts {
   Counts {
     tests: 0,
     observations: 0,
+    ignored: 0,
     hits: plan.tables.map(table => List<Count>.filled(table.grid.size, 0)),
   }
 }

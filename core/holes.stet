@@ -4,6 +4,7 @@
 // around each unmet cell that isn't covered yet, and then drops those that the others make
 // needless.
 import ./grid { Grid, Region, position_in }
+import ./lists
 
 // An excluded cell is ignored or forbidden. It has no goal, so a region may reach across it.
 pub type Status = met | unmet | excluded
@@ -46,7 +47,7 @@ fn grow_all(grid: Grid, statuses: [Status]) -> List<Region> {
 
     if status is not :unmet or covered[seed] { continue }
     region = best_around(grid, statuses, covered, seed)
-    set_all(edit covered, grid.cells(region), true)
+    lists.set_all(edit covered, grid.cells(region), true)
     regions.push(region)
   }
 
@@ -110,7 +111,7 @@ fn widest_side(grid: Grid, statuses: [Status], region: Region, axis: Int) -> Lis
   met = grid.cells(stretched).into_filtered(cell => statuses[cell] is :met)
 
   var is_free = List.filled(whole_axis.size, true)
-  set_all(edit is_free, met.map(cell => grid.position(axis, cell)), false)
+  lists.set_all(edit is_free, met.map(cell => grid.position(axis, cell)), false)
   prove every cell in met { not region[axis].has(position_in(grid.lengths, axis, cell)) } by {
     prove grid.holds(stretched, cell) and not grid.holds(region, cell)
   }
@@ -142,7 +143,7 @@ fn without_needless(grid: Grid, statuses: [Status], regions: [Region]) -> List<R
 
     unmet = unmet_cells(grid, statuses, region)
     if unmet.any(cell => not covered[cell] and last_holder[cell] == at) {
-      set_all(edit covered, unmet, true)
+      lists.set_all(edit covered, unmet, true)
       kept.push(region)
     }
   }
@@ -169,26 +170,10 @@ fn last_holders(grid: Grid, regions: [Region]) -> List<Int> {
       }
     }
 
-    set_all(edit holders, grid.cells(region), at)
+    lists.set_all(edit holders, grid.cells(region), at)
   }
 
   holders
-}
-
-fn set_all<T: Plain>(edit items: List<T>, indexes: [Int], value: T) {
-  claim items.size == old items.size
-  claim every at, item in items {
-    identical(item, if indexes.has(at) { value } else { (old items)[at] })
-  }
-
-  for done, index in indexes {
-    invariant items.size == old items.size
-    invariant every at, item in items {
-      identical(item, if indexes[..done].has(at) { value } else { (old items)[at] })
-    }
-
-    items[index] = value
-  }
 }
 
 // The claims above are written in terms of these definitions, which are never compiled.

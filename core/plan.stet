@@ -1,6 +1,6 @@
 // The declarations of what matters. Names are checked and turned into indexes here, so that a typo
 // is refused at once, and a declaration that's refused changes nothing.
-import ./conditions { Condition, Place }
+import ./conditions { Condition, Pattern, Place, Scene }
 import ./mistake { Mistake }
 import ./points { Bin, Point, Value }
 import ./tables { Goal, Table }
@@ -8,9 +8,13 @@ import ./tables { Goal, Table }
 // One of the values that make up an observation.
 pub data Reading { point: Text, value: Value }
 
+// Some of a point's bins, by name.
+pub data Selection { point: Text, bins: List<Text> }
+
 pub type Plan {
   internal readonly points: List<Point> = [],
   internal readonly tables: List<Table> = [],
+  internal readonly ignored: List<Pattern> = [],
 }
 
 pub fn Plan.new() -> Plan { Plan {} }
@@ -33,6 +37,20 @@ pub fn Plan.categories(edit self, name: Str, texts: [Text], goal: Goal = 1) fail
 pub fn Plan.combinations(edit self, name: Str, points: [Text], goal: Goal = 1) fails Mistake {
   if points.is_empty() { fail Mistake.no_points }
   @add_table(name, goal, @indexes_of(points).map(at => any_bin(at, @points[at])))
+}
+
+// Declares that a combination doesn't matter. It has no goal, and an observation that holds it
+// counts toward no other goal either.
+pub fn Plan.ignore(edit self, combination: [Selection]) fails Mistake {
+  @ignored.push(@pattern_for(combination))
+}
+
+fn Plan.pattern_for(self, combination: [Selection]) -> Pattern {
+  if combination.is_empty() { fail Mistake.no_points }
+  indexes = @indexes_of(combination.map(selection => selection.point))
+  List.filled_by(indexes.size, at => {
+    Condition { point: indexes[at], bins: @points[indexes[at]].bins_named(combination[at].bins) }
+  })
 }
 
 fn Plan.add_table(edit self, name: Str, goal: Goal, take axes: List<Condition>) {
@@ -66,6 +84,10 @@ internal fn Plan.places_for(self, readings: [Reading]) -> List<Place> {
   }
 
   places
+}
+
+internal fn Plan.ignores(self, scene: Scene) -> Bool {
+  @ignored.any(pattern => scene.meets(pattern))
 }
 
 // Returns the index of the table that has this name, and the cell that has these bins.

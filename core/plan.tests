@@ -1,4 +1,4 @@
-import ./shop
+import ./shop { when }
 
 test "points and combinations share one set of names" {
   var plan = shop.plan()
@@ -20,4 +20,15 @@ test "more combinations than could ever be counted are refused" {
   switches = List.filled_by(64, at => "switch {at}")
   for name in switches { plan.categories(name, ["on", "off"]) }
   expect plan.combinations("all", switches) fails :too_many_combinations("all")
+}
+
+test "a rule that could never apply, or always would, is refused" {
+  var plan = shop.plan()
+  expect plan.ignore([]) fails :no_points
+  expect plan.ignore([when("action", [])]) fails :no_bins("action")
+  expect plan.ignore([when("action", ["refnud"])]) fails :no_such_bin("action", "refnud")
+  expect plan.ignore([when("action", ["pay"]), when("action", ["refund"])]) fails :point_repeated(
+    "action"
+  )
+  expect plan == shop.plan()
 }

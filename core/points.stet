@@ -90,6 +90,16 @@ pub fn Point.bin_for(self, value: Value) -> Int? {
   @bins.find_where(bin => bin.lists(value)) else @bins.find_where(bin => bin.members is :others)
 }
 
+// Returns the indexes of the bins that have these names, in declared order and without repeats.
+pub fn Point.bins_named(self, names: [Text]) -> List<Int> {
+  if names.is_empty() { fail Mistake.no_bins(@name) }
+  indexes = names.map(name => {
+    @bins.find_where(bin => bin.name == name) else fail Mistake.no_such_bin(@name, name)
+  })
+
+  Set.of(indexes).keys().sorted()
+}
+
 // Whether no value is listed by two of these bins.
 spec fn are_apart(bins: [Bin]) -> Bool {
   every later in 0..bins.size {

@@ -7,6 +7,9 @@ pub type Report {
   pub readonly tests: Int,
   pub readonly observations: Int,
 
+  // How many of the observations were ignored.
+  pub readonly ignored: Int,
+
   // Every goal has the same weight.
   pub readonly score: Score,
 
@@ -25,7 +28,13 @@ pub fn report_for(plan: Plan, counts: Counts) -> Report {
     goals: parts.sum(part => part.score.goals),
   }
 
-  Report { tests: counts.tests, observations: counts.observations, score, sections: parts }
+  Report {
+    tests: counts.tests,
+    observations: counts.observations,
+    ignored: counts.ignored,
+    score,
+    sections: parts,
+  }
 }
 
 // Whether each section is right, and the score is their total.
@@ -34,5 +43,7 @@ internal spec fn Report.is_true_to(self, plan: Plan, counts: Counts) -> Bool {
     and @sections.size == plan.tables.size
     and @score.met == @sections.sum(section => section.score.met)
     and @score.goals == @sections.sum(section => section.score.goals)
-    and every at, section in @sections { section.is_true_to(plan.tables[at], counts.hits[at]) }
+    and every at, section in @sections {
+      section.is_true_to(plan, plan.tables[at], counts.hits[at])
+    }
 }

@@ -1,6 +1,6 @@
 import ./run { Run }
-import ./sections { Side }
-import ./shop { action, currency }
+import ./plan { Selection }
+import ./shop { action, currency, items, when }
 
 test "the untried refunds in two currencies make one hole" {
   var run = Run.new(shop.plan()), checkout = run.start_test("checkout")
@@ -18,8 +18,8 @@ test "the untried refunds in two currencies make one hole" {
   hole = report.sections[3].holes[0]
   expect hole.size == 2 and hole.untried == 2
   expect hole.sides == [
-    Side { point: "action", bins: ["refund"] },
-    Side { point: "currency", bins: ["EUR", "JPY"] },
+    Selection { point: "action", bins: ["refund"] },
+    Selection { point: "currency", bins: ["EUR", "JPY"] },
   ]
 }
 
@@ -46,4 +46,30 @@ test "a score is never rounded up" {
   expect Score { met: 999, goals: 1000 }.percent() == 99
   expect Run.new(shop.plan()).report().score.percent() == 0
   expect Run.new(Plan.new()).report().score.percent() == 100
+}
+
+test "an ignored combination has no goal, and observing it earns nothing" {
+  var plan = shop.plan()
+  plan.ignore([when("currency", ["EUR", "JPY"]), when("action", ["cancel"])])
+  var run = Run.new(plan), checkout = run.start_test("checkout")
+  run.observe(edit checkout, [action("cancel"), currency("EUR"), items(1)])
+  report = run.report()
+  expect report.score == Score { met: 0, goals: 16 } and report.ignored == 1
+  expect report.sections[3].holes.map(hole => hole.size) == [7]
+}
+
+test "an ignored bin is left out of every combination that it's in" {
+  var plan = shop.plan()
+  plan.ignore([when("currency", ["JPY"])])
+  report = Run.new(plan).report()
+  expect report.sections.map(section => section.score.goals) == [3, 2, 3, 6]
+  expect report.sections[3].holes[0].sides[1].bins == ["USD", "EUR"]
+}
+
+test "a combination keeps its goal if it can be hit without being ignored" {
+  var plan = shop.plan()
+  plan.ignore([when("action", ["pay"]), when("items", ["empty"])])
+  var run = Run.new(plan), checkout = run.start_test("checkout")
+  run.observe(edit checkout, [action("pay"), currency("USD")])
+  expect run.report().score == Score { met: 3, goals: 18 }
 }

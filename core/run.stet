@@ -24,14 +24,16 @@ pub fn Run.observe(edit self, edit _test: Test, readings: [Reading]) fails Mista
   claim if fails { identical(self, old self) }
   claim identical(@plan, old @plan)
   claim if @plan.places_for(readings) returns places {
-    succeeds and every at, table in @plan.tables {
-      is_one_more(@counts.hits[at], (old @counts).hits[at], table.cell_for(Scene.new(places)))
-    }
+    succeeds and has_counted(@plan, Scene.new(places), old @counts, @counts)
   }
 
   scene = Scene.new(@plan.places_for(readings))
   @counts.observations += 1
-  add_hits(edit @counts.hits, @plan.tables, scene)
+  if @plan.ignores(scene) {
+    @counts.ignored += 1
+  } else {
+    add_hits(edit @counts.hits, @plan.tables, scene)
+  }
 }
 
 // Returns the hits on one bin of a point, or on one combination, whose bins go in declared order.
@@ -45,4 +47,12 @@ pub fn Run.report(self) -> Report {
   claim result.is_true_to(@plan, @counts)
 
   report_for(@plan, @counts)
+}
+
+// Whether an ignored scene changed no hits, and any other added one to each cell that it's in.
+spec fn has_counted(plan: Plan, scene: Scene, before: Counts, after: Counts) -> Bool {
+  if any pattern in plan.ignored { scene.meets(pattern) } { return after.hits == before.hits }
+  before.fit(plan) and after.fit(plan) and every at, table in plan.tables {
+    is_one_more(after.hits[at], before.hits[at], table.cell_for(scene))
+  }
 }

@@ -1,8 +1,10 @@
 // Judges one table's hits against its goal.
+import ./conditions { Pattern }
 import ./counts { Count }
 import ./grid { Region }
 import ./holes { Status }
-import ./plan { Plan }
+import ./lists
+import ./plan { Plan, Selection }
 import ./tables { Table }
 
 // How many bins, combinations and sequences have a goal, and how many of those met it.
@@ -27,7 +29,7 @@ pub type Section {
 
 // A gap, made of every combination that takes one bin from each side.
 pub type Hole {
-  pub readonly sides: List<Side>,
+  pub readonly sides: List<Selection>,
 
   // How many of those combinations have a goal. None of them met it.
   pub readonly size: Int,
@@ -38,19 +40,34 @@ pub type Hole {
   internal readonly region: Region,
 }
 
-pub data Side { point: Text, bins: List<Text> }
-
 pub fn section_for(plan: Plan, table: Table, hits: [Count]) -> Section {
   proved require hits.size == table.grid.size
-  claim result.is_true_to(table, hits)
+  claim result.is_true_to(plan, table, hits)
 
-  statuses = hits.map(count => if count >= table.goal { Status.met } else { :unmet })
+  statuses = statuses_for(plan, table, hits)
   met = statuses.count(status => status is :met)
   score = Score { met, goals: statuses.count(status => status is not :excluded) }
 
   regions = holes.find(table.grid, statuses)
   found = regions.map(region => hole_for(plan, table, hits, statuses, region))
   Section { name: table.name, goal: table.goal, score, holes: found.sorted_by(hole => -hole.size) }
+}
+
+fn statuses_for(plan: Plan, table: Table, hits: [Count]) -> List<Status> {
+  proved require hits.size == table.grid.size
+  claim result == judged(plan, table, hits)
+
+  var statuses = hits.map(count => if count >= table.goal { Status.met } else { :unmet })
+  for at, pattern in plan.ignored {
+    invariant statuses.size == hits.size
+    invariant every cell, status in statuses {
+      status == status_of(plan.ignored[..at], table, cell, hits[cell])
+    }
+
+    lists.set_all(edit statuses, table.cells_within(pattern), :excluded)
+  }
+
+  statuses
 }
 
 fn hole_for(plan: Plan, table: Table, hits: [Count], statuses: [Status], region: Region) -> Hole {
@@ -60,7 +77,7 @@ fn hole_for(plan: Plan, table: Table, hits: [Count], statuses: [Status], region:
   sides = List.filled_by(table.axes.size, at => {
     axis = table.axes[at]
     point = plan.points[axis.point]
-    Side {
+    Selection {
       point: point.name,
       bins: region[at].map(position => point.bins[axis.bins[position]].name),
     }
@@ -71,10 +88,21 @@ fn hole_for(plan: Plan, table: Table, hits: [Count], statuses: [Status], region:
 }
 
 // Whether a section's score is exact, and its holes hold each unmet cell and no met one.
-internal spec fn Section.is_true_to(self, table: Table, hits: [Count]) -> Bool {
-  @score.goals == hits.size
-    and @score.met == hits.count(count => count >= table.goal)
-    and every cell, count in hits {
-      (count < table.goal) == any hole in @holes { table.grid.holds(hole.region, cell) }
+internal spec fn Section.is_true_to(self, plan: Plan, table: Table, hits: [Count]) -> Bool {
+  statuses = judged(plan, table, hits)
+  @score.goals == statuses.count(status => status is not :excluded)
+    and @score.met == statuses.count(status => status is :met)
+    and every cell, status in statuses {
+      status is :excluded
+        or (status is :unmet) == any hole in @holes { table.grid.holds(hole.region, cell) }
     }
+}
+
+spec fn judged(plan: Plan, table: Table, hits: [Count]) -> List<Status> {
+  range_list(0, hits.size).map(cell => status_of(plan.ignored, table, cell, hits.get(cell) else 0))
+}
+
+spec fn status_of(exclusions: [Pattern], table: Table, cell: Int, hits: Int) -> Status {
+  if any pattern in exclusions { table.lies_within(cell, pattern) } { return :excluded }
+  if hits >= table.goal { :met } else { :unmet }
 }

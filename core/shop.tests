@@ -1,5 +1,5 @@
 // A small plan that the other tests share.
-import ./plan { Plan, Reading }
+import ./plan { Plan, Reading, Selection }
 import ./points { Bin }
 
 // It has 3 + 3 + 3 bins and 9 combinations, which makes 18 goals.
@@ -12,6 +12,7 @@ pub fn plan() -> Plan {
   shop
 }
 
+pub fn when(point: Str, bins: [Text]) -> Selection { Selection { point, bins: copy bins } }
 pub fn action(name: Str) -> Reading { Reading { point: "action", value: :text(name) } }
 pub fn currency(name: Str) -> Reading { Reading { point: "currency", value: :text(name) } }
 pub fn items(count: Int) -> Reading { Reading { point: "items", value: :number(count) } }

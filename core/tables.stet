@@ -1,7 +1,7 @@
 // A table is a set of goals that are counted together: a point's bins, or the combinations of
 // several points' bins. Each axis is a condition, and has a position for each of that one's bins.
-import ./conditions { Condition, Scene }
-import ./grid { Grid, Length, position_in }
+import ./conditions { Condition, Pattern, Scene }
+import ./grid { Grid, Length, Region, position_in }
 import ./mistake { Mistake }
 
 // How many hits something needs.
@@ -39,6 +39,57 @@ pub fn Table.cell_for(self, scene: Scene) -> Int? {
   }
 
   @grid.cell_at(positions)
+}
+
+// Lists the cells that can't be hit without meeting a pattern.
+pub fn Table.cells_within(self, pattern: Pattern) -> List<Int> {
+  claim every cell in 0..@grid.size { result.has(cell) == @lies_within(cell, pattern) }
+
+  // If the pattern asks about something that the table doesn't, any cell can be hit without it.
+  if not pattern.all(condition => @axes.any(axis => axis.has_same_subject(condition))) { return [] }
+  region: Region = @axes.map(axis => positions_allowed(axis, pattern))
+  @grid.cells(region)
+}
+
+fn positions_allowed(axis: Condition, pattern: Pattern) -> List<Int> {
+  claim every position in result {
+    0 <= position < axis.bins.size and allows(pattern, axis, axis.bins[position])
+  }
+
+  claim every position, bin in axis.bins {
+    if allows(pattern, axis, bin) { result.has(position) }
+  }
+
+  var positions = List<Int>()
+  for position, bin in axis.bins {
+    if allows(pattern, axis, bin) { positions.push(position) }
+  }
+
+  positions
+}
+
+fn allows(pattern: Pattern, axis: Condition, bin: Int) -> Bool {
+  pattern.all(condition => not axis.has_same_subject(condition) or condition.bins.has(bin))
+}
+
+pub spec fn Table.lies_within(self, cell: Int, pattern: Pattern) -> Bool {
+  (every condition in pattern {
+    any axis in @axes { axis.has_same_subject(condition) }
+  })
+    and every at, axis in @axes {
+      axis.bins.get(position_in(@grid.lengths, at, cell)) is some(bin)
+        and allows(pattern, axis, bin)
+    }
+}
+
+// A rule takes away a cell's goal only if whatever hits the cell meets the rule. And if the table
+// has all of the rule's subjects, it takes away the goal of any cell that's hit while meeting it.
+pub proof fn rules_reach_the_right_cells(table: Table, cell: Int, scene: Scene, pattern: Pattern) {
+  require table.stands_for(cell, scene)
+  claim table.lies_within(cell, pattern)
+    == (scene.meets(pattern) and every condition in pattern {
+      any axis in table.axes { axis.has_same_subject(condition) }
+    })
 }
 
 // Whether a cell's bins are the very ones that are in a scene.
