@@ -26,6 +26,9 @@ pub type Value = points.Value
 
 // Reading the result.
 pub type Report = report.Report
+pub type Finding = report.Finding
+pub type Failure = report.Failure
+pub type Percent = report.Percent
 pub type Score = sections.Score
 pub type Section = sections.Section
 pub type Hole = sections.Hole

@@ -1,6 +1,6 @@
 // What a run has counted.
 import ./conditions { Scene }
-import ./plan { Plan }
+import ./plan { Plan, Reading }
 import ./tables { Table }
 
 pub type Count = Int where it >= 0
@@ -12,6 +12,22 @@ pub data Counts {
 
   // For each of the plan's tables, the hits on each of its cells.
   hits: List<List<Count>>,
+
+  // For each of the plan's rules, the observations that met it.
+  matches: List<Sightings>,
+
+  // For each of the plan's points, the observations whose value for it was in no bin.
+  strays: List<Sightings>,
+}
+
+// How often something was seen, and where to look for it.
+pub type Sightings = unseen | seen(times: Positive, first: Example)
+
+pub type Positive = Int where it >= 1
+pub data Example { test: Text, observation: Text }
+
+pub fn Sightings.count(self) -> Count {
+  if self is :seen(times, _) { times } else { 0 }
 }
 
 pub fn Counts.zero(plan: Plan) -> Counts {
@@ -22,11 +38,23 @@ pub fn Counts.zero(plan: Plan) -> Counts {
     observations: 0,
     ignored: 0,
     hits: plan.tables.map(table => List<Count>.filled(table.grid.size, 0)),
+    matches: List.filled(plan.rules.size, Sightings.unseen),
+    strays: List.filled(plan.points.size, Sightings.unseen),
   }
 }
 
 // Whether there's a count for everything in a plan.
-pub spec fn Counts.fit(self, plan: Plan) -> Bool { hits_fit(@hits, plan.tables) }
+pub spec fn Counts.fit(self, plan: Plan) -> Bool {
+  hits_fit(@hits, plan.tables)
+    and @matches.size == plan.rules.size
+    and @strays.size == plan.points.size
+}
+
+pub spec fn Counts.has_forbidden(self, plan: Plan) -> Bool {
+  any at, rule in plan.rules {
+    rule.effect is :forbid(_) and at < @matches.size and @matches[at].count() > 0
+  }
+}
 
 pub spec fn hits_fit(hits: [List<Count>], tables: [Table]) -> Bool {
   hits.size == tables.size and every at, table in tables { hits[at].size == table.grid.size }
@@ -47,6 +75,23 @@ pub fn add_hits(edit hits: List<List<Count>>, tables: [Table], scene: Scene) {
     invariant every later in at..tables.size { hits[later] == (old hits)[later] }
 
     if table.cell_for(scene) is some(cell) { hits[at][cell] += 1 }
+  }
+}
+
+// Adds an observation to each of the sightings that it was one of.
+pub fn add_sightings(edit all: List<Sightings>, were_seen: [Bool], test: Str, readings: [Reading]) {
+  proved require all.size == were_seen.size
+  claim all.size == were_seen.size
+  claim every at, was_seen in were_seen {
+    all[at].count() == (old all)[at].count() + if was_seen { 1 } else { 0 }
+  }
+
+  for at, was_seen in were_seen {
+    if not was_seen { continue }
+    all[at] = match all[at] {
+      :seen(times, first) => :seen(times + 1, first)
+      :unseen => :seen(1, Example { test, observation: readings.map(each => "{each}").join(", ") })
+    }
   }
 }
 

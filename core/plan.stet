@@ -1,5 +1,6 @@
 // The declarations of what matters. Names are checked and turned into indexes here, so that a typo
 // is refused at once, and a declaration that's refused changes nothing.
+import json
 import ./conditions { Condition, Pattern, Place, Scene }
 import ./mistake { Mistake }
 import ./points { Bin, Point, Value }
@@ -8,13 +9,27 @@ import ./tables { Goal, Table }
 // One of the values that make up an observation.
 pub data Reading { point: Text, value: Value }
 
+pub Reading is Shown {
+  fn text(self) -> Text {
+    match @value {
+      :number(number) => "{@point} = {number}"
+      :text(text) => "{@point} = {json.quote(text)}"
+    }
+  }
+}
+
 // Some of a point's bins, by name.
 pub data Selection { point: Text, bins: List<Text> }
+
+// A pattern that has no goal.
+pub data Rule { pattern: Pattern, effect: Effect }
+
+pub type Effect = ignore | forbid(name: Text)
 
 pub type Plan {
   internal readonly points: List<Point> = [],
   internal readonly tables: List<Table> = [],
-  internal readonly ignored: List<Pattern> = [],
+  internal readonly rules: List<Rule> = [],
 }
 
 pub fn Plan.new() -> Plan { Plan {} }
@@ -42,7 +57,17 @@ pub fn Plan.combinations(edit self, name: Str, points: [Text], goal: Goal = 1) f
 // Declares that a combination doesn't matter. It has no goal, and an observation that holds it
 // counts toward no other goal either.
 pub fn Plan.ignore(edit self, combination: [Selection]) fails Mistake {
-  @ignored.push(@pattern_for(combination))
+  @rules.push(Rule { pattern: @pattern_for(combination), effect: :ignore })
+}
+
+// Declares a combination that must never be observed. It has no goal, and seeing it fails the run.
+pub fn Plan.forbid(edit self, name: Str, combination: [Selection]) fails Mistake {
+  @add_forbidden(name, @pattern_for(combination))
+}
+
+fn Plan.add_forbidden(edit self, name: Str, take pattern: Pattern) {
+  if @rules.any(rule => rule.effect == :forbid(name)) { fail Mistake.name_taken(name) }
+  @rules.push(Rule { pattern, effect: :forbid(name) })
 }
 
 fn Plan.pattern_for(self, combination: [Selection]) -> Pattern {
@@ -87,7 +112,7 @@ internal fn Plan.places_for(self, readings: [Reading]) -> List<Place> {
 }
 
 internal fn Plan.ignores(self, scene: Scene) -> Bool {
-  @ignored.any(pattern => scene.meets(pattern))
+  @rules.any(rule => rule.effect is :ignore and scene.meets(rule.pattern))
 }
 
 // Returns the index of the table that has this name, and the cell that has these bins.

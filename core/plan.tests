@@ -32,3 +32,9 @@ test "a rule that could never apply, or always would, is refused" {
   )
   expect plan == shop.plan()
 }
+
+test "each forbidden case has its own name" {
+  var plan = shop.plan()
+  plan.forbid("yen", [when("currency", ["JPY"])])
+  expect plan.forbid("yen", [when("currency", ["EUR"])]) fails :name_taken("yen")
+}

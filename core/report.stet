@@ -1,5 +1,6 @@
 // What a run covered and what it missed.
-import ./counts { Counts }
+import json
+import ./counts { Counts, Example }
 import ./plan { Plan }
 import ./sections { Score, Section, section_for }
 
@@ -15,6 +16,41 @@ pub type Report {
 
   // One for each declaration, in the plan's order.
   pub readonly sections: List<Section>,
+
+  // The forbidden cases that were seen.
+  pub readonly violations: List<Finding>,
+
+  // The points that had values outside all of their bins. These don't fail a run.
+  pub readonly strays: List<Finding>,
+}
+
+// Something that was seen, by the name of its rule or its point, and where it was first seen.
+pub data Finding { name: Text, count: Int, test: Text, observation: Text }
+
+pub type Percent = Int where 0 <= it <= 100
+pub type Failure = forbidden(List<Finding>) | too_low(percent: Int, minimum: Int)
+
+pub Failure is Shown {
+  fn text(self) -> Text {
+    match self {
+      :forbidden(violations) => "forbidden: {violations.map(each => "{each}").join("; ")}"
+      :too_low(percent, minimum) => "the score is {percent}%, and has to be at least {minimum}%"
+    }
+  }
+}
+
+pub Finding is Shown {
+  fn text(self) -> Text {
+    "{@name}: {@count.with_noun("time")}, first in {json.quote(@test)}, with {@observation}"
+  }
+}
+
+// Fails if a forbidden case was seen, or if the score is under a minimum.
+pub fn Report.check(self, min_percent: Percent = 0) fails Failure {
+  claim fails == (@violations.size > 0 or @score.percent() < min_percent)
+
+  if not @violations.is_empty() { fail Failure.forbidden(@violations) }
+  if @score.percent() < min_percent { fail Failure.too_low(@score.percent(), min_percent) }
 }
 
 pub fn report_for(plan: Plan, counts: Counts) -> Report {
@@ -34,12 +70,42 @@ pub fn report_for(plan: Plan, counts: Counts) -> Report {
     ignored: counts.ignored,
     score,
     sections: parts,
+    violations: violations(plan, counts),
+    strays: strays(plan, counts),
   }
 }
 
-// Whether each section is right, and the score is their total.
+fn violations(plan: Plan, counts: Counts) -> List<Finding> {
+  proved require counts.fit(plan)
+  claim (result.size > 0) == counts.has_forbidden(plan)
+
+  var found = List<Finding>()
+  for at, rule in plan.rules {
+    if rule.effect is :forbid(name) and counts.matches[at] is :seen(times, first) {
+      found.push(finding(name, times, first))
+    }
+  }
+
+  found
+}
+
+fn strays(plan: Plan, counts: Counts) -> List<Finding> {
+  var found = List<Finding>()
+  for at, point in plan.points {
+    if counts.strays[at] is :seen(times, first) { found.push(finding(point.name, times, first)) }
+  }
+
+  found
+}
+
+fn finding(name: Str, count: Int, first: Example) -> Finding {
+  Finding { name, count, test: first.test, observation: first.observation }
+}
+
+// Whether each section is right, the score is their total, and no forbidden case is hidden.
 internal spec fn Report.is_true_to(self, plan: Plan, counts: Counts) -> Bool {
   counts.fit(plan)
+    and (@violations.size > 0) == counts.has_forbidden(plan)
     and @sections.size == plan.tables.size
     and @score.met == @sections.sum(section => section.score.met)
     and @score.goals == @sections.sum(section => section.score.goals)

@@ -73,3 +73,51 @@ test "a combination keeps its goal if it can be hit without being ignored" {
   run.observe(edit checkout, [action("pay"), currency("USD")])
   expect run.report().score == Score { met: 3, goals: 18 }
 }
+
+test "a forbidden case fails the run, and the report says where it was first seen" {
+  var plan = shop.plan()
+  plan.forbid("empty refund", [when("action", ["refund"]), when("items", ["empty"])])
+  var run = Run.new(plan), first = run.start_test("first"), second = run.start_test("second")
+  run.observe(edit first, [action("refund"), items(1)])
+  expect run.report().check() succeeds
+
+  run.observe(edit second, [action("refund"), items(0)])
+  run.observe(edit first, [items(0), action("refund")])
+  observation = `action = "refund", items = 0`
+  expect run.report().check() fails :forbidden([
+    Finding { name: "empty refund", count: 2, test: "second", observation },
+  ])
+}
+
+test "ignoring a forbidden case doesn't excuse it" {
+  var plan = shop.plan()
+  plan.ignore([when("currency", ["JPY"])])
+  plan.forbid("yen refund", [when("action", ["refund"]), when("currency", ["JPY"])])
+  var run = Run.new(plan), checkout = run.start_test("checkout")
+  run.observe(edit checkout, [action("pay"), currency("JPY")])
+  expect run.report().check() succeeds
+  run.observe(edit checkout, [action("refund"), currency("JPY")])
+  expect run.report().check() fails :forbidden(_)
+}
+
+test "a full score doesn't need the forbidden bin" {
+  var plan = Plan.new()
+  plan.categories("action", ["pay", "refund", "steal"])
+  plan.forbid("theft", [when("action", ["steal"])])
+  var run = Run.new(plan), checkout = run.start_test("checkout")
+  run.observe(edit checkout, [action("pay")])
+  expect run.report().check(min_percent: 50) succeeds
+  expect run.report().check(min_percent: 51) fails :too_low(50, 51)
+  run.observe(edit checkout, [action("refund")])
+  expect run.report().check(min_percent: 100) succeeds
+}
+
+test "a value that's in no bin is reported, and doesn't fail the run" {
+  var run = Run.new(shop.plan()), checkout = run.start_test("checkout")
+  run.observe(edit checkout, [currency("eur"), items(1)])
+  run.observe(edit checkout, [currency("CHF")])
+  report = run.report()
+  expect report.strays.map(stray => "{stray}")
+    == [`currency: 2 times, first in "checkout", with currency = "eur", items = 1`]
+  expect report.check() succeeds
+}

@@ -1,10 +1,9 @@
 // Judges one table's hits against its goal.
-import ./conditions { Pattern }
 import ./counts { Count }
 import ./grid { Region }
 import ./holes { Status }
 import ./lists
-import ./plan { Plan, Selection }
+import ./plan { Plan, Rule, Selection }
 import ./tables { Table }
 
 // How many bins, combinations and sequences have a goal, and how many of those met it.
@@ -58,13 +57,13 @@ fn statuses_for(plan: Plan, table: Table, hits: [Count]) -> List<Status> {
   claim result == judged(plan, table, hits)
 
   var statuses = hits.map(count => if count >= table.goal { Status.met } else { :unmet })
-  for at, pattern in plan.ignored {
+  for at, rule in plan.rules {
     invariant statuses.size == hits.size
     invariant every cell, status in statuses {
-      status == status_of(plan.ignored[..at], table, cell, hits[cell])
+      status == status_of(plan.rules[..at], table, cell, hits[cell])
     }
 
-    lists.set_all(edit statuses, table.cells_within(pattern), :excluded)
+    lists.set_all(edit statuses, table.cells_within(rule.pattern), :excluded)
   }
 
   statuses
@@ -99,10 +98,10 @@ internal spec fn Section.is_true_to(self, plan: Plan, table: Table, hits: [Count
 }
 
 spec fn judged(plan: Plan, table: Table, hits: [Count]) -> List<Status> {
-  range_list(0, hits.size).map(cell => status_of(plan.ignored, table, cell, hits.get(cell) else 0))
+  range_list(0, hits.size).map(cell => status_of(plan.rules, table, cell, hits.get(cell) else 0))
 }
 
-spec fn status_of(exclusions: [Pattern], table: Table, cell: Int, hits: Int) -> Status {
-  if any pattern in exclusions { table.lies_within(cell, pattern) } { return :excluded }
+spec fn status_of(rules: [Rule], table: Table, cell: Int, hits: Int) -> Status {
+  if any rule in rules { table.lies_within(cell, rule.pattern) } { return :excluded }
   if hits >= table.goal { :met } else { :unmet }
 }
