@@ -1,27 +1,36 @@
 // What a test has just observed, in terms of bins, and the conditions that are asked of it.
+import json { Json }
+import ./history { History, Place }
 
-// What one observation says about one point. A stray is a value that's in no bin.
-pub type Place = absent | stray | bin(Int)
+// Holds if a point's value is in one of some bins. Both are given by their indexes in the plan. An
+// age of 0 asks about this observation, and an age of 1 about the point's value before that.
+pub data Condition is Json { point: Int, age: Size = 0, bins: List<Int> }
 
-// Holds if a point's value is in one of some bins. Both are given by their indexes in the plan.
-pub data Condition { point: Int, bins: List<Int> }
+// Whether this asks about the value that another condition asked about, some values ago.
+pub fn Condition.has_subject_of(self, other: Condition, ago: Size) -> Bool {
+  @point == other.point and @age == other.age + ago
+}
 
-pub fn Condition.has_same_subject(self, other: Condition) -> Bool { @point == other.point }
-
-// Conditions that have to hold together.
+// Conditions that have to hold together. A sequence's come oldest first, and end at an age of 0.
 pub type Pattern = List<Condition>
 
-// All that a condition can look at.
-pub type Scene { pub readonly places: List<Place> }
-
-pub fn Scene.new(take places: List<Place>) -> Scene { Scene { places } }
+// All that a condition can look at: one observation, and what its own test saw before it.
+pub data Scene { places: [Place], earlier: read History }
 
 // Returns the bin that a condition asks about, or none if there was no such value in any bin.
 pub fn Scene.bin_for(self, condition: Condition) -> Int? {
-  :bin(bin) = try @places.get(condition.point) else return none
-  bin
+  place = if condition.age == 0 {
+    try @places.get(condition.point)
+  } else {
+    @earlier.place(condition.point, condition.age)
+  }
+
+  if place is :bin(bin) { bin } else { none }
 }
 
 pub fn Scene.meets(self, pattern: Pattern) -> Bool {
+  // A test's first observation completes no sequence, whatever other tests saw before it.
+  claim if @earlier.is_blank() and any condition in pattern { condition.age > 0 } { not result }
+
   pattern.all(condition => @bin_for(condition) is some(bin) and condition.bins.has(bin))
 }

@@ -7,10 +7,12 @@ pub type Mistake =
   | no_points
   | no_such_point(Text)
   | point_repeated(Text)
+  | too_few_steps
   | too_many_combinations(Text)
   | no_such_section(Text)
   | no_such_bin(within: Text, bin: Text)
   | wrong_bin_count(section: Text, wanted: Int)
+  | test_of_another_plan
 
 pub Mistake is Shown {
   fn text(self) -> Text {
@@ -23,11 +25,13 @@ pub Mistake is Shown {
       :no_points => "a combination needs at least one point"
       :no_such_point(name) => "no point is named \"{name}\""
       :point_repeated(name) => "the point \"{name}\" is given twice"
+      :too_few_steps => "a sequence needs at least two steps"
       :too_many_combinations(name) => "\"{name}\" has more combinations than memory could hold"
-      :no_such_section(name) => "no point or set of combinations is named \"{name}\""
+      :no_such_section(name) => "nothing with a goal is named \"{name}\""
       :no_such_bin(within, bin) => "\"{within}\" has no bin \"{bin}\""
       :wrong_bin_count(section, wanted) =>
         "a count of \"{section}\" is named by {wanted.with_noun("bin")}"
+      :test_of_another_plan => "the test was started by a run of another plan"
     }
   }
 }

@@ -1,7 +1,10 @@
 // The declarations of what matters. Names are checked and turned into indexes here, so that a typo
 // is refused at once, and a declaration that's refused changes nothing.
-import json
-import ./conditions { Condition, Pattern, Place, Scene }
+import codec
+import json { Json }
+import sha256
+import ./conditions { Condition, Pattern, Scene }
+import ./history { History, Place }
 import ./mistake { Mistake }
 import ./points { Bin, Point, Value }
 import ./tables { Goal, Table }
@@ -22,9 +25,9 @@ pub Reading is Shown {
 pub data Selection { point: Text, bins: List<Text> }
 
 // A pattern that has no goal.
-pub data Rule { pattern: Pattern, effect: Effect }
+pub data Rule is Json { pattern: Pattern, effect: Effect }
 
-pub type Effect = ignore | forbid(name: Text)
+pub type Effect = ignore | ignore_sequence | forbid(name: Text)
 
 pub type Plan {
   internal readonly points: List<Point> = [],
@@ -54,6 +57,20 @@ pub fn Plan.combinations(edit self, name: Str, points: [Text], goal: Goal = 1) f
   @add_table(name, goal, @indexes_of(points).map(at => any_bin(at, @points[at])))
 }
 
+// Declares sequences of a point's values that matter. Each step lists some bins, and each way to
+// take one bin from every step needs `goal` hits.
+pub fn Plan.sequences(edit self, name: Str, point: Str, steps: [List<Text>], goal: Goal = 1)
+    fails Mistake {
+  @add_table(name, goal, @pattern_for_steps(point, steps))
+}
+
+// Declares that every sequence of `length` of a point's bins needs `goal` hits.
+pub fn Plan.all_sequences(edit self, name: Str, point: Str, length: Size, goal: Goal = 1)
+    fails Mistake {
+  bins = @points[@index_of(point)].bins.map(bin => bin.name)
+  @sequences(name, point, List.filled(length, bins), goal)
+}
+
 // Declares that a combination doesn't matter. It has no goal, and an observation that holds it
 // counts toward no other goal either.
 pub fn Plan.ignore(edit self, combination: [Selection]) fails Mistake {
@@ -63,6 +80,16 @@ pub fn Plan.ignore(edit self, combination: [Selection]) fails Mistake {
 // Declares a combination that must never be observed. It has no goal, and seeing it fails the run.
 pub fn Plan.forbid(edit self, name: Str, combination: [Selection]) fails Mistake {
   @add_forbidden(name, @pattern_for(combination))
+}
+
+// Declares that no sequence that contains these steps has a goal. Its observations still count.
+pub fn Plan.ignore_sequence(edit self, point: Str, steps: [List<Text>]) fails Mistake {
+  @rules.push(Rule { pattern: @pattern_for_steps(point, steps), effect: :ignore_sequence })
+}
+
+// Declares a sequence that no test may go through. Each step lists the bins that match it.
+pub fn Plan.forbid_sequence(edit self, name: Str, point: Str, steps: [List<Text>]) fails Mistake {
+  @add_forbidden(name, @pattern_for_steps(point, steps))
 }
 
 fn Plan.add_forbidden(edit self, name: Str, take pattern: Pattern) {
@@ -75,6 +102,14 @@ fn Plan.pattern_for(self, combination: [Selection]) -> Pattern {
   indexes = @indexes_of(combination.map(selection => selection.point))
   List.filled_by(indexes.size, at => {
     Condition { point: indexes[at], bins: @points[indexes[at]].bins_named(combination[at].bins) }
+  })
+}
+
+fn Plan.pattern_for_steps(self, name: Str, steps: [List<Text>]) -> Pattern {
+  point = @index_of(name)
+  if steps.size < 2 { fail Mistake.too_few_steps }
+  List.filled_by(steps.size, at => {
+    Condition { point, age: steps.size - 1 - at, bins: @points[point].bins_named(steps[at]) }
   })
 }
 
@@ -113,6 +148,23 @@ internal fn Plan.places_for(self, readings: [Reading]) -> List<Place> {
 
 internal fn Plan.ignores(self, scene: Scene) -> Bool {
   @rules.any(rule => rule.effect is :ignore and scene.meets(rule.pattern))
+}
+
+// Returns a history with nothing in it, and room for all that a condition could ask about.
+internal fn Plan.blank_history(self) -> History {
+  claim result.is_blank()
+
+  var depth: Size = 0
+  for table in @tables { depth = max(depth, table.axes[0].age) }
+  for rule in @rules { depth = max(depth, rule.pattern[0].age) }
+  History.blank(@points.size, depth)
+}
+
+// Returns a hash of every declaration, which tells plans apart without keeping a copy of either.
+internal fn Plan.fingerprint(self) -> Text {
+  points = @points.map(point => (point.name, point.bins))
+  tables = @tables.map(table => (table.name, table.goal, table.axes))
+  codec.hex(sha256.sha256(json.encode((points, tables, copy @rules))))
 }
 
 // Returns the index of the table that has this name, and the cell that has these bins.

@@ -38,3 +38,12 @@ test "each forbidden case has its own name" {
   plan.forbid("yen", [when("currency", ["JPY"])])
   expect plan.forbid("yen", [when("currency", ["EUR"])]) fails :name_taken("yen")
 }
+
+test "a sequence has at least two steps, each with a bin" {
+  var plan = shop.plan()
+  expect plan.sequences("s", "action", [["pay"]]) fails :too_few_steps
+  expect plan.all_sequences("s", "action", 0) fails :too_few_steps
+  expect plan.all_sequences("s", "action", 40) fails :too_many_combinations("s")
+  expect plan.forbid_sequence("s", "action", [["pay"], []]) fails :no_bins("action")
+  expect plan.ignore_sequence("verb", [["pay"], ["pay"]]) fails :no_such_point("verb")
+}

@@ -1,10 +1,13 @@
 // A point is something that tests observe, such as a currency, and its bins sort its values.
+import json { Json }
 import ./mistake { Mistake }
 
 pub type Value = number(Int) | text(Text)
 
 // A named range or category of values.
 pub type Bin { pub readonly name: Text, members: Members }
+
+pub Bin is Json
 
 type Members = range(low: Int, high: Int) | texts(List<Text>) | others
 

@@ -1,11 +1,12 @@
 // Counts the observations that tests submit.
 import ./conditions { Scene }
 import ./counts { Counts, add_hits, add_sightings, is_one_more }
+import ./history { History, Place }
 import ./mistake { Mistake }
 import ./plan { Plan, Reading }
 import ./report { Report, report_for }
 
-pub type Run { internal readonly plan: Plan, internal readonly counts: Counts }
+pub type Run { plan: Plan, fingerprint: Text, counts: Counts }
   claim @counts.fit(@plan)
 
   // Nothing takes back a forbidden case.
@@ -13,51 +14,73 @@ pub type Run { internal readonly plan: Plan, internal readonly counts: Counts }
     if (old @counts).has_forbidden(old @plan) { @counts.has_forbidden(@plan) }
   }
 
-// One test of a run.
-pub unique type Test { pub readonly name: Text }
+// One test of a run. Only a Test remembers earlier observations, so no sequence can span two.
+pub unique type Test {
+  pub readonly name: Text,
+  fingerprint: Text,
+
+  // Forbidden sequences are looked for in all that the test saw, and goals in what wasn't ignored.
+  seen: History,
+  counted: History,
+}
 
 // The run keeps the plan as it is now, so later declarations don't reach it.
-pub fn Run.new(take plan: Plan) -> Run { Run { counts: Counts.zero(plan), plan } }
+pub fn Run.new(take plan: Plan) -> Run {
+  Run { fingerprint: plan.fingerprint(), counts: Counts.zero(plan), plan }
+}
 
+// A test needs no ending, and several can be under way at once.
 pub fn Run.start_test(edit self, name: Str) -> Test {
+  claim result.seen.is_blank() and result.counted.is_blank()
+  claim identical(self, Run {
+    ..old self,
+    counts: Counts { ..old @counts, tests: old @counts.tests + 1 },
+  })
+
   @counts.tests += 1
-  Test { name }
+  blank = @plan.blank_history()
+  Test { name, fingerprint: @fingerprint, seen: blank, counted: blank }
 }
 
 // Counts values that were seen together. The points that don't apply can be left out. A forbidden
 // case doesn't make this fail: it's recorded, and fails the run's report.
 pub fn Run.observe(edit self, edit test: Test, readings: [Reading]) fails Mistake {
-  claim if fails { identical(self, old self) }
   claim identical(@plan, old @plan)
-  claim if @plan.places_for(readings) returns places {
-    succeeds and has_counted(@plan, Scene.new(places), old @counts, @counts)
+  claim if fails { identical(self, old self) and identical(test, old test) }
+  claim if test.fingerprint == @fingerprint and @plan.places_for(readings) returns places {
+    succeeds
+      and test.seen.follows(old test.seen, places)
+      and has_matched(@plan, places, old test.seen, old @counts, @counts)
+      and if is_ignored(@plan, places, old test.seen) {
+        @counts.hits == old @counts.hits and test.counted == old test.counted
+      } else {
+        has_hit(@plan, places, old test.counted, old @counts, @counts)
+          and test.counted.follows(old test.counted, places)
+      }
   }
 
-  claim if @plan.places_for(readings) returns places {
-    every at, rule in @plan.rules {
-      @counts.matches[at].count()
-        == (old @counts).matches[at].count()
-          + if Scene.new(places).meets(rule.pattern) { 1 } else { 0 }
-    }
-  }
-
-  scene = Scene.new(@plan.places_for(readings))
+  if test.fingerprint != @fingerprint { fail Mistake.test_of_another_plan }
+  places = @plan.places_for(readings)
   @counts.observations += 1
-  strays = scene.places.map(place => place is :stray)
-  add_sightings(edit @counts.strays, strays, test.name, readings)
+  add_sightings(edit @counts.strays, places.map(place => place is :stray), test.name, readings)
 
   // This comes before the test for an ignored observation, which mustn't hide a forbidden one.
+  scene = Scene { places, earlier: test.seen }
   matches = @plan.rules.map(rule => scene.meets(rule.pattern))
   add_sightings(edit @counts.matches, matches, test.name, readings)
 
   if @plan.ignores(scene) {
     @counts.ignored += 1
   } else {
-    add_hits(edit @counts.hits, @plan.tables, scene)
+    add_hits(edit @counts.hits, @plan.tables, Scene { places, earlier: test.counted })
+    test.counted.add(places)
   }
+
+  test.seen.add(places)
 }
 
-// Returns the hits on one bin of a point, or on one combination, whose bins go in declared order.
+// Returns the hits on one bin of a point, or on one combination or sequence. Its bins go in the
+// order of the declaration's points or steps.
 pub fn Run.hits(self, name: Str, bins: [Text]) -> Int fails Mistake {
   (table, cell) = @plan.locate(name, bins)
   @counts.hits[table][cell]
@@ -70,13 +93,38 @@ pub fn Run.report(self) -> Report {
   report_for(@plan, @counts)
 }
 
-// Whether an ignored scene changed no hits, and any other added one to each cell that it's in.
-spec fn has_counted(plan: Plan, scene: Scene, before: Counts, after: Counts) -> Bool {
-  if any rule in plan.rules { rule.effect is :ignore and scene.meets(rule.pattern) } {
-    return after.hits == before.hits
-  }
+// The claims above are written in terms of these definitions, which are never compiled.
 
+spec fn is_ignored(plan: Plan, places: [Place], earlier: History) -> Bool {
+  any rule in plan.rules {
+    rule.effect is :ignore and Scene { places, earlier }.meets(rule.pattern)
+  }
+}
+
+// Whether each rule that an observation met was counted once more, and no other was.
+spec fn has_matched(
+  plan: Plan,
+  places: [Place],
+  earlier: History,
+  before: Counts,
+  after: Counts,
+) -> Bool {
+  before.fit(plan) and after.fit(plan) and every at, rule in plan.rules {
+    after.matches[at].count()
+      == before.matches[at].count()
+        + if Scene { places, earlier }.meets(rule.pattern) { 1 } else { 0 }
+  }
+}
+
+// Whether each cell that an observation is in got one more hit, and no other did.
+spec fn has_hit(
+  plan: Plan,
+  places: [Place],
+  earlier: History,
+  before: Counts,
+  after: Counts,
+) -> Bool {
   before.fit(plan) and after.fit(plan) and every at, table in plan.tables {
-    is_one_more(after.hits[at], before.hits[at], table.cell_for(scene))
+    is_one_more(after.hits[at], before.hits[at], table.cell_for(Scene { places, earlier }))
   }
 }

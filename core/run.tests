@@ -1,4 +1,4 @@
-import ./shop { action, currency, items }
+import ./shop { action, currency, items, when }
 
 test "an observation hits its bins and their combination" {
   var run = Run.new(shop.plan()), checkout = run.start_test("checkout")
@@ -37,4 +37,77 @@ test "a question about something that wasn't declared isn't answered with zero" 
   expect run.hits("payment", ["pay", "EUR"]) fails :no_such_section("payment")
   expect run.hits("payments", ["pay"]) fails :wrong_bin_count("payments", 2)
   expect run.hits("payments", ["EUR", "pay"]) fails :no_such_bin("payments", "EUR")
+}
+
+fn plan_with_pairs() -> Plan {
+  var plan = shop.plan()
+  plan.all_sequences("pairs", "action", 2)
+  plan.forbid_sequence("double refund", "action", [["refund"], ["refund"]])
+  plan.ignore([when("currency", ["JPY"])])
+  plan
+}
+
+fn Run.play(edit self, observations: [List<Reading>]) {
+  var player = @start_test("play")
+  for readings in observations { @observe(edit player, readings) }
+}
+
+test "sequences overlap, and are counted in order" {
+  var plan = shop.plan()
+  plan.sequences("retries", "action", [["pay"], ["cancel", "refund"], ["pay"]])
+  var run = Run.new(plan)
+  run.play(["pay", "cancel", "pay", "cancel", "pay", "pay", "refund"].map(name => [action(name)]))
+  expect run.hits("retries", ["pay", "cancel", "pay"]) == 2
+  expect run.hits("retries", ["pay", "refund", "pay"]) == 0
+  expect run.report().sections[4].score.goals == 2
+}
+
+test "no sequence spans two tests, even if they have one name" {
+  var run = Run.new(plan_with_pairs())
+  for name in ["pay", "refund", "refund"] { run.play([[action(name)]]) }
+  expect run.report().sections[4].score.met == 0
+  expect run.report().check() succeeds
+}
+
+test "tests that take turns each keep their own sequence" {
+  var run = Run.new(plan_with_pairs()), first = run.start_test("a"), second = run.start_test("b")
+  run.observe(edit first, [action("pay")])
+  run.observe(edit second, [action("cancel")])
+  run.observe(edit first, [action("refund")])
+  expect run.hits("pairs", ["pay", "refund"]) == 1 and run.report().sections[4].score.met == 1
+}
+
+test "a sequence goes on past an observation of other points, but not past a stray value" {
+  var run = Run.new(plan_with_pairs())
+  run.play([[action("pay")], [items(1)], [action("refund")], [action("wait")], [action("refund")]])
+  expect run.hits("pairs", ["pay", "refund"]) == 1 and run.report().sections[4].score.met == 1
+  expect run.report().check() succeeds
+}
+
+test "an ignored observation is no part of a goal, but can be part of a forbidden sequence" {
+  var run = Run.new(plan_with_pairs())
+  run.play([[action("refund")], [action("pay"), currency("JPY")], [action("refund")]])
+  expect run.hits("pairs", ["refund", "pay"]) == 0 and run.hits("pairs", ["pay", "refund"]) == 0
+  expect run.report().check() succeeds
+
+  run.play([[action("refund"), currency("JPY")], [action("refund"), currency("JPY")]])
+  expect run.report().check() fails :forbidden([
+    report.Finding { name: "double refund", count: 1, .. },
+  ])
+}
+
+test "a sequence has no goal if any part of it is ignored or forbidden" {
+  var plan = plan_with_pairs()
+  plan.all_sequences("triples", "action", 3)
+  plan.ignore([when("action", ["cancel"])])
+  plan.ignore_sequence("action", [["pay"], ["pay"]])
+
+  // What's left is to take turns at paying and refunding.
+  expect Run.new(plan).report().sections[4..].map(section => section.score.goals) == [2, 2]
+}
+
+test "a test can't be carried over to a run of another plan" {
+  var first = Run.new(shop.plan()), second = Run.new(plan_with_pairs())
+  var checkout = first.start_test("checkout")
+  expect second.observe(edit checkout, [action("pay")]) fails :test_of_another_plan
 }

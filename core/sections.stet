@@ -63,7 +63,7 @@ fn statuses_for(plan: Plan, table: Table, hits: [Count]) -> List<Status> {
       status == status_of(plan.rules[..at], table, cell, hits[cell])
     }
 
-    lists.set_all(edit statuses, table.cells_within(rule.pattern), :excluded)
+    lists.set_all(edit statuses, table.cells_ruled_by(rule.pattern), :excluded)
   }
 
   statuses
@@ -102,6 +102,6 @@ spec fn judged(plan: Plan, table: Table, hits: [Count]) -> List<Status> {
 }
 
 spec fn status_of(rules: [Rule], table: Table, cell: Int, hits: Int) -> Status {
-  if any rule in rules { table.lies_within(cell, rule.pattern) } { return :excluded }
+  if any rule in rules { table.is_ruled_by(cell, rule.pattern) } { return :excluded }
   if hits >= table.goal { :met } else { :unmet }
 }

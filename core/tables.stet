@@ -1,5 +1,6 @@
-// A table is a set of goals that are counted together: a point's bins, or the combinations of
-// several points' bins. Each axis is a condition, and has a position for each of that one's bins.
+// A table is a set of goals that are counted together: a point's bins, the combinations of
+// several points' bins, or sequences of bins. Each axis is a condition, and has a position for each
+// of that one's bins.
 import ./conditions { Condition, Pattern, Scene }
 import ./grid { Grid, Length, Region, position_in }
 import ./mistake { Mistake }
@@ -41,44 +42,67 @@ pub fn Table.cell_for(self, scene: Scene) -> Int? {
   @grid.cell_at(positions)
 }
 
-// Lists the cells that can't be hit without meeting a pattern.
-pub fn Table.cells_within(self, pattern: Pattern) -> List<Int> {
-  claim every cell in 0..@grid.size { result.has(cell) == @lies_within(cell, pattern) }
+// Lists the cells that can't be hit without meeting a pattern, at any step of a sequence.
+pub fn Table.cells_ruled_by(self, pattern: Pattern) -> List<Int> {
+  claim every cell in 0..@grid.size { result.has(cell) == @is_ruled_by(cell, pattern) }
+
+  var cells = List<Int>()
+  for ago in 0..@axes.size {
+    invariant every cell in 0..@grid.size {
+      cells.has(cell) == any earlier in 0..ago { @lies_within(cell, pattern, earlier) }
+    }
+
+    cells.append(@cells_within(pattern, ago))
+  }
+
+  cells
+}
+
+// Lists the cells that can't be hit without meeting a pattern, which ended some values ago.
+fn Table.cells_within(self, pattern: Pattern, ago: Size) -> List<Int> {
+  claim every cell in 0..@grid.size { result.has(cell) == @lies_within(cell, pattern, ago) }
 
   // If the pattern asks about something that the table doesn't, any cell can be hit without it.
-  if not pattern.all(condition => @axes.any(axis => axis.has_same_subject(condition))) { return [] }
-  region: Region = @axes.map(axis => positions_allowed(axis, pattern))
+  if not pattern.all(condition => @axes.any(axis => axis.has_subject_of(condition, ago))) {
+    return []
+  }
+
+  region: Region = @axes.map(axis => positions_allowed(axis, pattern, ago))
   @grid.cells(region)
 }
 
-fn positions_allowed(axis: Condition, pattern: Pattern) -> List<Int> {
+fn positions_allowed(axis: Condition, pattern: Pattern, ago: Size) -> List<Int> {
   claim every position in result {
-    0 <= position < axis.bins.size and allows(pattern, axis, axis.bins[position])
+    0 <= position < axis.bins.size and allows(pattern, ago, axis, axis.bins[position])
   }
 
   claim every position, bin in axis.bins {
-    if allows(pattern, axis, bin) { result.has(position) }
+    if allows(pattern, ago, axis, bin) { result.has(position) }
   }
 
   var positions = List<Int>()
   for position, bin in axis.bins {
-    if allows(pattern, axis, bin) { positions.push(position) }
+    if allows(pattern, ago, axis, bin) { positions.push(position) }
   }
 
   positions
 }
 
-fn allows(pattern: Pattern, axis: Condition, bin: Int) -> Bool {
-  pattern.all(condition => not axis.has_same_subject(condition) or condition.bins.has(bin))
+fn allows(pattern: Pattern, ago: Size, axis: Condition, bin: Int) -> Bool {
+  pattern.all(condition => not axis.has_subject_of(condition, ago) or condition.bins.has(bin))
 }
 
-pub spec fn Table.lies_within(self, cell: Int, pattern: Pattern) -> Bool {
+pub spec fn Table.is_ruled_by(self, cell: Int, pattern: Pattern) -> Bool {
+  any ago in 0..@axes.size { @lies_within(cell, pattern, ago) }
+}
+
+pub spec fn Table.lies_within(self, cell: Int, pattern: Pattern, ago: Size) -> Bool {
   (every condition in pattern {
-    any axis in @axes { axis.has_same_subject(condition) }
+    any axis in @axes { axis.has_subject_of(condition, ago) }
   })
     and every at, axis in @axes {
       axis.bins.get(position_in(@grid.lengths, at, cell)) is some(bin)
-        and allows(pattern, axis, bin)
+        and allows(pattern, ago, axis, bin)
     }
 }
 
@@ -86,9 +110,9 @@ pub spec fn Table.lies_within(self, cell: Int, pattern: Pattern) -> Bool {
 // has all of the rule's subjects, it takes away the goal of any cell that's hit while meeting it.
 pub proof fn rules_reach_the_right_cells(table: Table, cell: Int, scene: Scene, pattern: Pattern) {
   require table.stands_for(cell, scene)
-  claim table.lies_within(cell, pattern)
+  claim table.lies_within(cell, pattern, 0)
     == (scene.meets(pattern) and every condition in pattern {
-      any axis in table.axes { axis.has_same_subject(condition) }
+      any axis in table.axes { axis.has_subject_of(condition, 0) }
     })
 }
 
