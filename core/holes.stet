@@ -78,7 +78,7 @@ fn best_around(grid: Grid, statuses: [Status], covered: [Bool], seed: Int) -> Re
 }
 
 // Widens a single cell until no position can be added. The first round only takes whole axes, since
-// a description needn't mention those.
+// those make a hole easiest to describe.
 fn grown(grid: Grid, statuses: [Status], seed: Int, first_axis: Int) -> Region {
   proved require statuses.size == grid.size and 0 <= seed < grid.size and statuses[seed] is :unmet
   require first_axis >= 0

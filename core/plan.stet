@@ -51,6 +51,11 @@ pub fn Plan.categories(edit self, name: Str, texts: [Text], goal: Goal = 1) fail
   @point(name, texts.map(text => Bin.one_of(text, [text])), goal)
 }
 
+// Names several of a point's bins. Rules and steps can use the name, and so do holes' descriptions.
+pub fn Plan.group(edit self, name: Str, point: Str, bins: [Text]) fails Mistake {
+  @points[@index_of(point)].add_group(name, bins)
+}
+
 // Declares that each combination of these points' bins needs `goal` hits.
 pub fn Plan.combinations(edit self, name: Str, points: [Text], goal: Goal = 1) fails Mistake {
   if points.is_empty() { fail Mistake.no_points }
@@ -162,7 +167,7 @@ internal fn Plan.blank_history(self) -> History {
 
 // Returns a hash of every declaration, which tells plans apart without keeping a copy of either.
 internal fn Plan.fingerprint(self) -> Text {
-  points = @points.map(point => (point.name, point.bins))
+  points = @points.map(point => (point.name, point.bins, point.groups))
   tables = @tables.map(table => (table.name, table.goal, table.axes))
   codec.hex(sha256.sha256(json.encode((points, tables, copy @rules))))
 }

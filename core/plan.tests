@@ -47,3 +47,13 @@ test "a sequence has at least two steps, each with a bin" {
   expect plan.forbid_sequence("s", "action", [["pay"], []]) fails :no_bins("action")
   expect plan.ignore_sequence("verb", [["pay"], ["pay"]]) fails :no_such_point("verb")
 }
+
+test "a group stands for its bins, and can't take a name that its point already has" {
+  var grouped = shop.plan(), listed = shop.plan()
+  grouped.group("foreign", "currency", ["JPY", "EUR"])
+  grouped.ignore([when("currency", ["foreign", "EUR"])])
+  listed.ignore([when("currency", ["EUR", "JPY"])])
+  expect grouped.rules == listed.rules
+  expect grouped.group("USD", "currency", ["EUR"]) fails :name_taken("USD")
+  expect grouped.group("foreign", "currency", ["EUR"]) fails :name_taken("foreign")
+}

@@ -55,7 +55,14 @@ fn Bin.overlaps(self, other: Bin) -> Bool {
   }
 }
 
-pub type Point { pub readonly name: Text, pub readonly bins: List<Bin> }
+// A name for several of a point's bins, which are given by their indexes.
+pub data Group is Json { name: Text, bins: List<Int> }
+
+pub type Point {
+  pub readonly name: Text,
+  pub readonly bins: List<Bin>,
+  pub readonly groups: List<Group> = [],
+}
   claim @bins.size > 0
   claim are_apart(@bins)
 
@@ -93,14 +100,21 @@ pub fn Point.bin_for(self, value: Value) -> Int? {
   @bins.find_where(bin => bin.lists(value)) else @bins.find_where(bin => bin.members is :others)
 }
 
-// Returns the indexes of the bins that have these names, in declared order and without repeats.
+pub fn Point.add_group(edit self, name: Str, members: [Text]) {
+  if @lookup(name) is not none { fail Mistake.name_taken(name) }
+  @groups.push(Group { name, bins: @bins_named(members) })
+}
+
+// Returns the indexes of the bins that some names stand for, in declared order and without repeats.
 pub fn Point.bins_named(self, names: [Text]) -> List<Int> {
   if names.is_empty() { fail Mistake.no_bins(@name) }
-  indexes = names.map(name => {
-    @bins.find_where(bin => bin.name == name) else fail Mistake.no_such_bin(@name, name)
-  })
-
+  indexes = names.flat_map(name => @lookup(name) else fail Mistake.no_such_bin(@name, name))
   Set.of(indexes).keys().sorted()
+}
+
+fn Point.lookup(self, name: Str) -> List<Int>? {
+  if @bins.find_where(bin => bin.name == name) is some(at) { return [at] }
+  @groups.first_where(group => group.name == name)?.bins
 }
 
 // Whether no value is listed by two of these bins.

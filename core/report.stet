@@ -24,6 +24,33 @@ pub type Report {
   pub readonly strays: List<Finding>,
 }
 
+pub Report is Shown {
+  fn text(self) -> Text {
+    var summary =
+      "{@score}, by {@observations.with_noun("observation")} in {@tests.with_noun("test")}"
+    if @ignored > 0 { summary.add(" ({@ignored.with_commas()} ignored)") }
+
+    var paragraphs: List<Text> = [summary]
+    if not @violations.is_empty() {
+      paragraphs.push(listed("FAILED, for what's forbidden", @violations))
+    }
+
+    if not @strays.is_empty() {
+      paragraphs.push(listed("Values that are in no bin", @strays))
+    }
+
+    if not @sections.is_empty() {
+      paragraphs.push(@sections.map(section => "{section}").join("\n"))
+    }
+
+    paragraphs.join("\n\n")
+  }
+}
+
+fn listed(heading: Str, findings: [Finding]) -> Text {
+  "{heading}:{findings.map(each => "\n  {each}").join("")}"
+}
+
 // Something that was seen, by the name of its rule or its point, and where it was first seen.
 pub data Finding { name: Text, count: Int, test: Text, observation: Text }
 

@@ -121,3 +121,36 @@ test "a value that's in no bin is reported, and doesn't fail the run" {
     == [`currency: 2 times, first in "checkout", with currency = "eur", items = 1`]
   expect report.check() succeeds
 }
+
+test "a printed report has the verdict first, and then each hole" {
+  var plan = shop.plan()
+  plan.group("foreign", "currency", ["EUR", "JPY"])
+  plan.sequences("undoing", "action", [["pay"], ["refund", "cancel"]], goal: 2)
+  plan.forbid("empty refund", [when("action", ["refund"]), when("items", ["empty"])])
+  plan.ignore([when("items", ["many"])])
+  var run = Run.new(plan), checkout = run.start_test("checkout")
+  run.observe(edit checkout, [action("pay"), currency("USD"), items(-1)])
+  run.observe(edit checkout, [action("refund"), currency("USD"), items(0)])
+  run.observe(edit checkout, [items(10)])
+  expect "{run.report()}" == """
+    6 of 19 goals met (31%), by 3 observations in 1 test (1 ignored)
+
+    FAILED, for what's forbidden:
+      empty refund: 1 time, first in "checkout", with action = "refund", currency = "USD", items = 0
+
+    Values that are in no bin:
+      items: 1 time, first in "checkout", with action = "pay", currency = "USD", items = -1
+
+    action: 2 of 3 goals met (66%)
+      never tried: action is cancel (1 goal)
+    currency: 1 of 3 goals met (33%)
+      never tried: currency is any foreign (2 goals)
+    items: 1 of 2 goals met (50%)
+      never tried: items is few (1 goal)
+    payments: 2 of 9 goals met (22%)
+      never tried: currency is any foreign, for any action (6 goals)
+      never tried: action is cancel, for any currency (3 goals)
+    undoing: 0 of 2 goals met (0%)
+      under 2 hits: action is pay, then refund or cancel (2 goals, 1 never tried)
+    """
+}

@@ -1,10 +1,12 @@
 // Judges one table's hits against its goal.
+import ./conditions { Condition }
 import ./counts { Count }
 import ./grid { Region }
 import ./holes { Status }
 import ./lists
 import ./plan { Plan, Rule, Selection }
 import ./tables { Table }
+import ./words
 
 // How many bins, combinations and sequences have a goal, and how many of those met it.
 pub data Score { met: Int, goals: Int }
@@ -14,6 +16,12 @@ pub fn Score.percent(self) -> Int {
   claim if 0 <= @met <= @goals { 0 <= result <= 100 and (result == 100) == (@met == @goals) }
 
   if @goals == 0 { 100 } else { @met * 100 / @goals }
+}
+
+pub Score is Shown {
+  fn text(self) -> Text {
+    "{@met.with_commas()} of {@goals.with_noun("goal")} met ({@percent()}%)"
+  }
 }
 
 // The part of a report that's about one declaration.
@@ -26,9 +34,30 @@ pub type Section {
   pub readonly holes: List<Hole>,
 }
 
+pub Section is Shown {
+  fn text(self) -> Text {
+    var lines: List<Text> = ["{@name}: {@score}"]
+    for hole in @holes {
+      size = hole.size.with_noun("goal")
+      lines.push(
+        if hole.untried == hole.size {
+          "  never tried: {hole.description} ({size})"
+        } else {
+          "  under {@goal} hits: {hole.description} ({size}, {hole.untried.with_commas()} never tried)"
+        }
+      )
+    }
+
+    lines.join("\n")
+  }
+}
+
 // A gap, made of every combination that takes one bin from each side.
 pub type Hole {
   pub readonly sides: List<Selection>,
+
+  // Such as "action is refund, and currency is any foreign".
+  pub readonly description: Text,
 
   // How many of those combinations have a goal. None of them met it.
   pub readonly size: Int,
@@ -73,17 +102,24 @@ fn hole_for(plan: Plan, table: Table, hits: [Count], statuses: [Status], region:
   proved require statuses.size == table.grid.size and table.grid.fits(region)
   claim result.region == region
 
-  sides = List.filled_by(table.axes.size, at => {
+  pattern = List.filled_by(table.axes.size, at => {
     axis = table.axes[at]
-    point = plan.points[axis.point]
-    Selection {
-      point: point.name,
-      bins: region[at].map(position => point.bins[axis.bins[position]].name),
-    }
+    Condition { ..axis, bins: region[at].map(position => axis.bins[position]) }
+  })
+
+  sides = pattern.map(side => {
+    point = plan.points[side.point]
+    Selection { point: point.name, bins: side.bins.map(bin => point.bins[bin].name) }
   })
 
   unmet = holes.unmet_cells(table.grid, statuses, region)
-  Hole { sides, size: unmet.size, untried: unmet.count(cell => hits[cell] == 0), region }
+  Hole {
+    sides,
+    description: words.describe(plan.points, pattern),
+    size: unmet.size,
+    untried: unmet.count(cell => hits[cell] == 0),
+    region,
+  }
 }
 
 // Whether a section's score is exact, and its holes hold each unmet cell and no met one.
