@@ -9,6 +9,7 @@ import ./core/points
 import ./core/report
 import ./core/run
 import ./core/sections
+import ./core/sums
 import ./core/tables
 
 // Declaring what matters.
@@ -23,6 +24,7 @@ pub type Run = run.Run
 pub type Test = run.Test
 pub type Reading = plan.Reading
 pub type Value = points.Value
+pub type MergeError = sums.MergeError
 
 // Reading the result.
 pub type Report = report.Report

@@ -5,6 +5,7 @@ import ./history { History, Place }
 import ./mistake { Mistake }
 import ./plan { Plan, Reading }
 import ./report { Report, report_for }
+import ./sums { MergeError, is_sum }
 
 pub type Run { plan: Plan, fingerprint: Text, counts: Counts }
   claim @counts.fit(@plan)
@@ -77,6 +78,22 @@ pub fn Run.observe(edit self, edit test: Test, readings: [Reading]) fails Mistak
   }
 
   test.seen.add(places)
+}
+
+// Adds another run's counts to this one's. Both plans need the same declarations, in one order.
+pub fn Run.merge(edit self, other: Run) fails MergeError {
+  claim identical(@plan, old @plan)
+  claim if succeeds {
+    is_sum(@counts, old @counts, other.counts)
+  } else {
+    identical(self, old self)
+  }
+
+  claim (fails :different_plans) == (@plan != other.plan)
+  claim if succeeds and other.counts.has_forbidden(other.plan) { @counts.has_forbidden(@plan) }
+
+  if @plan != other.plan { fail :different_plans }
+  @counts = sums.add(@counts, other.counts)
 }
 
 // Returns the hits on one bin of a point, or on one combination or sequence. Its bins go in the

@@ -1,4 +1,5 @@
 import ./shop { action, currency, items, when }
+import ./points
 
 test "an observation hits its bins and their combination" {
   var run = Run.new(shop.plan()), checkout = run.start_test("checkout")
@@ -110,4 +111,40 @@ test "a test can't be carried over to a run of another plan" {
   var first = Run.new(shop.plan()), second = Run.new(plan_with_pairs())
   var checkout = first.start_test("checkout")
   expect second.observe(edit checkout, [action("pay")]) fails :test_of_another_plan
+}
+
+test "merging adds up hits, and makes no sequence of one run's end and another's start" {
+  var first = Run.new(plan_with_pairs()), second = Run.new(plan_with_pairs())
+  first.play([[action("pay")], [action("refund")]])
+  second.play([[action("refund")], [action("pay")], [action("refund")], [currency("JPY")]])
+  first.merge(second)
+  expect first.hits("action", ["refund"]) == 3 and first.hits("pairs", ["pay", "refund"]) == 2
+  expect first.hits("pairs", ["refund", "refund"]) == 0
+  merged = first.report()
+  expect (merged.tests, merged.observations, merged.ignored) == (2, 6, 1)
+  expect merged.check() succeeds
+}
+
+test "a forbidden case in either run fails the merged one" {
+  var clean = Run.new(plan_with_pairs()), spoiled = Run.new(plan_with_pairs())
+  spoiled.play([[action("refund")], [action("refund")]])
+  var (first, second) = each((clean, spoiled), (spoiled, clean))
+  first.merge(second)
+  expect first.report().check() fails :forbidden([report.Finding { count: 1, test: "play", .. }])
+}
+
+test "runs aren't merged if their counts have the same shape but mean different things" {
+  var first = Plan.new(), second = Plan.new()
+  first.point("items", [points.Bin.between("few", 1, 9)])
+  second.point("items", [points.Bin.between("few", 1, 5)])
+  var run = Run.new(first)
+  expect run.merge(Run.new(second)) fails :different_plans
+}
+
+test "a merge that would take a count too far changes nothing" {
+  var run = Run.new(shop.plan())
+  run.play([[action("pay")], [action("pay")]])
+  for _ in 0..61 { run.merge(run) }
+  expect run.merge(run) fails :count_too_large
+  expect run.report().tests == 1 << 61 and run.hits("action", ["pay"]) == 1 << 62
 }
