@@ -8,6 +8,7 @@ import ./core/plan
 import ./core/points
 import ./core/report
 import ./core/run
+import ./core/saved
 import ./core/sections
 import ./core/sums
 import ./core/tables
@@ -25,6 +26,7 @@ pub type Test = run.Test
 pub type Reading = plan.Reading
 pub type Value = points.Value
 pub type MergeError = sums.MergeError
+pub type LoadError = saved.LoadError
 
 // Reading the result.
 pub type Report = report.Report

@@ -1,11 +1,12 @@
 // What a run has counted.
+import json { Json }
 import ./conditions { Scene }
 import ./plan { Plan, Reading }
 import ./tables { Table }
 
 pub type Count = Int where it >= 0
 
-pub data Counts {
+pub data Counts is Json {
   tests: Count,
   observations: Count,
   ignored: Count,

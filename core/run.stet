@@ -5,6 +5,7 @@ import ./history { History, Place }
 import ./mistake { Mistake }
 import ./plan { Plan, Reading }
 import ./report { Report, report_for }
+import ./saved { LoadError }
 import ./sums { MergeError, is_sum }
 
 pub type Run { plan: Plan, fingerprint: Text, counts: Counts }
@@ -94,6 +95,24 @@ pub fn Run.merge(edit self, other: Run) fails MergeError {
 
   if @plan != other.plan { fail :different_plans }
   @counts = sums.add(@counts, other.counts)
+}
+
+// Writes the counts, without the plan, for `from_json` to read in another process.
+pub fn Run.to_json(self) -> Text { saved.encode(@fingerprint, @counts) }
+
+// Reads what `to_json` wrote for a run of the same plan.
+pub fn Run.from_json(take plan: Plan, source: [u8]) -> Run fails LoadError {
+  var run = Run.new(plan)
+
+  // Adding the counts to zeros checks that they have the plan's shape, and aren't too large.
+  run.counts = sums.add(run.counts, saved.decode(run.fingerprint, source)) catch MergeError(e) {
+    fail :unreadable(match e {
+      :different_plans => "its counts don't fit its plan"
+      :count_too_large => "{e}"
+    })
+  }
+
+  run
 }
 
 // Returns the hits on one bin of a point, or on one combination or sequence. Its bins go in the

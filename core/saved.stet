@@ -1,0 +1,29 @@
+// A run's counts as JSON, so that runs in separate processes can be merged.
+import json { Json }
+import ./counts { Counts }
+
+// The counts only make sense with their plan, so its fingerprint goes with them.
+data SavedRun { plan: Text, counts: Counts }
+
+SavedRun is Json { is_saved = true }
+
+pub type LoadError = unreadable(reason: Text) | different_plan
+
+pub LoadError is Shown {
+  fn text(self) -> Text {
+    match self {
+      :unreadable(reason) => "this isn't a saved run: {reason}"
+      :different_plan => "the run was saved with a different plan"
+    }
+  }
+}
+
+pub fn encode(fingerprint: Str, counts: Counts) -> Text {
+  json.encode(SavedRun { plan: fingerprint, counts })
+}
+
+pub fn decode(fingerprint: Str, source: [u8]) -> Counts fails LoadError {
+  saved = json.decode_saved<SavedRun>(source) catch e { fail :unreadable("{e}") }
+  if saved.plan != fingerprint { fail :different_plan }
+  saved.counts
+}
