@@ -12,3 +12,24 @@ test "an empty cart with an expired coupon is noticed as missing" {
   found = suite.report().sections.flat_map(section => section.holes)
   expect found.map(hole => hole.sides.flat_map(side => side.bins)) == [["empty", "expired"]]
 }
+
+test "each mistake names what's wrong" {
+  (wrong, message) = each(
+    (Mistake.name_taken("a"), `the name "a" is used twice`),
+    (:no_bins("p"), `no bins were given for "p"`),
+    (:bin_is_empty("p", "a"), `no value could be in the bin "a" of "p"`),
+    (:bins_overlap("p", "a", "b"), `a value of "p" could be in both "a" and "b"`),
+    (:no_such_point("p"), `no point is named "p"`),
+    (:no_such_bin("p", "a"), `"p" has no bin "a"`),
+    (:wrong_bin_count("s", 2), `a count of "s" is named by 2 bins`),
+  )
+
+  expect "{wrong}" == message
+}
+
+test "a failed check says why" {
+  theft = Finding { name: "theft", count: 2, test: "night", observation: "door = 1" }
+  expect "{Failure.forbidden([theft])}"
+    == `forbidden: theft: 2 times, first in "night", with door = 1`
+  expect "{Failure.too_low(50, 80)}" == "the score is 50%, and has to be at least 80%"
+}

@@ -52,3 +52,12 @@ test "every hole is needed, and together they hold all that's unmet" (statuses: 
     .filter(cell => statuses[cell] is :unmet and holder_counts[cell] == 1)
   expect regions.all(region => only_once.any(cell => is_inside(region, cell)))
 }
+
+type Side = List<Position> where it.size > 0
+type Position = Int where 0 <= it < 3
+
+test "a gap that one region describes is reported as that one hole" (gap: [Side; 3]) {
+  region: Region = gap.map(side => [0, 1, 2].filter(position => side.has(position)))
+  statuses = List.filled_by(36, cell => if is_inside(region, cell) { Status.unmet } else { :met })
+  expect find(try Grid.of([3, 3, 4]), statuses) == [region]
+}
