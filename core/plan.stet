@@ -141,14 +141,34 @@ fn Plan.indexes_of(self, names: [Text]) -> List<Int> {
 
 // Sorts an observation's values into bins, and returns a place for each of the plan's points.
 internal fn Plan.places_for(self, readings: [Reading]) -> List<Place> {
+  claim if succeeds { @are_places_of(result, readings) }
+
   var places = List.filled(@points.size, Place.absent)
-  for reading in readings {
+  for done, reading in readings {
+    invariant @are_places_of(places, readings[..done])
+
     at = @index_of(reading.point)
     if places[at] is not :absent { fail Mistake.point_repeated(reading.point) }
     places[at] = if @points[at].bin_for(reading.value) is some(bin) { :bin(bin) } else { :stray }
   }
 
   places
+}
+
+// Whether each reading is in its own point's bin, and no point has a place without a reading.
+spec fn Plan.are_places_of(self, places: [Place], readings: [Reading]) -> Bool {
+  places.size == @points.size
+    and (every reading in readings {
+      any at, point in @points { is_place_of(places[at], point, reading) }
+    })
+    and every at, point in @points {
+      places[at] is :absent or any reading in readings { is_place_of(places[at], point, reading) }
+    }
+}
+
+spec fn is_place_of(place: Place, point: Point, reading: Reading) -> Bool {
+  point.name == reading.point
+    and if point.bin_for(reading.value) is some(bin) { place == :bin(bin) } else { place is :stray }
 }
 
 internal fn Plan.ignores(self, scene: Scene) -> Bool {

@@ -28,6 +28,12 @@ pub unique type Test {
 
 // The run keeps the plan as it is now, so later declarations don't reach it.
 pub fn Run.new(take plan: Plan) -> Run {
+  claim every hits in result.counts.hits {
+    every count in hits { count == 0 }
+  }
+
+  claim not result.counts.has_forbidden(result.plan)
+
   Run { fingerprint: plan.fingerprint(), counts: Counts.zero(plan), plan }
 }
 

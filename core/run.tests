@@ -97,6 +97,16 @@ test "an ignored observation is no part of a goal, but can be part of a forbidde
   ])
 }
 
+test "a forbidden sequence is noticed even if it's longer than any that's a goal" {
+  var plan = plan_with_pairs()
+  plan.forbid_sequence("dithering", "action", [["pay"], ["cancel"], ["pay"], ["cancel", "refund"]])
+  var run = Run.new(plan)
+  run.play(["cancel", "cancel", "pay", "cancel", "pay"].map(name => [action(name)]))
+  expect run.report().check() succeeds
+  run.play(["cancel", "pay", "cancel", "pay", "refund"].map(name => [action(name)]))
+  expect run.report().check() fails :forbidden([report.Finding { name: "dithering", count: 1, .. }])
+}
+
 test "a sequence has no goal if any part of it is ignored or forbidden" {
   var plan = plan_with_pairs()
   plan.all_sequences("triples", "action", 3)

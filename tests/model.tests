@@ -12,7 +12,7 @@ type Seen = absent | stray | a | b | c
 type Observation = [Seen; 3]
 
 // A step has to name a bin, a combination a point, and a sequence two steps: the plan refuses less.
-type Steps = List<Bins> where 2 <= it.size <= 3
+type Steps = List<Bins> where 2 <= it.size <= 4
 type Combination = [Bins?; 3] where it.any(bins => bins is not none)
 
 type Rule =
