@@ -16,3 +16,27 @@
 5. A sequence never starts in one test and ends in another.
 6. Merged counts equal the sums of their parts.
 7. A hit is counted once, and only for what a test really observed.
+
+## Other rules that a user would notice
+- Every goal weighs the same in the score, so a large set of combinations outweighs a point. The
+  percentage rounds down, and a plan with no goals scores 100%.
+- A range includes both of its ends, and a text has to match exactly.
+- A value that's in no bin is reported as a stray, and doesn't fail the run. It meets no rule, and
+  breaks its point's sequences. The observation's other values still count.
+- An observation that names an unknown point, or one point twice, is refused with a failure. None
+  of it is counted, not even a forbidden case.
+- A sequence is of one point's successive values, so it goes on past observations that leave that
+  point out. Its matches may overlap.
+- Forbidden sequences are looked for in all that a test observed, including what's ignored.
+- Ignoring a sequence takes away the goal of every sequence that contains it. The observations that
+  make it up still count toward their own bins and combinations.
+- A rule applies to the whole plan, whenever it was declared. It takes away a goal only if that
+  goal can't be hit without meeting the rule.
+- A forbidden observation that isn't also ignored still counts toward its other goals.
+- A hole may reach across ignored and forbidden combinations, which its size leaves out. It never
+  lists a bin for their sake alone.
+- Two plans are the same only if they make the same declarations in the same order, groups included.
+- A merge doesn't notice that it has been given the same run before. It keeps the receiving run's
+  first example of a finding, and refuses a count over 2^62.
+- One declaration can have at most 2^48 combinations, which is all that a list can hold. Memory
+  runs out well before that.
