@@ -68,13 +68,6 @@ pub fn add_hits(edit hits: List<List<Count>>, tables: [Table], scene: Scene) {
   claim every at, table in tables { is_one_more(hits[at], (old hits)[at], table.cell_for(scene)) }
 
   for at, table in tables {
-    invariant hits_fit(hits, tables)
-    invariant every done in 0..at {
-      is_one_more(hits[done], (old hits)[done], tables[done].cell_for(scene))
-    }
-
-    invariant every later in at..tables.size { hits[later] == (old hits)[later] }
-
     if table.cell_for(scene) is some(cell) { hits[at][cell] += 1 }
   }
 }

@@ -16,11 +16,7 @@ pub fn Grid.of(lengths: [Length]) -> Grid? {
   claim if result is some(grid) { grid.lengths == lengths }
 
   var size: Length = 1
-  for axis, length in lengths {
-    invariant size == product(lengths[..axis])
-
-    size = try Length.of(try size.checked_mul(length))
-  }
+  for length in lengths { size = try Length.of(try size.checked_mul(length)) }
 
   Grid { lengths: copy lengths, size }
 }
@@ -50,12 +46,7 @@ pub fn Grid.position(self, axis: Int, cell: Int) -> Int {
   claim result == position_in(@lengths, axis, cell)
 
   var rest = cell
-  for later in reverse axis + 1..@lengths.size {
-    invariant rest >= 0
-    invariant position_in(@lengths[..later], axis, rest) == position_in(@lengths, axis, cell)
-
-    rest /= @lengths[later]
-  }
+  for later in reverse axis + 1..@lengths.size { rest /= @lengths[later] }
 
   rest % @lengths[axis]
 }
@@ -70,16 +61,11 @@ pub fn Grid.cells(self, region: Region) -> List<Int> {
 
   var cells: List<Int> = [0]
   for axis, length in @lengths {
-    invariant every cell in cells { lies_in(@lengths[..axis], region, cell) }
     invariant every cell in 0..product(@lengths[..axis]) {
       if lies_in(@lengths[..axis], region, cell) { cells.has(cell) }
     }
 
-    spec shorter = cells
     cells = extended(cells, length, region[axis])
-    prove every cell in cells { lies_in(@lengths[..axis + 1], region, cell) } by {
-      one_more_axis(@lengths, region, axis, cell)
-    }
 
     prove every cell in 0..product(@lengths[..axis + 1]) {
       if lies_in(@lengths[..axis + 1], region, cell) { cells.has(cell) }
@@ -137,12 +123,7 @@ fn extended(cells: [Int], length: Length, positions: [Int]) -> List<Int> {
   }
 
   var all = List<Int>()
-  for done, cell in cells {
-    invariant every longer in all { is_extension(longer, cells, length, positions) }
-    invariant every earlier in cells[..done] {
-      every position in positions { all.has(earlier * length + position) }
-    }
-
+  for cell in cells {
     all.append(positions.map(position => cell * length + position))
   }
 
@@ -160,12 +141,7 @@ proof fn same_positions(lengths: [Length], a: Int, b: Int) {
 
   if lengths.last() is some(length) {
     earlier = lengths[..lengths.size - 1]
-    prove every axis in 0..earlier.size {
-      position_in(lengths, axis, a) == position_in(earlier, axis, a / length)
-        and position_in(lengths, axis, b) == position_in(earlier, axis, b / length)
-    }
 
-    prove position_in(lengths, earlier.size, a) == position_in(lengths, earlier.size, b)
     same_positions(earlier, a / length, b / length)
   }
 }
@@ -211,12 +187,4 @@ proof fn one_more_axis(lengths: [Length], region: Region, axis: Int, cell: Int) 
   claim lies_in(lengths[..axis + 1], region, cell)
     == (lies_in(lengths[..axis], region, cell / lengths[axis])
       and region[axis].has(cell % lengths[axis]))
-
-  prove every earlier in 0..axis {
-    position_in(lengths[..axis + 1], earlier, cell)
-      == position_in(lengths[..axis], earlier, cell / lengths[axis])
-  }
-
-  prove position_in(lengths[..axis + 1], axis, cell) == cell % lengths[axis]
-  prove product(lengths[..axis + 1]) == product(lengths[..axis]) * lengths[axis]
 }

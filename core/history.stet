@@ -26,10 +26,6 @@ pub fn History.add(edit self, places: [Place]) {
   claim @follows(old self, places)
 
   for point, place in places {
-    invariant @recent.size == places.size
-    invariant every done in 0..point { @recent[done] == shifted((old @recent)[done], places[done]) }
-    invariant every later in point..places.size { @recent[later] == (old @recent)[later] }
-
     if place is :absent { continue }
     @recent[point].insert(0, place)
     @recent[point].pop()

@@ -35,14 +35,8 @@ fn grow_all(grid: Grid, statuses: [Status]) -> List<Region> {
 
   var regions = List<Region>(), covered = List.filled(statuses.size, false)
   for seed, status in statuses {
-    invariant covered.size == statuses.size
-    invariant every region in regions { is_clear(grid, statuses, region) }
     invariant every cell, is_covered in covered {
       if is_covered { covers(grid, regions, cell) }
-    }
-
-    invariant every cell in 0..seed {
-      if statuses[cell] is :unmet { covered[cell] }
     }
 
     if status is not :unmet or covered[seed] { continue }
@@ -62,8 +56,6 @@ fn best_around(grid: Grid, statuses: [Status], covered: [Bool], seed: Int) -> Re
 
   var best = grid.region_at(seed), best_gain = 0
   for first_axis in 0..grid.lengths.size {
-    invariant is_clear(grid, statuses, best) and grid.holds(best, seed)
-
     region = grown(grid, statuses, seed, first_axis)
     unmet = unmet_cells(grid, statuses, region)
     gain = unmet.count(cell => not covered[cell])
@@ -87,6 +79,7 @@ fn grown(grid: Grid, statuses: [Status], seed: Int, first_axis: Int) -> Region {
   axis_count = grid.lengths.size
   var region = grid.region_at(seed)
   for turn in 0..2 * axis_count {
+    // However the axes are chosen, no widening lets in a met cell.
     invariant is_clear(grid, statuses, region) and grid.holds(region, seed)
 
     axis = (first_axis + turn) % axis_count
@@ -131,12 +124,11 @@ fn without_needless(grid: Grid, statuses: [Status], regions: [Region]) -> List<R
   last_holder = last_holders(grid, regions)
   var kept = List<Region>(), covered = List.filled(statuses.size, false)
   for at, region in regions {
-    invariant covered.size == statuses.size
-    invariant every each in kept { is_clear(grid, statuses, each) }
     invariant every cell, is_covered in covered {
       if is_covered { covers(grid, kept, cell) }
     }
 
+    // Dropping a region never loses a cell: each is covered, or its last holder is still to come.
     invariant every cell, status in statuses {
       if status is :unmet { covered[cell] or last_holder[cell] >= at }
     }
@@ -162,16 +154,7 @@ fn last_holders(grid: Grid, regions: [Region]) -> List<Int> {
   }
 
   var holders = List.filled(grid.size, -1)
-  for at, region in regions {
-    invariant holders.size == grid.size
-    invariant every cell, holder in holders {
-      if covers(grid, regions[..at], cell) {
-        0 <= holder < at and grid.holds(regions[holder], cell)
-      }
-    }
-
-    lists.set_all(edit holders, grid.cells(region), at)
-  }
+  for at, region in regions { lists.set_all(edit holders, grid.cells(region), at) }
 
   holders
 }

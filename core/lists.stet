@@ -5,12 +5,5 @@ pub fn set_all<T: Plain>(edit items: List<T>, indexes: [Int], value: T) {
     identical(item, if indexes.has(at) { value } else { (old items)[at] })
   }
 
-  for done, index in indexes {
-    invariant items.size == old items.size
-    invariant every at, item in items {
-      identical(item, if indexes[..done].has(at) { value } else { (old items)[at] })
-    }
-
-    items[index] = value
-  }
+  for index in indexes { items[index] = value }
 }

@@ -144,9 +144,7 @@ internal fn Plan.places_for(self, readings: [Reading]) -> List<Place> {
   claim if succeeds { @are_places_of(result, readings) }
 
   var places = List.filled(@points.size, Place.absent)
-  for done, reading in readings {
-    invariant @are_places_of(places, readings[..done])
-
+  for reading in readings {
     at = @index_of(reading.point)
     if places[at] is not :absent { fail Mistake.point_repeated(reading.point) }
     places[at] = if @points[at].bin_for(reading.value) is some(bin) { :bin(bin) } else { :stray }

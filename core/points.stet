@@ -69,8 +69,6 @@ pub type Point {
 pub fn Point.new(name: Str, bins: [Bin]) -> Point {
   if bins.is_empty() { fail Mistake.no_bins(name) }
   for at, bin in bins {
-    invariant are_apart(bins[..at])
-
     if bin.is_empty() { fail Mistake.bin_is_empty(name, bin.name) }
     if bins[..at].any(earlier => earlier.name == bin.name) { fail Mistake.name_taken(bin.name) }
 

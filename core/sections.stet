@@ -87,7 +87,6 @@ fn statuses_for(plan: Plan, table: Table, hits: [Count]) -> List<Status> {
 
   var statuses = hits.map(count => if count >= table.goal { Status.met } else { :unmet })
   for at, rule in plan.rules {
-    invariant statuses.size == hits.size
     invariant every cell, status in statuses {
       status == status_of(plan.rules[..at], table, cell, hits[cell])
     }

@@ -47,13 +47,7 @@ pub fn Table.cells_ruled_by(self, pattern: Pattern) -> List<Int> {
   claim every cell in 0..@grid.size { result.has(cell) == @is_ruled_by(cell, pattern) }
 
   var cells = List<Int>()
-  for ago in 0..@axes.size {
-    invariant every cell in 0..@grid.size {
-      cells.has(cell) == any earlier in 0..ago { @lies_within(cell, pattern, earlier) }
-    }
-
-    cells.append(@cells_within(pattern, ago))
-  }
+  for ago in 0..@axes.size { cells.append(@cells_within(pattern, ago)) }
 
   cells
 }
