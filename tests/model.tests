@@ -1,6 +1,5 @@
 // Compares the package with a slow model that keeps every observation, and reads the rules straight
 // from NOTES.md. The model calls nothing of the package's.
-import arrays
 import random
 import situations { Plan, Report, Run, Section, Selection, text, when }
 
@@ -220,11 +219,13 @@ test "a report agrees with the model" (rules: Rules, goal: SmallGoal, scripts: L
   expect_agreement(rules, goal, scripts)
 }
 
+fn random_seen(edit rng: random.Rng) -> Seen { Seen.all[rng.below(Seen.all.size)] }
+
 // Generated scripts are short, and leave most goals unmet.
 test "it agrees after long tests too" (rules: Rules, goal: SmallGoal, seed: u64) {
   var rng = random.new(seed)
   scripts = List.filled_by(3, _ => List.filled_by(rng.below(80), _ => {
-    arrays.map([0; 3], _ => Seen.all[rng.below(5)])
+    [random_seen(edit rng), random_seen(edit rng), random_seen(edit rng)]
   }))
 
   expect_agreement(rules, goal, scripts)
