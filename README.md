@@ -99,6 +99,6 @@ took 0.04 s for 10,000 combinations, 0.6 s for 100,000 and 10 s for a million.
 
 The proofs are about numbered bins, and about calls that return. These jobs are only tested, mostly
 against a slow model in tests/: turning the names in a declaration or in `hits` into those numbers,
-the test of whether a value is in a range or a rule is met, remembering enough of a test for its
-longest sequence, and turning a hole back into names, sizes and words. So are saving and loading,
-that a merge of ordinary runs succeeds, and that the holes are few.
+the test of whether a value is in a range or a rule is met, finding a rule inside a longer sequence,
+remembering enough of a test for its longest sequence, and turning a hole back into names, sizes and
+words. So are saving and loading, that a merge of ordinary runs succeeds, and that holes are few.
