@@ -39,13 +39,14 @@ pub Section is Shown {
     var lines: List<Text> = ["{@name}: {@score}"]
     for hole in @holes {
       size = hole.size.with_noun("goal")
-      lines.push(
-        if hole.untried == hole.size {
-          "  never tried: {hole.description} ({size})"
-        } else {
-          "  under {@goal} hits: {hole.description} ({size}, {hole.untried.with_commas()} never tried)"
-        }
-      )
+      untried = hole.untried.with_commas()
+      line = if hole.untried == hole.size {
+        "never tried: {hole.description} ({size})"
+      } else {
+        "under {@goal} hits: {hole.description} ({size}, {untried} never tried)"
+      }
+
+      lines.push("  {line}")
     }
 
     lines.join("\n")
