@@ -1,0 +1,106 @@
+// Draws whole plans, and observations for them. Generated values would seldom name what an earlier
+// declaration declared, so these draw from a seed.
+import random { Rng }
+import situations { Reading, Selection, Value }
+import ./model { Declaration, Members, Model, NamedBin }
+
+// Every point's bins take their names from one list, so that a mix-up of points doesn't just fail.
+const point_names: List<Text> = ["p", "q", "r", "s"]
+const bin_names: List<Text> = ["a", "b", "c", "d", "e", "f"]
+const texts: List<Text> = ["a", "A", "b", "c", "", "1", "é", "\"quoted\"\n", "d", "e", "f", "g"]
+
+// Declarations come in any order, so a rule or a group may come before a point or a goal.
+pub fn declarations(edit rng: Rng) -> List<Declaration> {
+  var all = List<Declaration>(), so_far = Model {}
+  for at in 0..rng.between(1, 14) {
+    is_point = at == 0 or (so_far.points.size < point_names.size and rng.chance(0.3))
+    next = if is_point {
+      point(edit rng, point_names[so_far.points.size])
+    } else {
+      about_points(edit rng, so_far, "n{at}")
+    }
+
+    so_far.declare(next)
+    all.push(next)
+  }
+
+  all
+}
+
+fn point(edit rng: Rng, name: Text) -> Declaration {
+  names = rng.sample(bin_names, rng.between(1, bin_names.size))
+  goal = rng.between(1, 3)
+  if rng.chance(0.2) { return :categories(name, names, goal) }
+
+  // No two bins overlap, since each takes numbers or texts that are still free.
+  var members = List<Members>(), free_texts = rng.sample(texts, texts.size), free_from = -2
+  if rng.chance(0.4) { members.push(:others) }
+  if rng.chance(0.3) { members.push(:range(Int.min_value(), -3)) }
+  if rng.chance(0.3) { members.push(:range(20, Int.max_value())) }
+  while members.size < names.size {
+    if rng.chance(0.5) {
+      members.push(:texts(free_texts.split_off(free_texts.size - rng.between(1, 2))))
+    } else {
+      low = free_from + rng.below(2)
+      free_from = low + rng.between(1, 2)
+      members.push(:range(low, free_from - 1))
+    }
+  }
+
+  rng.shuffle(edit members)
+  bins = List.filled_by(names.size, at => NamedBin { name: names[at], members: members[at] })
+  :point(name, bins, goal)
+}
+
+fn about_points(edit rng: Rng, model: Model, name: Text) -> Declaration {
+  points = rng.sample(model.points.keys(), rng.between(1, min(model.points.size, 3)))
+  first = points[0]
+  goal = rng.between(1, 3)
+  match rng.below(12) {
+    0..=2 => :group(name, first, some_bins(edit rng, model, first))
+    3..=5 => :combinations(name, points, goal)
+    6 => :sequences(name, first, steps(edit rng, model, first, 4), goal)
+    7 => :all_sequences(name, first, rng.between(2, 3), goal)
+    8 => :ignore(combination(edit rng, model, points))
+    9 => :forbid(name, combination(edit rng, model, points))
+    10 => :ignore_sequence(first, steps(edit rng, model, first, 3))
+    else => :forbid_sequence(name, first, steps(edit rng, model, first, 6))
+  }
+}
+
+// Names some of a point's bins and groups, in any order and perhaps twice.
+fn some_bins(edit rng: Rng, model: Model, point: Text) -> List<Text> {
+  groups = model.groups.keys().filter(key => key.0 == point).map(key => key.1)
+  names = model.bin_names(point) + groups
+  List.filled_by(rng.between(1, 4), _ => names[rng.below(names.size)])
+}
+
+fn steps(edit rng: Rng, model: Model, point: Text, most: Int) -> List<List<Text>> {
+  List.filled_by(rng.between(2, most), _ => some_bins(edit rng, model, point))
+}
+
+fn combination(edit rng: Rng, model: Model, points: [Text]) -> List<Selection> {
+  points.map(point => Selection { point, bins: some_bins(edit rng, model, point) })
+}
+
+// Draws values for some of the points, in any order.
+pub fn readings(edit rng: Rng, model: Model) -> List<Reading> {
+  var points = model.points.keys().filter(_ => rng.chance(0.8))
+  rng.shuffle(edit points)
+  points.map(point => Reading { point, value: value(edit rng, model.points[point]) })
+}
+
+// Most values are in a bin. The rest are just outside one, or are anything.
+fn value(edit rng: Rng, bins: [NamedBin]) -> Value {
+  nudge = if rng.chance(0.15) { 1 } else { 0 }
+  match bins[rng.below(bins.size)].members {
+    :range(low, high) =>
+      :number(if rng.chance(0.5) { low.saturating_sub(nudge) } else { high.saturating_add(nudge) })
+    :texts(listed) if nudge == 0 => :text(listed[rng.below(listed.size)])
+    else => if rng.chance(0.5) {
+      :number(rng.between(-4, 21))
+    } else {
+      :text(texts[rng.below(texts.size)])
+    }
+  }
+}
