@@ -1,7 +1,7 @@
 // Compares the package with the model on drawn plans.
-import random
-import situations { Run }
-import ./agreement { expect_agreement, real_plan }
+import random { Rng }
+import situations { Plan, Run, Test }
+import ./agreement { declare, expect_agreement, real_plan }
 import ./draws
 import ./model { Model, Script }
 
@@ -22,4 +22,77 @@ test "a report agrees with the model on a drawn plan" (seed: u64) {
   }
 
   expect_agreement(run, slow, scripts)
+}
+
+// A run, and all that the model knows of it, which includes the tests of runs that were merged in.
+type Shard { run: Run, scripts: List<Script> = [] }
+
+// A test that's under way, and where its script is.
+type Player { test: Test, shard: Int, script: Int }
+
+fn Shard.observe(edit self, edit player: Player, slow: Model, edit rng: Rng) {
+  readings = if rng.chance(0.1) {
+    draws.bad_readings(edit rng, slow)
+  } else {
+    draws.readings(edit rng, slow)
+  }
+
+  var refusal: situations.Mistake? = none
+  @run.observe(edit player.test, readings) catch e { refusal = e }
+  expect refusal == slow.mistake_in(readings)
+  if refusal is none {
+    @scripts[player.script].push(slow.sorted_into_bins(readings))
+  }
+}
+
+test "it agrees when tests take turns, are refused, and go on after a merge or a save" (seed: u64) {
+  var rng = random.new(seed)
+  declarations = draws.declarations(edit rng)
+  plan = real_plan(declarations)
+  slow = Model.of(declarations)
+  var shards = List.filled_by(2, _ => Shard { run: Run.new(plan) }), players = List<Player>()
+  for _ in 0..rng.below(120) {
+    at = rng.below(shards.size)
+    if players.is_empty() or rng.chance(0.05) {
+      // They share a name, which mustn't make them one test.
+      started = shards[at].run.start_test("player")
+      players.push(Player { test: started, shard: at, script: shards[at].scripts.size })
+      shards[at].scripts.push([])
+    } else if rng.chance(0.02) {
+      other = copy shards[rng.below(shards.size)]
+      shards[at].run.merge(other.run)
+      shards[at].scripts.extend(other.scripts)
+    } else if rng.chance(0.03) {
+      shards[at].run = Run.from_json(real_plan(declarations), shards[at].run.to_json())
+    } else {
+      edit player = players[rng.below(players.size)]
+      shards[player.shard].observe(edit player, slow, edit rng)
+    }
+  }
+
+  for shard in shards { expect_agreement(shard.run, slow, shard.scripts) }
+}
+
+test "declarations that are refused leave no trace in a plan" (seed: u64) {
+  var rng = random.new(seed), plan = Plan.new(), slow = Model {}
+  declarations = draws.declarations(edit rng)
+  for declaration in declarations {
+    declare(edit plan, declaration)
+    slow.declare(declaration)
+    expect declare(edit plan, draws.bad_declaration(edit rng, slow)) fails _
+  }
+
+  expect Run.new(real_plan(declarations)).merge(Run.new(plan)) succeeds
+}
+
+test "a saved run is read by a plan with the same declarations, and by no other" (seed: u64) {
+  var rng = random.new(seed)
+  declarations = draws.declarations(edit rng)
+  saved = Run.new(real_plan(declarations)).to_json()
+  expect Run.from_json(real_plan(declarations), saved) succeeds
+
+  // Groups and rules add no hits, so the shape of the counts wouldn't always tell these apart.
+  for size in 0..declarations.size {
+    expect Run.from_json(real_plan(declarations[..size]), saved) fails :different_plan
+  }
 }

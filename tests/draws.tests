@@ -90,6 +90,32 @@ pub fn readings(edit rng: Rng, model: Model) -> List<Reading> {
   points.map(point => Reading { point, value: value(edit rng, model.points[point]) })
 }
 
+// Draws readings that are good, apart from one whose point is unknown or is given twice.
+pub fn bad_readings(edit rng: Rng, model: Model) -> List<Reading> {
+  var all = readings(edit rng, model)
+  point = rng.choice(all.map(reading => reading.point) + ["typo"]) else panic("there's a choice")
+  all.insert(rng.between(0, all.size), Reading { point, value: :text("a") })
+  all
+}
+
+// Draws a declaration that's refused only once most of it has been accepted.
+pub fn bad_declaration(edit rng: Rng, model: Model) -> Declaration {
+  first = model.points.keys()[rng.below(model.points.size)]
+  bins = some_bins(edit rng, model, first)
+  taken = model.goals[rng.below(model.goals.size)].name
+  match rng.below(9) {
+    0 => :categories(taken, ["a"], 1)
+    1 => :group("bad", first, bins + ["typo"])
+    2 => :combinations(taken, [first], 1)
+    3 => :sequences("bad", first, [bins, ["typo"]], 1)
+    4 => :all_sequences(taken, first, 2, 1)
+    5 => :ignore([Selection { point: first, bins }, Selection { point: "typo", bins }])
+    6 => :forbid("bad", [Selection { point: first, bins }, Selection { point: first, bins }])
+    7 => :ignore_sequence(first, [bins])
+    else => :forbid_sequence("bad", first, [bins, bins, []])
+  }
+}
+
 // Most values are in a bin. The rest are just outside one, or are anything.
 fn value(edit rng: Rng, bins: [NamedBin]) -> Value {
   nudge = if rng.chance(0.15) { 1 } else { 0 }

@@ -1,6 +1,6 @@
 // A slow model that keeps every observation, and reads the rules straight from NOTES.md. It works
 // with names alone, and calls nothing of the package's.
-import situations { Reading, Selection, Value }
+import situations { Mistake, Reading, Selection, Value }
 
 pub type Members = range(low: Int, high: Int) | texts(List<Text>) | others
 pub data NamedBin { name: Text, members: Members }
@@ -92,6 +92,18 @@ fn Model.combination(self, sides: [Selection]) -> Shape {
 
 fn Model.sequence(self, point: Text, steps: [List<Text>]) -> Shape {
   Shape { is_sequence: true, sides: steps.map(step => @expanded(point, step)) }
+}
+
+// Returns what's wrong with the first reading that makes an observation be refused.
+pub fn Model.mistake_in(self, readings: [Reading]) -> Mistake? {
+  for at, reading in readings {
+    if not @points.has(reading.point) { return :no_such_point(reading.point) }
+    if readings[..at].any(earlier => earlier.point == reading.point) {
+      return :point_repeated(reading.point)
+    }
+  }
+
+  none
 }
 
 pub fn Model.sorted_into_bins(self, readings: [Reading]) -> Observation {
