@@ -1,6 +1,7 @@
 // Compares the package with the model.
-import situations { Bin, Plan, Report, Run, Section }
-import ./model { Declaration, Goals, Model, NamedBin, Script, indexes }
+import situations { Bin, Hole, Plan, Report, Run, Section }
+import ./model { Declaration, Goals, Model, NamedBin, Script, Shape, indexes }
+import ./reader
 
 pub fn real_plan(declarations: [Declaration]) -> Plan {
   var plan = Plan.new()
@@ -55,34 +56,62 @@ pub fn expect_agreement(run: Run, model: Model, scripts: [Script]) {
     == strays.filter(stray => stray.1 > 0)
 }
 
+// A bin, combination or sequence that has a goal.
+data Cell { bins: List<Text>, hits: Int }
+
+fn Cell.is_in(self, hole: Hole) -> Bool {
+  indexes(@bins.size).all(at => hole.sides[at].bins.has(@bins[at]))
+}
+
 fn expect_section(run: Run, section: Section, model: Model, declared: Goals, counted: [Script]) {
-  var met = 0, goals = 0
-  var sizes = section.holes.map(_ => 0), untried = section.holes.map(_ => 0)
-  for cell in declared.shape.cells() {
-    only_cell = declared.shape.narrowed_to(cell)
+  var cells = List<Cell>()
+  for bins in declared.shape.cells() {
+    only_cell = declared.shape.narrowed_to(bins)
     hits = counted.sum(script => only_cell.times_in(script))
-    expect run.hits(declared.name, cell) == hits
-    if not model.has_goal(declared.shape, cell) { continue }
-
-    var is_in_hole = false
-    for index, hole in section.holes {
-      if indexes(cell.size).all(at => hole.sides[at].bins.has(cell[at])) {
-        is_in_hole = true
-        sizes[index] += 1
-        if hits == 0 { untried[index] += 1 }
-      }
-    }
-
-    expect is_in_hole == (hits < declared.goal)
-    goals += 1
-    if hits >= declared.goal { met += 1 }
+    expect run.hits(declared.name, bins) == hits
+    if model.has_goal(declared.shape, bins) { cells.push(Cell { bins, hits }) }
   }
 
-  expect (section.score.met, section.score.goals) == (met, goals)
-  expect section.holes.map(hole => hole.size) == sizes and not sizes.has(0)
-  expect section.holes.map(hole => hole.untried) == untried
-  points = declared.shape.sides.map(side => side.point)
-  expect section.holes.all(hole => hole.sides.map(side => side.point) == points)
+  expect section.score.goals == cells.size
+  expect section.score.met == cells.count(cell => cell.hits >= declared.goal)
+  for cell in cells {
+    expect section.holes.any(hole => cell.is_in(hole)) == (cell.hits < declared.goal)
+  }
+
+  expect section.holes.map(hole => -hole.size).is_sorted()
+  printed = "{section}"
+  expect printed.lines().size == 1 + section.holes.size
+  for at, hole in section.holes {
+    expect_hole(hole, declared.shape, cells.filter(cell => cell.is_in(hole)))
+    expect_words(hole, declared.shape, model)
+    expect printed.lines()[1 + at] == line_for(hole, declared.goal)
+  }
+}
+
+fn expect_hole(hole: Hole, shape: Shape, inside: [Cell]) {
+  expect hole.size == inside.size and hole.size > 0
+  expect hole.untried == inside.count(cell => cell.hits == 0)
+  expect hole.sides.map(side => side.point) == shape.sides.map(side => side.point)
+
+  // A side lists a bin once, in declared order, and only for the sake of a goal.
+  for at, side in shape.sides {
+    expect hole.sides[at].bins == side.bins.filter(bin => inside.any(cell => cell.bins[at] == bin))
+  }
+}
+
+fn expect_words(hole: Hole, shape: Shape, model: Model) {
+  if shape.is_sequence {
+    expect reader.sequence_in(hole.description, model) == hole.sides
+  } else {
+    expect reader.combination_in(hole.description, model).sorted_by(side => side.point[..])
+      == hole.sides.sorted_by(side => side.point[..])
+  }
+}
+
+fn line_for(hole: Hole, goal: Int) -> Text {
+  size = hole.size.with_noun("goal")
+  if hole.untried == hole.size { return "  never tried: {hole.description} ({size})" }
+  "  under {goal} hits: {hole.description} ({size}, {hole.untried.with_commas()} never tried)"
 }
 
 fn expect_violations(report: Report, model: Model, scripts: [Script]) {
