@@ -7,3 +7,29 @@ pub fn set_all<T: Plain>(edit items: List<T>, indexes: [Int], value: T) {
 
   for index in indexes { items[index] = value }
 }
+
+// Returns the indexes of the marks that are true.
+pub fn indexes_where(marks: [Bool]) -> List<Int> {
+  claim is_rising(result) and every index in result { 0 <= index < marks.size }
+  claim every at, mark in marks { result.has(at) == mark }
+
+  var indexes = List<Int>()
+  for at, mark in marks {
+    invariant is_rising(indexes) and every index in indexes { 0 <= index < at }
+
+    if mark { indexes.push(at) }
+  }
+
+  indexes
+}
+
+// Whether these are the indexes of one or more of some items, in order and without repeats.
+pub spec fn are_indexes(indexes: [Int], count: Int) -> Bool {
+  indexes.size > 0 and is_rising(indexes) and every index in indexes { 0 <= index < count }
+}
+
+pub spec fn is_rising(numbers: [Int]) -> Bool {
+  every later in 0..numbers.size {
+    every earlier in 0..later { numbers[earlier] < numbers[later] }
+  }
+}

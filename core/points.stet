@@ -1,5 +1,6 @@
 // A point is something that tests observe, such as a currency, and its bins sort its values.
 import json { Json }
+import ./lists { are_indexes }
 import ./mistake { Mistake }
 
 pub type Value = number(Int) | text(Text)
@@ -13,6 +14,11 @@ type Members = range(low: Int, high: Int) | texts(List<Text>) | others
 
 // The numbers from low to high, including both.
 pub fn Bin.between(name: Str, low: Int, high: Int) -> Bin {
+  claim result.name == name
+  claim every value: Value {
+    result.lists(value) == (value is :number(number) and number >= low and number <= high)
+  }
+
   Bin { name, members: :range(low, high) }
 }
 
@@ -21,7 +27,14 @@ pub fn Bin.at_least(name: Str, low: Int) -> Bin { Bin.between(name, low, Int.max
 pub fn Bin.at_most(name: Str, high: Int) -> Bin { Bin.between(name, Int.min_value(), high) }
 
 // Any of these texts, spelled exactly so.
-pub fn Bin.one_of(name: Str, texts: [Text]) -> Bin { Bin { name, members: :texts(copy texts) } }
+pub fn Bin.one_of(name: Str, texts: [Text]) -> Bin {
+  claim result.name == name
+  claim every value: Value {
+    result.lists(value) == (value is :text(text) and texts.has(text))
+  }
+
+  Bin { name, members: :texts(copy texts) }
+}
 
 // Every value that's in none of its point's other bins.
 pub fn Bin.otherwise(name: Str) -> Bin { Bin { name, members: :others } }
@@ -65,8 +78,19 @@ pub type Point {
 }
   claim @bins.size > 0
   claim are_apart(@bins)
+  claim every group in @groups { are_indexes(group.bins, @bins.size) }
+
+  // A name stands for one bin or one group.
+  claim @bins.all_distinct(bin => bin.name) and @groups.all_distinct(group => group.name)
+  claim every group in @groups {
+    every bin in @bins { bin.name != group.name }
+  }
 
 pub fn Point.new(name: Str, bins: [Bin]) -> Point {
+  claim if succeeds {
+    result.name == name and result.bins == bins and result.groups.is_empty()
+  }
+
   if bins.is_empty() { fail Mistake.no_bins(name) }
   for at, bin in bins {
     if bin.is_empty() { fail Mistake.bin_is_empty(name, bin.name) }
@@ -99,20 +123,65 @@ pub fn Point.bin_for(self, value: Value) -> Int? {
 }
 
 pub fn Point.add_group(edit self, name: Str, members: [Text]) {
+  claim if fails { identical(self, old self) }
+  claim @name == old @name and @bins == old @bins and (old @groups).is_prefix_of(@groups)
+  claim if succeeds {
+    @groups.size == old @groups.size + 1
+      and @groups.last() is some(group)
+      and group.name == name
+      and (old self).are_named(group.bins, members)
+  }
+
   if @lookup(name) is not none { fail Mistake.name_taken(name) }
   @groups.push(Group { name, bins: @bins_named(members) })
 }
 
 // Returns the indexes of the bins that some names stand for, in declared order and without repeats.
 pub fn Point.bins_named(self, names: [Text]) -> List<Int> {
+  claim if succeeds {
+    are_indexes(result, @bins.size) and @are_named(result, names)
+  }
+
   if names.is_empty() { fail Mistake.no_bins(@name) }
-  indexes = names.flat_map(name => @lookup(name) else fail Mistake.no_such_bin(@name, name))
-  Set.of(indexes).keys().sorted()
+  var is_named = List.filled(@bins.size, false)
+  for at, name in names {
+    invariant is_named.size == @bins.size
+    invariant at == 0 or is_named.has(true)
+    invariant every bin, is_in in is_named {
+      is_in == any earlier in names[..at] { @goes_by(bin, earlier) }
+    }
+
+    bins = @lookup(name) else fail Mistake.no_such_bin(@name, name)
+    lists.set_all(edit is_named, bins, true)
+    prove is_named[bins[0]]
+  }
+
+  lists.indexes_where(is_named)
 }
 
 fn Point.lookup(self, name: Str) -> List<Int>? {
+  claim if result is some(bins) {
+    are_indexes(bins, @bins.size)
+      and every bin in 0..@bins.size { bins.has(bin) == @goes_by(bin, name) }
+  }
+
   if @bins.find_where(bin => bin.name == name) is some(at) { return [at] }
   @groups.first_where(group => group.name == name)?.bins
+}
+
+// The claims above are written in terms of these definitions, which are never compiled.
+
+// Whether these are all the bins that some names stand for, and no others.
+pub spec fn Point.are_named(self, bins: [Int], names: [Text]) -> Bool {
+  every bin in 0..@bins.size {
+    bins.has(bin) == any name in names { @goes_by(bin, name) }
+  }
+}
+
+// Whether a name is a bin's own, or that of a group which has the bin.
+pub spec fn Point.goes_by(self, bin: Int, name: Str) -> Bool {
+  @bins.get(bin)?.name == name
+    or any group in @groups { group.name == name and group.bins.has(bin) }
 }
 
 // Whether no value is listed by two of these bins.
