@@ -14,6 +14,16 @@ pub fn Condition.has_subject_of(self, other: Condition, ago: Size) -> Bool {
 // Conditions that have to hold together. A sequence's come oldest first, and end at an age of 0.
 pub type Pattern = List<Condition>
 
+// Returns how many of a point's earlier values a pattern looks at.
+pub fn depth_of(pattern: Pattern) -> Size {
+  claim is_within(pattern, result)
+
+  var depth: Size = 0
+  for condition in pattern { depth = max(depth, condition.age) }
+
+  depth
+}
+
 // All that a condition can look at: one observation, and what its own test saw before it.
 pub data Scene { places: [Place], earlier: read History }
 
@@ -33,4 +43,9 @@ pub fn Scene.meets(self, pattern: Pattern) -> Bool {
   claim if @earlier.is_blank() and any condition in pattern { condition.age > 0 } { not result }
 
   pattern.all(condition => @bin_for(condition) is some(bin) and condition.bins.has(bin))
+}
+
+// Whether a pattern looks at no more than some number of a point's earlier values.
+pub spec fn is_within(pattern: Pattern, depth: Int) -> Bool {
+  every condition in pattern { condition.age <= depth }
 }

@@ -3,8 +3,9 @@
 import codec
 import json { Json }
 import sha256
-import ./conditions { Condition, Pattern, Scene }
+import ./conditions { Condition, Pattern, Scene, depth_of, is_within }
 import ./history { History, Place }
+import ./lists { are_indexes }
 import ./mistake { Mistake }
 import ./points { Bin, Point, Value }
 import ./tables { Goal, Table }
@@ -33,7 +34,23 @@ pub type Plan {
   internal readonly points: List<Point> = [],
   internal readonly tables: List<Table> = [],
   internal readonly rules: List<Rule> = [],
+
+  // How many of a point's earlier values the longest sequence looks at.
+  internal readonly depth: Size = 0,
 }
+  claim every table in @tables { fits(table.axes, @points) and is_within(table.axes, @depth) }
+  claim every rule in @rules {
+    fits(rule.pattern, @points) and is_within(rule.pattern, @depth)
+  }
+
+  // A point has a table of its own name, which is what keeps two points from sharing one.
+  claim @points.all_distinct(point => point.name) and @tables.all_distinct(table => table.name)
+  claim every point in @points {
+    any table in @tables { table.name == point.name }
+  }
+
+  // No declaration takes back an earlier one, or changes what it means.
+  claim every pub method { @extends(old self) }
 
 pub fn Plan.new() -> Plan { Plan {} }
 
@@ -42,7 +59,7 @@ pub fn Plan.point(edit self, name: Str, bins: [Bin], goal: Goal = 1) fails Mista
   claim if fails { identical(self, old self) }
 
   point = Point.new(name, bins)
-  @add_table(name, goal, [any_bin(@points.size, point)])
+  @tables.push(@new_table(name, goal, [any_bin(@points.size, point)]))
   @points.push(point)
 }
 
@@ -79,30 +96,38 @@ pub fn Plan.all_sequences(edit self, name: Str, point: Str, length: Size, goal: 
 // Declares that a combination doesn't matter. It has no goal, and an observation that holds it
 // counts toward no other goal either.
 pub fn Plan.ignore(edit self, combination: [Selection]) fails Mistake {
-  @rules.push(Rule { pattern: @pattern_for(combination), effect: :ignore })
+  @add_rule(:ignore, @pattern_for(combination))
 }
 
 // Declares a combination that must never be observed. It has no goal, and seeing it fails the run.
 pub fn Plan.forbid(edit self, name: Str, combination: [Selection]) fails Mistake {
-  @add_forbidden(name, @pattern_for(combination))
+  @add_rule(:forbid(name), @pattern_for(combination))
 }
 
 // Declares that no sequence that contains these steps has a goal. Its observations still count.
 pub fn Plan.ignore_sequence(edit self, point: Str, steps: [List<Text>]) fails Mistake {
-  @rules.push(Rule { pattern: @pattern_for_steps(point, steps), effect: :ignore_sequence })
+  @add_rule(:ignore_sequence, @pattern_for_steps(point, steps))
 }
 
 // Declares a sequence that no test may go through. Each step lists the bins that match it.
 pub fn Plan.forbid_sequence(edit self, name: Str, point: Str, steps: [List<Text>]) fails Mistake {
-  @add_forbidden(name, @pattern_for_steps(point, steps))
+  @add_rule(:forbid(name), @pattern_for_steps(point, steps))
 }
 
-fn Plan.add_forbidden(edit self, name: Str, take pattern: Pattern) {
-  if @rules.any(rule => rule.effect == :forbid(name)) { fail Mistake.name_taken(name) }
-  @rules.push(Rule { pattern, effect: :forbid(name) })
+fn Plan.add_rule(edit self, take effect: Effect, take pattern: Pattern) {
+  proved require fits(pattern, @points)
+
+  if effect is :forbid(name) and @rules.any(rule => rule.effect == effect) {
+    fail Mistake.name_taken(name)
+  }
+
+  @depth = max(@depth, depth_of(pattern))
+  @rules.push(Rule { pattern, effect })
 }
 
 fn Plan.pattern_for(self, combination: [Selection]) -> Pattern {
+  claim if succeeds { fits(result, @points) }
+
   if combination.is_empty() { fail Mistake.no_points }
   indexes = @indexes_of(combination.map(selection => selection.point))
   List.filled_by(indexes.size, at => {
@@ -111,6 +136,8 @@ fn Plan.pattern_for(self, combination: [Selection]) -> Pattern {
 }
 
 fn Plan.pattern_for_steps(self, name: Str, steps: [List<Text>]) -> Pattern {
+  claim if succeeds { fits(result, @points) }
+
   point = @index_of(name)
   if steps.size < 2 { fail Mistake.too_few_steps }
   List.filled_by(steps.size, at => {
@@ -119,8 +146,18 @@ fn Plan.pattern_for_steps(self, name: Str, steps: [List<Text>]) -> Pattern {
 }
 
 fn Plan.add_table(edit self, name: Str, goal: Goal, take axes: List<Condition>) {
+  proved require fits(axes, @points)
+
+  table = @new_table(name, goal, axes)
+  @depth = max(@depth, depth_of(table.axes))
+  @tables.push(table)
+}
+
+fn Plan.new_table(self, name: Str, goal: Goal, take axes: List<Condition>) -> Table {
+  proved require every axis in axes { axis.bins.size > 0 }
+
   if @tables.any(each => each.name == name) { fail Mistake.name_taken(name) }
-  @tables.push(Table.new(name, goal, axes))
+  Table.new(name, goal, axes)
 }
 
 fn any_bin(index: Int, point: Point) -> Condition {
@@ -177,10 +214,7 @@ internal fn Plan.ignores(self, scene: Scene) -> Bool {
 internal fn Plan.blank_history(self) -> History {
   claim result.is_blank()
 
-  var depth: Size = 0
-  for table in @tables { depth = max(depth, table.axes[0].age) }
-  for rule in @rules { depth = max(depth, rule.pattern[0].age) }
-  History.blank(@points.size, depth)
+  History.blank(@points.size, @depth)
 }
 
 // Returns a hash of every declaration, which tells plans apart without keeping a copy of either.
@@ -204,4 +238,26 @@ internal fn Plan.locate(self, name: Str, bins: [Text]) -> (Int, Int) {
   })
 
   (index, table.grid.cell_at(positions))
+}
+
+// The claims above are written in terms of these definitions, which are never compiled.
+
+// Whether a pattern asks about something, and only about points and bins that exist.
+pub spec fn fits(pattern: Pattern, points: [Point]) -> Bool {
+  pattern.size > 0 and every condition in pattern {
+    0 <= condition.point < points.size
+      and are_indexes(condition.bins, points[condition.point].bins.size)
+  }
+}
+
+// Whether this plan has all that an earlier one had, in the same places.
+spec fn Plan.extends(self, earlier: Plan) -> Bool {
+  earlier.rules.is_prefix_of(@rules)
+    and earlier.tables.is_prefix_of(@tables)
+    and earlier.points.size <= @points.size
+    and every at, point in earlier.points {
+      @points[at].name == point.name
+        and @points[at].bins == point.bins
+        and point.groups.is_prefix_of(@points[at].groups)
+    }
 }

@@ -18,6 +18,11 @@ pub type Table {
   claim every at, axis in @axes { @grid.lengths[at] == axis.bins.size }
 
 pub fn Table.new(name: Str, goal: Goal, take axes: List<Condition>) -> Table {
+  proved require every axis in axes { axis.bins.size > 0 }
+  claim if succeeds {
+    result.name == name and result.goal == goal and result.axes == axes
+  }
+
   lengths = axes.map(axis => Length(axis.bins.size))
   grid = Grid.of(lengths) else fail Mistake.too_many_combinations(name)
   Table { name, goal, axes, grid }
