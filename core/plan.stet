@@ -51,12 +51,24 @@ pub type Plan {
 
   // No declaration takes back an earlier one, or changes what it means.
   claim every pub method { @extends(old self) }
+  claim every pub method {
+    if fails { identical(self, old self) }
+  }
 
 pub fn Plan.new() -> Plan { Plan {} }
 
 // Declares something that tests observe. Each of its bins needs `goal` hits.
 pub fn Plan.point(edit self, name: Str, bins: [Bin], goal: Goal = 1) fails Mistake {
-  claim if fails { identical(self, old self) }
+  claim if succeeds {
+    @points.size == old @points.size + 1
+      and @points.last() is some(added)
+      and added.name == name
+      and added.bins == bins
+  }
+
+  claim if succeeds {
+    @added_table(old self, name, goal) is some(table) and @crosses(table.axes, [name])
+  }
 
   point = Point.new(name, bins)
   @tables.push(@new_table(name, goal, [any_bin(@points.size, point)]))
@@ -65,16 +77,37 @@ pub fn Plan.point(edit self, name: Str, bins: [Bin], goal: Goal = 1) fails Mista
 
 // Declares a point that has one bin for each of these texts.
 pub fn Plan.categories(edit self, name: Str, texts: [Text], goal: Goal = 1) fails Mistake {
+  claim if succeeds {
+    @points.last() is some(added)
+      and added.name == name
+      and added.bins == texts.map(text => Bin.one_of(text, [text]))
+      and @added_table(old self, name, goal) is some(table)
+      and @crosses(table.axes, [name])
+  }
+
   @point(name, texts.map(text => Bin.one_of(text, [text])), goal)
 }
 
 // Names several of a point's bins. Rules and steps can use the name, and so do holes' descriptions.
 pub fn Plan.group(edit self, name: Str, point: Str, bins: [Text]) fails Mistake {
+  claim if succeeds {
+    any at, before in old @points {
+      before.name == point
+        and @points[at].groups.last() is some(group)
+        and group.name == name
+        and before.are_named(group.bins, bins)
+    }
+  }
+
   @points[@index_of(point)].add_group(name, bins)
 }
 
 // Declares that each combination of these points' bins needs `goal` hits.
 pub fn Plan.combinations(edit self, name: Str, points: [Text], goal: Goal = 1) fails Mistake {
+  claim if succeeds {
+    @added_table(old self, name, goal) is some(table) and @crosses(table.axes, points)
+  }
+
   if points.is_empty() { fail Mistake.no_points }
   @add_table(name, goal, @indexes_of(points).map(at => any_bin(at, @points[at])))
 }
@@ -83,12 +116,22 @@ pub fn Plan.combinations(edit self, name: Str, points: [Text], goal: Goal = 1) f
 // take one bin from every step needs `goal` hits.
 pub fn Plan.sequences(edit self, name: Str, point: Str, steps: [List<Text>], goal: Goal = 1)
     fails Mistake {
+  claim if succeeds {
+    @added_table(old self, name, goal) is some(table) and @is_sequence(table.axes, point, steps)
+  }
+
   @add_table(name, goal, @pattern_for_steps(point, steps))
 }
 
 // Declares that every sequence of `length` of a point's bins needs `goal` hits.
 pub fn Plan.all_sequences(edit self, name: Str, point: Str, length: Size, goal: Goal = 1)
     fails Mistake {
+  claim if succeeds {
+    @added_table(old self, name, goal) is some(table)
+      and table.axes.size == length
+      and every at, axis in table.axes { @is_any_bin(axis, point) and axis.age == length - 1 - at }
+  }
+
   bins = @points[@index_of(point)].bins.map(bin => bin.name)
   @sequences(name, point, List.filled(length, bins), goal)
 }
@@ -96,21 +139,37 @@ pub fn Plan.all_sequences(edit self, name: Str, point: Str, length: Size, goal: 
 // Declares that a combination doesn't matter. It has no goal, and an observation that holds it
 // counts toward no other goal either.
 pub fn Plan.ignore(edit self, combination: [Selection]) fails Mistake {
+  claim if succeeds {
+    @added_rule(old self, :ignore) is some(pattern) and @is_combination(pattern, combination)
+  }
+
   @add_rule(:ignore, @pattern_for(combination))
 }
 
 // Declares a combination that must never be observed. It has no goal, and seeing it fails the run.
 pub fn Plan.forbid(edit self, name: Str, combination: [Selection]) fails Mistake {
+  claim if succeeds {
+    @added_rule(old self, :forbid(name)) is some(pattern) and @is_combination(pattern, combination)
+  }
+
   @add_rule(:forbid(name), @pattern_for(combination))
 }
 
 // Declares that no sequence that contains these steps has a goal. Its observations still count.
 pub fn Plan.ignore_sequence(edit self, point: Str, steps: [List<Text>]) fails Mistake {
+  claim if succeeds {
+    @added_rule(old self, :ignore_sequence) is some(pattern) and @is_sequence(pattern, point, steps)
+  }
+
   @add_rule(:ignore_sequence, @pattern_for_steps(point, steps))
 }
 
 // Declares a sequence that no test may go through. Each step lists the bins that match it.
 pub fn Plan.forbid_sequence(edit self, name: Str, point: Str, steps: [List<Text>]) fails Mistake {
+  claim if succeeds {
+    @added_rule(old self, :forbid(name)) is some(pattern) and @is_sequence(pattern, point, steps)
+  }
+
   @add_rule(:forbid(name), @pattern_for_steps(point, steps))
 }
 
@@ -126,7 +185,9 @@ fn Plan.add_rule(edit self, take effect: Effect, take pattern: Pattern) {
 }
 
 fn Plan.pattern_for(self, combination: [Selection]) -> Pattern {
-  claim if succeeds { fits(result, @points) }
+  claim if succeeds {
+    fits(result, @points) and @is_combination(result, combination)
+  }
 
   if combination.is_empty() { fail Mistake.no_points }
   indexes = @indexes_of(combination.map(selection => selection.point))
@@ -136,7 +197,7 @@ fn Plan.pattern_for(self, combination: [Selection]) -> Pattern {
 }
 
 fn Plan.pattern_for_steps(self, name: Str, steps: [List<Text>]) -> Pattern {
-  claim if succeeds { fits(result, @points) }
+  claim if succeeds { fits(result, @points) and @is_sequence(result, name, steps) }
 
   point = @index_of(name)
   if steps.size < 2 { fail Mistake.too_few_steps }
@@ -260,4 +321,50 @@ spec fn Plan.extends(self, earlier: Plan) -> Bool {
         and @points[at].bins == point.bins
         and point.groups.is_prefix_of(@points[at].groups)
     }
+}
+
+// Returns the one table that was added to an earlier plan, if no rule was.
+spec fn Plan.added_table(self, earlier: Plan, name: Str, goal: Goal) -> Table? {
+  if @tables.size != earlier.tables.size + 1 or @rules != earlier.rules { return none }
+  table = @tables[earlier.tables.size]
+  if table.name == name and table.goal == goal { table } else { none }
+}
+
+// Returns the pattern of the one rule that was added to an earlier plan, if no table was.
+internal spec fn Plan.added_rule(self, earlier: Plan, effect: Effect) -> Pattern? {
+  if @rules.size != earlier.rules.size + 1 or @tables != earlier.tables { return none }
+  rule = @rules[earlier.rules.size]
+  if rule.effect == effect { rule.pattern } else { none }
+}
+
+// Whether a pattern asks for these selections, all in one observation.
+internal spec fn Plan.is_combination(self, pattern: Pattern, combination: [Selection]) -> Bool {
+  pattern.size == combination.size and every at, condition in pattern {
+    condition.age == 0 and @asks_for(condition, combination[at].point, combination[at].bins)
+  }
+}
+
+// Whether a pattern asks for these steps in a point's successive values, ending with the newest.
+internal spec fn Plan.is_sequence(self, pattern: Pattern, point: Str, steps: [List<Text>]) -> Bool {
+  pattern.size == steps.size and every at, condition in pattern {
+    condition.age == steps.size - 1 - at and @asks_for(condition, point, steps[at])
+  }
+}
+
+// Whether a pattern asks for any bin of each of these points, all in one observation.
+spec fn Plan.crosses(self, pattern: Pattern, points: [Text]) -> Bool {
+  pattern.size == points.size
+    and every at, condition in pattern { condition.age == 0 and @is_any_bin(condition, points[at]) }
+}
+
+internal spec fn Plan.asks_for(self, condition: Condition, name: Str, bins: [Text]) -> Bool {
+  @points.get(condition.point) is some(point)
+    and point.name == name
+    and point.are_named(condition.bins, bins)
+}
+
+spec fn Plan.is_any_bin(self, condition: Condition, name: Str) -> Bool {
+  @points.get(condition.point) is some(point)
+    and point.name == name
+    and every bin in 0..point.bins.size { condition.bins.has(bin) }
 }
