@@ -1,6 +1,6 @@
 // What a test has just observed, in terms of bins, and the conditions that are asked of it.
 import json { Json }
-import ./history { History, Place }
+import ./history { History, Place, place_in }
 
 // Holds if a point's value is in one of some bins. Both are given by their indexes in the plan. An
 // age of 0 asks about this observation, and an age of 1 about the point's value before that.
@@ -29,6 +29,10 @@ pub data Scene { places: [Place], earlier: read History }
 
 // Returns the bin that a condition asks about, or none if there was no such value in any bin.
 pub fn Scene.bin_for(self, condition: Condition) -> Int? {
+  claim if @earlier.remembers(condition.point, condition.age) {
+    result == bin_in(@earlier.all, @places, condition)
+  }
+
   place = if condition.age == 0 {
     try @places.get(condition.point)
   } else {
@@ -41,8 +45,32 @@ pub fn Scene.bin_for(self, condition: Condition) -> Int? {
 pub fn Scene.meets(self, pattern: Pattern) -> Bool {
   // A test's first observation completes no sequence, whatever other tests saw before it.
   claim if @earlier.is_blank() and any condition in pattern { condition.age > 0 } { not result }
+  claim if @remembers(pattern) { result == is_met(pattern, @earlier.all, @places) }
 
   pattern.all(condition => @bin_for(condition) is some(bin) and condition.bins.has(bin))
+}
+
+// The claims above are written in terms of these definitions, which are never compiled.
+
+// Whether an observation completes a pattern, given all that its test observed before it.
+pub spec fn is_met(pattern: Pattern, earlier: [List<Place>], places: [Place]) -> Bool {
+  every condition in pattern {
+    bin_in(earlier, places, condition) is some(bin) and condition.bins.has(bin)
+  }
+}
+
+pub spec fn bin_in(earlier: [List<Place>], places: [Place], condition: Condition) -> Int? {
+  place = if condition.age == 0 {
+    places.get(condition.point) else :absent
+  } else {
+    place_in(earlier, condition.point, condition.age)
+  }
+
+  if place is :bin(bin) { bin } else { none }
+}
+
+pub spec fn Scene.remembers(self, pattern: Pattern) -> Bool {
+  every condition in pattern { @earlier.remembers(condition.point, condition.age) }
 }
 
 // Whether a pattern looks at no more than some number of a point's earlier values.

@@ -273,7 +273,7 @@ internal fn Plan.ignores(self, scene: Scene) -> Bool {
 
 // Returns a history with nothing in it, and room for all that a condition could ask about.
 internal fn Plan.blank_history(self) -> History {
-  claim result.is_blank()
+  claim result.is_blank() and result.has_shape(@points.size, @depth)
 
   History.blank(@points.size, @depth)
 }

@@ -1,5 +1,5 @@
 // Counts the observations that tests submit.
-import ./conditions { Scene }
+import ./conditions { Scene, is_met }
 import ./counts { Counts, add_hits, add_sightings, is_one_more }
 import ./history { History, Place }
 import ./mistake { Mistake }
@@ -11,7 +11,10 @@ import ./sums { MergeError, is_sum }
 pub type Run { plan: Plan, fingerprint: Text, counts: Counts }
   claim @counts.fit(@plan)
 
-  // Nothing takes back a forbidden case.
+  // A run keeps its plan, and nothing takes back a forbidden case.
+  claim every pub method {
+    identical(@plan, old @plan) and @fingerprint == old @fingerprint
+  }
   claim every pub method {
     if (old @counts).has_forbidden(old @plan) { @counts.has_forbidden(@plan) }
   }
@@ -26,8 +29,16 @@ pub unique type Test {
   counted: History,
 }
 
+// The fingerprint is only a hash, so the shapes are what the proofs rely on.
+fn Test.is_for(self, run: Run) -> Bool {
+  @fingerprint == run.fingerprint
+    and @seen.has_shape(run.plan.points.size, run.plan.depth)
+    and @counted.has_shape(run.plan.points.size, run.plan.depth)
+}
+
 // The run keeps the plan as it is now, so later declarations don't reach it.
 pub fn Run.new(take plan: Plan) -> Run {
+  claim identical(result.plan, plan)
   claim every hits in result.counts.hits {
     every count in hits { count == 0 }
   }
@@ -39,7 +50,7 @@ pub fn Run.new(take plan: Plan) -> Run {
 
 // A test needs no ending, and several can be under way at once.
 pub fn Run.start_test(edit self, name: Str) -> Test {
-  claim result.seen.is_blank() and result.counted.is_blank()
+  claim result.is_for(self) and result.seen.is_blank() and result.counted.is_blank()
   claim identical(self, Run {
     ..old self,
     counts: Counts { ..old @counts, tests: old @counts.tests + 1 },
@@ -53,21 +64,21 @@ pub fn Run.start_test(edit self, name: Str) -> Test {
 // Counts values that were seen together. The points that don't apply can be left out. A forbidden
 // case doesn't make this fail: it's recorded, and fails the run's report.
 pub fn Run.observe(edit self, edit test: Test, readings: [Reading]) fails Mistake {
-  claim identical(@plan, old @plan)
+  claim if (old test).is_for(old self) { test.is_for(self) } else { fails }
   claim if fails { identical(self, old self) and identical(test, old test) }
-  claim if test.fingerprint == @fingerprint and @plan.places_for(readings) returns places {
+  claim if (old test).is_for(old self) and @plan.places_for(readings) returns places {
     succeeds
       and test.seen.follows(old test.seen, places)
-      and has_matched(@plan, places, old test.seen, old @counts, @counts)
-      and if is_ignored(@plan, places, old test.seen) {
-        @counts.hits == old @counts.hits and test.counted == old test.counted
+      and has_matched(@plan, places, old test.seen.all, old @counts, @counts)
+      and if is_ignored(@plan, places, old test.seen.all) {
+        @counts.hits == old @counts.hits and identical(test.counted, old test.counted)
       } else {
         has_hit(@plan, places, old test.counted, old @counts, @counts)
           and test.counted.follows(old test.counted, places)
       }
   }
 
-  if test.fingerprint != @fingerprint { fail Mistake.test_of_another_plan }
+  if not test.is_for(self) { fail Mistake.test_of_another_plan }
   places = @plan.places_for(readings)
   @counts.observations += 1
   add_sightings(edit @counts.strays, places.map(place => place is :stray), test.name, readings)
@@ -89,7 +100,6 @@ pub fn Run.observe(edit self, edit test: Test, readings: [Reading]) fails Mistak
 
 // Adds another run's counts to this one's. Both plans need the same declarations, in one order.
 pub fn Run.merge(edit self, other: Run) fails MergeError {
-  claim identical(@plan, old @plan)
   claim if succeeds {
     is_sum(@counts, old @counts, other.counts)
   } else {
@@ -137,9 +147,9 @@ pub fn Run.report(self) -> Report {
 
 // The claims above are written in terms of these definitions, which are never compiled.
 
-spec fn is_ignored(plan: Plan, places: [Place], earlier: History) -> Bool {
+spec fn is_ignored(plan: Plan, places: [Place], earlier: [List<Place>]) -> Bool {
   any rule in plan.rules {
-    rule.effect is :ignore and Scene { places, earlier }.meets(rule.pattern)
+    rule.effect is :ignore and is_met(rule.pattern, earlier, places)
   }
 }
 
@@ -147,14 +157,13 @@ spec fn is_ignored(plan: Plan, places: [Place], earlier: History) -> Bool {
 spec fn has_matched(
   plan: Plan,
   places: [Place],
-  earlier: History,
+  earlier: [List<Place>],
   before: Counts,
   after: Counts,
 ) -> Bool {
   before.fit(plan) and after.fit(plan) and every at, rule in plan.rules {
     after.matches[at].count()
-      == before.matches[at].count()
-        + if Scene { places, earlier }.meets(rule.pattern) { 1 } else { 0 }
+      == before.matches[at].count() + if is_met(rule.pattern, earlier, places) { 1 } else { 0 }
   }
 }
 
