@@ -1,6 +1,7 @@
 // What a run has counted.
 import json { Json }
 import ./conditions { Scene }
+import ./history { Place }
 import ./plan { Plan, Reading }
 import ./tables { Table }
 
@@ -64,8 +65,11 @@ pub spec fn hits_fit(hits: [List<Count>], tables: [Table]) -> Bool {
 // Adds one hit to each table that has a cell for this scene.
 pub fn add_hits(edit hits: List<List<Count>>, tables: [Table], scene: Scene) {
   proved require hits_fit(hits, tables)
+  proved require every table in tables { scene.remembers(table.axes) }
   claim hits_fit(hits, tables)
-  claim every at, table in tables { is_one_more(hits[at], (old hits)[at], table.cell_for(scene)) }
+  claim every at, table in tables {
+    is_one_more(hits[at], (old hits)[at], table, scene.earlier.all, scene.places)
+  }
 
   for at, table in tables {
     if table.cell_for(scene) is some(cell) { hits[at][cell] += 1 }
@@ -89,9 +93,15 @@ pub fn add_sightings(edit all: List<Sightings>, were_seen: [Bool], test: Str, re
   }
 }
 
-// Whether the cell that was hit, if any, went up by one, and the others stayed as they were.
-pub spec fn is_one_more(after: [Count], before: [Count], hit: Int?) -> Bool {
+// Whether each cell that an observation hit went up by one, and the others stayed as they were.
+pub spec fn is_one_more(
+  after: [Count],
+  before: [Count],
+  table: Table,
+  earlier: [List<Place>],
+  places: [Place],
+) -> Bool {
   after.size == before.size and every cell, count in before {
-    after[cell] == count + if hit == cell { 1 } else { 0 }
+    after[cell] == count + if table.is_hit(cell, earlier, places) { 1 } else { 0 }
   }
 }

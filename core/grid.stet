@@ -131,7 +131,7 @@ fn extended(cells: [Int], length: Length, positions: [Int]) -> List<Int> {
 }
 
 // A cell is decided by its positions, so the region around one cell holds no other.
-proof fn same_positions(lengths: [Length], a: Int, b: Int) {
+pub proof fn same_positions(lengths: [Length], a: Int, b: Int) {
   require 0 <= a < product(lengths), 0 <= b < product(lengths)
   require every axis in 0..lengths.size {
     position_in(lengths, axis, a) == position_in(lengths, axis, b)

@@ -5,7 +5,7 @@ import json { Json }
 import sha256
 import ./conditions { Condition, Pattern, Scene, depth_of, is_within }
 import ./history { History, Place }
-import ./lists { are_indexes }
+import ./lists { are_indexes, is_rising }
 import ./mistake { Mistake }
 import ./points { Bin, Point, Value }
 import ./tables { Goal, Table }
@@ -215,7 +215,7 @@ fn Plan.add_table(edit self, name: Str, goal: Goal, take axes: List<Condition>) 
 }
 
 fn Plan.new_table(self, name: Str, goal: Goal, take axes: List<Condition>) -> Table {
-  proved require every axis in axes { axis.bins.size > 0 }
+  proved require every axis in axes { axis.bins.size > 0 and is_rising(axis.bins) }
 
   if @tables.any(each => each.name == name) { fail Mistake.name_taken(name) }
   Table.new(name, goal, axes)
@@ -239,6 +239,7 @@ fn Plan.indexes_of(self, names: [Text]) -> List<Int> {
 
 // Sorts an observation's values into bins, and returns a place for each of the plan's points.
 internal fn Plan.places_for(self, readings: [Reading]) -> List<Place> {
+  claim succeeds == @accepts(readings)
   claim if succeeds { @are_places_of(result, readings) }
 
   var places = List.filled(@points.size, Place.absent)
@@ -251,8 +252,15 @@ internal fn Plan.places_for(self, readings: [Reading]) -> List<Place> {
   places
 }
 
+// Whether each reading is of a declared point, and no two are of the same one.
+internal spec fn Plan.accepts(self, readings: [Reading]) -> Bool {
+  readings.all_distinct(reading => reading.point) and every reading in readings {
+    any point in @points { point.name == reading.point }
+  }
+}
+
 // Whether each reading is in its own point's bin, and no point has a place without a reading.
-spec fn Plan.are_places_of(self, places: [Place], readings: [Reading]) -> Bool {
+internal spec fn Plan.are_places_of(self, places: [Place], readings: [Reading]) -> Bool {
   places.size == @points.size
     and (every reading in readings {
       any at, point in @points { is_place_of(places[at], point, reading) }

@@ -64,16 +64,21 @@ pub fn Run.start_test(edit self, name: Str) -> Test {
 // Counts values that were seen together. The points that don't apply can be left out. A forbidden
 // case doesn't make this fail: it's recorded, and fails the run's report.
 pub fn Run.observe(edit self, edit test: Test, readings: [Reading]) fails Mistake {
-  claim if (old test).is_for(old self) { test.is_for(self) } else { fails }
+  claim if (old test).is_for(old self) { test.is_for(self) }
+  claim succeeds == ((old test).is_for(old self) and @plan.accepts(readings))
   claim if fails { identical(self, old self) and identical(test, old test) }
   claim if (old test).is_for(old self) and @plan.places_for(readings) returns places {
     succeeds
       and test.seen.follows(old test.seen, places)
       and has_matched(@plan, places, old test.seen.all, old @counts, @counts)
+      and has_tallied(places, old @counts, @counts)
       and if is_ignored(@plan, places, old test.seen.all) {
-        @counts.hits == old @counts.hits and identical(test.counted, old test.counted)
+        @counts.ignored == old @counts.ignored + 1
+          and @counts.hits == old @counts.hits
+          and identical(test.counted, old test.counted)
       } else {
-        has_hit(@plan, places, old test.counted, old @counts, @counts)
+        @counts.ignored == old @counts.ignored
+          and has_hit(@plan, places, old test.counted.all, old @counts, @counts)
           and test.counted.follows(old test.counted, places)
       }
   }
@@ -153,6 +158,16 @@ spec fn is_ignored(plan: Plan, places: [Place], earlier: [List<Place>]) -> Bool 
   }
 }
 
+// Whether an observation was counted once, and so was each of its values that's in no bin.
+spec fn has_tallied(places: [Place], before: Counts, after: Counts) -> Bool {
+  after.tests == before.tests
+    and after.observations == before.observations + 1
+    and after.strays.size == before.strays.size == places.size
+    and every at, place in places {
+      after.strays[at].count() == before.strays[at].count() + if place is :stray { 1 } else { 0 }
+    }
+}
+
 // Whether each rule that an observation met was counted once more, and no other was.
 spec fn has_matched(
   plan: Plan,
@@ -171,11 +186,11 @@ spec fn has_matched(
 spec fn has_hit(
   plan: Plan,
   places: [Place],
-  earlier: History,
+  earlier: [List<Place>],
   before: Counts,
   after: Counts,
 ) -> Bool {
   before.fit(plan) and after.fit(plan) and every at, table in plan.tables {
-    is_one_more(after.hits[at], before.hits[at], table.cell_for(Scene { places, earlier }))
+    is_one_more(after.hits[at], before.hits[at], table, earlier, places)
   }
 }

@@ -1,8 +1,10 @@
 // A table is a set of goals that are counted together: a point's bins, the combinations of
 // several points' bins, or sequences of bins. Each axis is a condition, and has a position for each
 // of that one's bins.
-import ./conditions { Condition, Pattern, Scene }
-import ./grid { Grid, Length, Region, position_in }
+import ./conditions { Condition, Pattern, Scene, bin_in }
+import ./grid { Grid, Length, Region, position_in, same_positions }
+import ./history { Place }
+import ./lists { is_rising }
 import ./mistake { Mistake }
 
 // How many hits something needs.
@@ -15,10 +17,10 @@ pub type Table {
   pub readonly grid: Grid,
 }
   claim @grid.lengths.size == @axes.size
-  claim every at, axis in @axes { @grid.lengths[at] == axis.bins.size }
+  claim every at, axis in @axes { @grid.lengths[at] == axis.bins.size and is_rising(axis.bins) }
 
 pub fn Table.new(name: Str, goal: Goal, take axes: List<Condition>) -> Table {
-  proved require every axis in axes { axis.bins.size > 0 }
+  proved require every axis in axes { axis.bins.size > 0 and is_rising(axis.bins) }
   claim if succeeds {
     result.name == name and result.goal == goal and result.axes == axes
   }
@@ -32,6 +34,19 @@ pub fn Table.new(name: Str, goal: Goal, take axes: List<Condition>) -> Table {
 pub fn Table.cell_for(self, scene: Scene) -> Int? {
   claim (result is not none) == scene.meets(@axes)
   claim if result is some(cell) { 0 <= cell < @grid.size and @stands_for(cell, scene) }
+  claim if scene.remembers(@axes) {
+    every cell in 0..@grid.size {
+      (result == cell) == @is_hit(cell, scene.earlier.all, scene.places)
+    }
+  } by {
+    if result is some(found) {
+      prove every cell in 0..@grid.size {
+        if @stands_for(cell, scene) { cell == found }
+      } by {
+        one_cell_for_scene(self, cell, found, scene)
+      }
+    }
+  }
 
   var positions = List<Int>()
   for at, axis in @axes {
@@ -120,4 +135,20 @@ pub spec fn Table.stands_for(self, cell: Int, scene: Scene) -> Bool {
   every at, axis in @axes {
     scene.bin_for(axis) is some(bin) and axis.bins.get(position_in(@grid.lengths, at, cell)) == bin
   }
+}
+
+// Whether a cell's bins are those of an observation, and of the values that its test saw before it.
+pub spec fn Table.is_hit(self, cell: Int, earlier: [List<Place>], places: [Place]) -> Bool {
+  every at, axis in @axes {
+    bin_in(earlier, places, axis) is some(bin)
+      and axis.bins.get(position_in(@grid.lengths, at, cell)) == bin
+  }
+}
+
+proof fn one_cell_for_scene(table: Table, a: Int, b: Int, scene: Scene) {
+  require 0 <= a < table.grid.size, 0 <= b < table.grid.size
+  require table.stands_for(a, scene), table.stands_for(b, scene)
+  claim a == b
+
+  same_positions(table.grid.lengths, a, b)
 }
