@@ -2,10 +2,12 @@
 //
 // A combination is a *cell*, and has one position on each axis. Cells are numbered as the digits of
 // a number are, so the last axis changes fastest.
+import ./lists { is_rising }
 
 pub type Length = Int where 1 <= it <= 1 << 48
 
-// For each axis, some positions on it. A region holds every cell that can be made from those.
+// For each axis, some positions on it, in order. A region holds every cell that can be made from
+// those.
 pub type Region = List<List<Int>>
 
 pub type Grid { pub readonly lengths: List<Length>, pub readonly size: Length }
@@ -54,6 +56,7 @@ pub fn Grid.position(self, axis: Int, cell: Int) -> Int {
 // Lists a region's cells, in time that depends on the region's size and not the grid's.
 pub fn Grid.cells(self, region: Region) -> List<Int> {
   proved require @fits(region)
+  claim is_rising(result)
   claim every cell in result { @holds(region, cell) }
   claim every cell in 0..@size {
     if @holds(region, cell) { result.has(cell) }
@@ -104,6 +107,8 @@ pub fn Grid.trimmed(self, region: Region, cells: [Int]) -> Region {
 
 fn Grid.used_positions(self, axis: Int, side: [Int], cells: [Int]) -> List<Int> {
   proved require 0 <= axis < @lengths.size and every cell in cells { cell >= 0 }
+  proved require is_rising(side)
+  claim is_rising(result)
   claim every position in result { side.has(position) }
   claim every cell in cells {
     if side.has(position_in(@lengths, axis, cell)) { result.has(position_in(@lengths, axis, cell)) }
@@ -117,13 +122,18 @@ fn Grid.used_positions(self, axis: Int, side: [Int], cells: [Int]) -> List<Int> 
 fn extended(cells: [Int], length: Length, positions: [Int]) -> List<Int> {
   proved require every cell in cells { cell >= 0 }
   proved require every position in positions { 0 <= position < length }
+  proved require is_rising(cells) and is_rising(positions)
+  claim is_rising(result)
   claim every longer in result { is_extension(longer, cells, length, positions) }
   claim every cell in cells {
     every position in positions { result.has(cell * length + position) }
   }
 
   var all = List<Int>()
-  for cell in cells {
+  for at, cell in cells {
+    invariant is_rising(all)
+    invariant every longer in all { at > 0 and longer < (cells[at - 1] + 1) * length }
+
     all.append(positions.map(position => cell * length + position))
   }
 
@@ -148,10 +158,10 @@ pub proof fn same_positions(lengths: [Length], a: Int, b: Int) {
 
 // The claims above are written in terms of these definitions, which are never compiled.
 
-// Whether a region has a side for each axis, and only positions that exist.
+// Whether a region has a side for each axis, and only positions that exist, each once and in order.
 pub spec fn Grid.fits(self, region: Region) -> Bool {
   region.size == @lengths.size and every axis, side in region {
-    every position in side { 0 <= position < @lengths[axis] }
+    is_rising(side) and every position in side { 0 <= position < @lengths[axis] }
   }
 }
 

@@ -9,10 +9,11 @@ import ./lists
 // An excluded cell is ignored or forbidden. It has no goal, so a region may reach across it.
 pub type Status = met | unmet | excluded
 
-// Returns regions that hold every unmet cell and no met one.
+// Returns regions that hold every unmet cell and no met one. None is without an unmet cell.
 pub fn find(grid: Grid, statuses: [Status]) -> List<Region> {
   require statuses.size == grid.size
   claim every region in result { is_clear(grid, statuses, region) }
+  claim every region in result { has_gap(grid, statuses, region) }
   claim covers_unmet(grid, statuses, result)
 
   without_needless(grid, statuses, grow_all(grid, statuses))
@@ -20,12 +21,17 @@ pub fn find(grid: Grid, statuses: [Status]) -> List<Region> {
 
 pub fn unmet_cells(grid: Grid, statuses: [Status], region: Region) -> List<Int> {
   proved require statuses.size == grid.size and grid.fits(region)
+  claim result == range_list(0, grid.size).filter(cell => is_gap(grid, statuses, region, cell))
   claim every cell in result { grid.holds(region, cell) and statuses[cell] is :unmet }
   claim every cell, status in statuses {
     if status is :unmet and grid.holds(region, cell) { result.has(cell) }
   }
 
-  grid.cells(region).into_filtered(cell => statuses[cell] is :unmet)
+  unmet = grid.cells(region).into_filtered(cell => statuses[cell] is :unmet)
+  spec gaps = range_list(0, grid.size).filter(cell => is_gap(grid, statuses, region, cell))
+  prove every cell in unmet { range_list(0, grid.size)[cell] == cell and gaps.has(cell) }
+  proof lists.same_members(unmet, gaps)
+  unmet
 }
 
 fn grow_all(grid: Grid, statuses: [Status]) -> List<Region> {
@@ -119,6 +125,7 @@ fn without_needless(grid: Grid, statuses: [Status], regions: [Region]) -> List<R
   proved require statuses.size == grid.size and covers_unmet(grid, statuses, regions)
   proved require every region in regions { is_clear(grid, statuses, region) }
   claim every region in result { is_clear(grid, statuses, region) }
+  claim every region in result { has_gap(grid, statuses, region) }
   claim covers_unmet(grid, statuses, result)
 
   last_holder = last_holders(grid, regions)
@@ -166,6 +173,14 @@ pub spec fn is_clear(grid: Grid, statuses: [Status], region: Region) -> Bool {
   grid.fits(region) and every cell, status in statuses {
     if status is :met { not grid.holds(region, cell) }
   }
+}
+
+pub spec fn is_gap(grid: Grid, statuses: [Status], region: Region, cell: Int) -> Bool {
+  grid.holds(region, cell) and statuses.get(cell) is some(:unmet)
+}
+
+pub spec fn has_gap(grid: Grid, statuses: [Status], region: Region) -> Bool {
+  any cell in 0..grid.size { is_gap(grid, statuses, region, cell) }
 }
 
 pub spec fn covers_unmet(grid: Grid, statuses: [Status], regions: [Region]) -> Bool {

@@ -33,3 +33,12 @@ pub spec fn is_rising(numbers: [Int]) -> Bool {
     every earlier in 0..later { numbers[earlier] < numbers[later] }
   }
 }
+
+pub proof fn same_members(a: [Int], b: [Int]) {
+  require is_rising(a), is_rising(b)
+  require every number in a { b.has(number) }
+  require every number in b { a.has(number) }
+  claim a == b
+
+  same_members_sorted(a, b, (first, second) => first < second)
+}

@@ -86,6 +86,7 @@ fn Table.cells_within(self, pattern: Pattern, ago: Size) -> List<Int> {
 }
 
 fn positions_allowed(axis: Condition, pattern: Pattern, ago: Size) -> List<Int> {
+  claim is_rising(result)
   claim every position in result {
     0 <= position < axis.bins.size and allows(pattern, ago, axis, axis.bins[position])
   }
