@@ -319,6 +319,12 @@ pub spec fn fits(pattern: Pattern, points: [Point]) -> Bool {
   }
 }
 
+// Returns the name of the bin at one position on an axis.
+pub spec fn name_at(points: [Point], axis: Condition, position: Int) -> Text {
+  point = points.get(axis.point) else return ""
+  point.bins.get(axis.bins.get(position) else -1)?.name else ""
+}
+
 // Whether this plan has all that an earlier one had, in the same places.
 spec fn Plan.extends(self, earlier: Plan) -> Bool {
   earlier.rules.is_prefix_of(@rules)

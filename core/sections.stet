@@ -1,10 +1,11 @@
 // Judges one table's hits against its goal.
 import ./conditions { Condition }
 import ./counts { Count }
-import ./grid { Region }
-import ./holes { Status }
+import ./grid { Region, position_in }
+import ./holes { Status, has_gap, is_clear, is_gap }
 import ./lists
-import ./plan { Plan, Rule, Selection }
+import ./plan { Plan, Rule, Selection, fits, name_at }
+import ./points { Point }
 import ./tables { Table }
 import ./words
 
@@ -65,12 +66,10 @@ pub type Hole {
 
   // How many of those that have a goal weren't hit at all.
   pub readonly untried: Int,
-
-  internal readonly region: Region,
 }
 
 pub fn section_for(plan: Plan, table: Table, hits: [Count]) -> Section {
-  proved require hits.size == table.grid.size
+  proved require hits.size == table.grid.size and fits(table.axes, plan.points)
   claim result.is_true_to(plan, table, hits)
 
   statuses = statuses_for(plan, table, hits)
@@ -78,7 +77,7 @@ pub fn section_for(plan: Plan, table: Table, hits: [Count]) -> Section {
   score = Score { met, goals: statuses.count(status => status is not :excluded) }
 
   regions = holes.find(table.grid, statuses)
-  found = regions.map(region => hole_for(plan, table, hits, statuses, region))
+  found = regions.map(region => hole_for(plan.points, table, hits, statuses, region))
   Section { name: table.name, goal: table.goal, score, holes: found.sorted_by(hole => -hole.size) }
 }
 
@@ -98,39 +97,120 @@ fn statuses_for(plan: Plan, table: Table, hits: [Count]) -> List<Status> {
   statuses
 }
 
-fn hole_for(plan: Plan, table: Table, hits: [Count], statuses: [Status], region: Region) -> Hole {
-  proved require statuses.size == table.grid.size and table.grid.fits(region)
-  claim result.region == region
+fn hole_for(
+  points: [Point],
+  table: Table,
+  hits: [Count],
+  statuses: [Status],
+  region: Region,
+) -> Hole {
+  proved require hits.size == statuses.size == table.grid.size and fits(table.axes, points)
+  proved require is_clear(table.grid, statuses, region) and has_gap(table.grid, statuses, region)
+  claim result.is_true_to(points, table, hits, statuses)
+  claim every cell in 0..table.grid.size {
+    are_listed(result.sides, points, table, cell) == table.grid.holds(region, cell)
+  }
 
-  pattern = List.filled_by(table.axes.size, at => {
-    axis = table.axes[at]
-    Condition { ..axis, bins: region[at].map(position => axis.bins[position]) }
-  })
-
-  sides = pattern.map(side => {
-    point = plan.points[side.point]
-    Selection { point: point.name, bins: side.bins.map(bin => point.bins[bin].name) }
-  })
+  pattern = table.narrowed(region)
+  sides = pattern.map(side => selection_for(points[side.point], side.bins))
+  proof names_match_region(points, table, region, pattern, sides)
 
   unmet = holes.unmet_cells(table.grid, statuses, region)
   Hole {
     sides,
-    description: words.describe(plan.points, pattern),
+    description: words.describe(points, pattern),
     size: unmet.size,
     untried: unmet.count(cell => hits[cell] == 0),
-    region,
   }
 }
 
-// Whether a section's score is exact, and its holes hold each unmet cell and no met one.
+fn selection_for(point: Point, bins: [Int]) -> Selection {
+  claim is_selection_of(result, point, bins)
+
+  Selection { point: point.name, bins: bins.map(bin => point.bins[bin].name) }
+}
+
+// Bins have names of their own, so a region's names stand for its cells and no others.
+proof fn names_match_region(
+  points: [Point],
+  table: Table,
+  region: Region,
+  pattern: [Condition],
+  sides: [Selection],
+) {
+  require fits(table.axes, points), table.grid.fits(region), table.is_narrowed(pattern, region)
+  require sides.size == pattern.size
+  require every at, side in sides {
+    is_selection_of(side, points[pattern[at].point], pattern[at].bins)
+  }
+
+  claim are_sides_of(sides, points, table)
+  claim every cell in 0..table.grid.size {
+    are_listed(sides, points, table, cell) == table.grid.holds(region, cell)
+  }
+
+  prove every at, axis in table.axes {
+    every position in 0..axis.bins.size {
+      sides[at].bins.has(name_at(points, axis, position)) == region[at].has(position)
+    }
+  }
+}
+
+// The claims above are written in terms of these definitions, which are never compiled.
+
+// Whether a section's score is exact, and its holes list each unmet cell and no met one.
 internal spec fn Section.is_true_to(self, plan: Plan, table: Table, hits: [Count]) -> Bool {
   statuses = judged(plan, table, hits)
-  @score.goals == statuses.count(status => status is not :excluded)
+  @name == table.name
+    and @goal == table.goal
+    and @score.goals == statuses.count(status => status is not :excluded)
     and @score.met == statuses.count(status => status is :met)
+    and (every hole in @holes { hole.is_true_to(plan.points, table, hits, statuses) })
     and every cell, status in statuses {
       status is :excluded
-        or (status is :unmet) == any hole in @holes { table.grid.holds(hole.region, cell) }
+        or (status is :unmet)
+          == any hole in @holes { are_listed(hole.sides, plan.points, table, cell) }
     }
+}
+
+// Whether a hole's sides are parts of a table's, and its sizes count the goals that they list.
+spec fn Hole.is_true_to(
+  self,
+  points: [Point],
+  table: Table,
+  hits: [Count],
+  statuses: [Status],
+) -> Bool {
+  goals = range_list(0, table.grid.size).filter(cell => {
+    are_listed(@sides, points, table, cell) and statuses.get(cell) is not some(:excluded)
+  })
+
+  are_sides_of(@sides, points, table)
+    and @size == goals.size
+    and @size > 0
+    and @untried == goals.count(cell => hits.get(cell) == 0)
+}
+
+// Whether each of a cell's bins is named by the side for its axis.
+spec fn are_listed(sides: [Selection], points: [Point], table: Table, cell: Int) -> Bool {
+  sides.size == table.axes.size and every at, axis in table.axes {
+    sides[at].bins.has(name_at(points, axis, position_in(table.grid.lengths, at, cell)))
+  }
+}
+
+// Whether each side names its axis's point, and only bins that the axis has.
+spec fn are_sides_of(sides: [Selection], points: [Point], table: Table) -> Bool {
+  sides.size == table.axes.size and every at, axis in table.axes {
+    points.get(axis.point)?.name == sides[at].point and every name in sides[at].bins {
+      any position in 0..axis.bins.size { name_at(points, axis, position) == name }
+    }
+  }
+}
+
+spec fn is_selection_of(side: Selection, point: Point, bins: [Int]) -> Bool {
+  side.point == point.name
+    and side.bins.size == bins.size
+    and every at, name in side.bins { point.bins.get(bins[at])?.name == name }
 }
 
 spec fn judged(plan: Plan, table: Table, hits: [Count]) -> List<Status> {

@@ -62,6 +62,17 @@ pub fn Table.cell_for(self, scene: Scene) -> Int? {
   @grid.cell_at(positions)
 }
 
+// Returns the table's axes, with only the bins that are in a region.
+pub fn Table.narrowed(self, region: Region) -> Pattern {
+  proved require @grid.fits(region)
+  claim @is_narrowed(result, region)
+
+  List.filled_by(@axes.size, at => {
+    axis = @axes[at]
+    Condition { ..axis, bins: region[at].map(position => axis.bins[position]) }
+  })
+}
+
 // Lists the cells that can't be hit without meeting a pattern, at any step of a sequence.
 pub fn Table.cells_ruled_by(self, pattern: Pattern) -> List<Int> {
   claim every cell in 0..@grid.size { result.has(cell) == @is_ruled_by(cell, pattern) }
@@ -105,6 +116,15 @@ fn positions_allowed(axis: Condition, pattern: Pattern, ago: Size) -> List<Int> 
 
 fn allows(pattern: Pattern, ago: Size, axis: Condition, bin: Int) -> Bool {
   pattern.all(condition => not axis.has_subject_of(condition, ago) or condition.bins.has(bin))
+}
+
+pub spec fn Table.is_narrowed(self, pattern: Pattern, region: Region) -> Bool {
+  pattern.size == region.size == @axes.size and every at, side in pattern {
+    side.point == @axes[at].point
+      and side.age == @axes[at].age
+      and side.bins.size == region[at].size
+      and every index, bin in side.bins { @axes[at].bins.get(region[at][index]) == bin }
+  }
 }
 
 pub spec fn Table.is_ruled_by(self, cell: Int, pattern: Pattern) -> Bool {
