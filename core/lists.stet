@@ -42,3 +42,18 @@ pub proof fn same_members(a: [Int], b: [Int]) {
 
   same_members_sorted(a, b, (first, second) => first < second)
 }
+
+pub proof fn has_all_when_full(indexes: [Int], count: Int) {
+  require are_indexes(indexes, count)
+  claim (indexes.size == count) == every index in 0..count { indexes.has(index) }
+
+  prove every at, index in indexes { at <= index }
+  prove every at, index in indexes { index <= count - (indexes.size - at) }
+
+  if indexes.size == count {
+    prove every index in 0..count { indexes[index] == index }
+  } else if every index in 0..count { indexes.has(index) } {
+    prove every index in indexes { range_list(0, count)[index] == index }
+    same_members(indexes, range_list(0, count))
+  }
+}

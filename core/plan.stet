@@ -311,10 +311,12 @@ internal fn Plan.locate(self, name: Str, bins: [Text]) -> (Int, Int) {
 
 // The claims above are written in terms of these definitions, which are never compiled.
 
-// Whether a pattern asks about something, and only about points and bins that exist.
+// Whether a pattern asks about something, and only about points and bins that exist. A sequence
+// is of one point.
 pub spec fn fits(pattern: Pattern, points: [Point]) -> Bool {
   pattern.size > 0 and every condition in pattern {
     0 <= condition.point < points.size
+      and (pattern[0].age == 0 or condition.point == pattern[0].point)
       and are_indexes(condition.bins, points[condition.point].bins.size)
   }
 }

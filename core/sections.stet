@@ -107,6 +107,7 @@ fn hole_for(
   proved require hits.size == statuses.size == table.grid.size and fits(table.axes, points)
   proved require is_clear(table.grid, statuses, region) and has_gap(table.grid, statuses, region)
   claim result.is_true_to(points, table, hits, statuses)
+  claim result.description == words.describe(points, table.narrowed(region))
   claim every cell in 0..table.grid.size {
     are_listed(result.sides, points, table, cell) == table.grid.holds(region, cell)
   }

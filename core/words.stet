@@ -1,16 +1,26 @@
 // Puts a hole into words.
 import ./conditions { Pattern }
-import ./points { Point }
+import ./lists { are_indexes }
+import ./plan { fits }
+import ./points { Group, Point }
+
+// A way to name some of a point's bins.
+type Wording = anything | anything_but(List<Int>) | any_of(Terms)
+
+// Some of a point's groups, and some more of its bins.
+data Terms { groups: List<Group>, bins: List<Int> }
 
 // A hole's sides are given as a pattern, whose conditions have only the hole's bins.
 pub fn describe(points: [Point], sides: Pattern) -> Text {
+  proved require fits(sides, points)
+
   if sides[0].age > 0 {
     point = points[sides[0].point]
     return "{point.name} is {sides.map(side => phrase(point, side.bins)).join(", then ")}"
   }
 
-  narrow = sides.filter(side => side.bins.size < points[side.point].bins.size)
-  whole = sides.filter(side => side.bins.size == points[side.point].bins.size)
+  narrow = sides.filter(side => not is_whole(points[side.point], side.bins))
+  whole = sides.filter(side => is_whole(points[side.point], side.bins))
   any_of_whole = whole.map(side => "any {points[side.point].name}").join(" and ")
   if narrow.is_empty() { return any_of_whole }
 
@@ -23,36 +33,99 @@ pub fn describe(points: [Point], sides: Pattern) -> Text {
   }
 }
 
-// Names some of a point's bins, in as few terms as it can.
-fn phrase(point: Point, bins: [Int]) -> Text {
-  if bins.size > 1 and bins.size == point.bins.size { return "anything" }
+fn is_whole(point: Point, bins: [Int]) -> Bool {
+  proved require are_indexes(bins, point.bins.size)
+  claim result == every bin in 0..point.bins.size { bins.has(bin) }
 
-  terms = terms_for(point, bins)
-  chosen = Set.of(bins)
-  others = List.filled_by(point.bins.size, bin => bin).filter(bin => not chosen.has(bin))
-  if others.size + 1 < terms.size {
-    "anything but {alternatives(others.map(bin => point.bins[bin].name))}"
-  } else {
-    alternatives(terms)
+  proof lists.has_all_when_full(bins, point.bins.size)
+  bins.size == point.bins.size
+}
+
+fn phrase(point: Point, bins: [Int]) -> Text {
+  proved require are_indexes(bins, point.bins.size)
+
+  match wording_for(point, bins) {
+    :anything => "anything"
+    :anything_but(others) => "anything but {alternatives(others.map(bin => point.bins[bin].name))}"
+    :any_of(terms) => alternatives(
+      terms.groups.map(group => "any {group.name}") + terms.bins.map(bin => point.bins[bin].name)
+    )
   }
 }
 
-// Names each group whose bins are all there, largest first, and then the bins that are left.
-fn terms_for(point: Point, bins: [Int]) -> List<Text> {
+// Names some of a point's bins, in as few terms as it can.
+fn wording_for(point: Point, bins: [Int]) -> Wording {
+  proved require are_indexes(bins, point.bins.size)
+  claim result.is_about(point)
+  claim every bin in 0..point.bins.size { result.includes(bin) == bins.has(bin) }
+
+  if bins.size > 1 and is_whole(point, bins) { return :anything }
+
+  terms = terms_for(point, bins)
+  var is_other = List.filled(point.bins.size, true)
+  lists.set_all(edit is_other, bins, false)
+  others = lists.indexes_where(is_other)
+  if 0 < others.size < terms.groups.size + terms.bins.size - 1 {
+    :anything_but(others)
+  } else {
+    :any_of(terms)
+  }
+}
+
+// Takes each group whose bins are all there, largest first, and then the bins that are left.
+fn terms_for(point: Point, bins: [Int]) -> Terms {
+  claim every group in result.groups { point.groups.has(group) }
+  claim every bin: Int { result.includes(bin) == bins.has(bin) }
+
   chosen = Set.of(bins)
-  var terms = List<Text>(), named = Set<Int>()
+  var groups = List<Group>(), named = Set<Int>()
   for group in point.groups.sorted_by(each => -each.bins.size) {
+    invariant every taken in groups { point.groups.has(taken) }
+    invariant every bin: Int {
+      named.has(bin) == any taken in groups { taken.bins.has(bin) }
+    }
+
+    invariant every bin in named { bins.has(bin) }
+
     if group.bins.all(bin => chosen.has(bin)) and group.bins.count(bin => not named.has(bin)) > 1 {
-      terms.push("any {group.name}")
+      groups.push(group)
       named.extend(group.bins)
     }
   }
 
-  terms + bins.filter(bin => not named.has(bin)).map(bin => point.bins[bin].name)
+  Terms { groups, bins: bins.filter(bin => not named.has(bin)) }
 }
 
 // Joins terms as in "a, b or c".
 fn alternatives(terms: [Text]) -> Text {
+  proved require terms.size > 0
+
   last = terms.size - 1
   if last == 0 { terms[0] } else { "{terms[..last].join(", ")} or {terms[last]}" }
+}
+
+// The claims above are written in terms of these definitions, which are never compiled.
+
+// Whether a reader would take a wording to include a bin.
+spec fn Wording.includes(self, bin: Int) -> Bool {
+  match self {
+    :anything => true
+    :anything_but(others) => not others.has(bin)
+    :any_of(terms) => terms.includes(bin)
+  }
+}
+
+spec fn Terms.includes(self, bin: Int) -> Bool {
+  @bins.has(bin) or any group in @groups { group.bins.has(bin) }
+}
+
+// Whether a wording's list has something in it, and only a point's own groups and bins.
+spec fn Wording.is_about(self, point: Point) -> Bool {
+  match self {
+    :anything => true
+    :anything_but(others) => are_indexes(others, point.bins.size)
+    :any_of(terms) => terms.groups.size + terms.bins.size > 0
+      and (every group in terms.groups { point.groups.has(group) })
+      and every bin in terms.bins { 0 <= bin < point.bins.size }
+  }
 }
