@@ -7,6 +7,7 @@ import ./conditions { Condition, Pattern, Scene, depth_of, is_within }
 import ./history { History, Place }
 import ./lists { are_indexes, is_rising }
 import ./mistake { Mistake }
+import ./names { cell_named, has_names }
 import ./points { Bin, Point, Value }
 import ./tables { Goal, Table }
 
@@ -295,18 +296,15 @@ internal fn Plan.fingerprint(self) -> Text {
 
 // Returns the index of the table that has this name, and the cell that has these bins.
 internal fn Plan.locate(self, name: Str, bins: [Text]) -> (Int, Int) {
+  claim if succeeds { @is_location(result.0, result.1, name, bins) }
+  claim every index, table in @tables {
+    every cell in 0..table.grid.size {
+      if @is_location(index, cell, name, bins) { succeeds and result == (index, cell) }
+    }
+  }
+
   index = @tables.find_where(each => each.name == name) else fail Mistake.no_such_section(name)
-  table = @tables[index]
-  if bins.size != table.axes.size { fail Mistake.wrong_bin_count(name, table.axes.size) }
-
-  positions = List.filled_by(bins.size, at => {
-    axis = table.axes[at]
-    point = @points[axis.point]
-    axis.bins.find_where(bin => point.bins[bin].name == bins[at])
-      else fail Mistake.no_such_bin(name, bins[at])
-  })
-
-  (index, table.grid.cell_at(positions))
+  (index, cell_named(@points, @tables[index], bins))
 }
 
 // The claims above are written in terms of these definitions, which are never compiled.
@@ -321,10 +319,9 @@ pub spec fn fits(pattern: Pattern, points: [Point]) -> Bool {
   }
 }
 
-// Returns the name of the bin at one position on an axis.
-pub spec fn name_at(points: [Point], axis: Condition, position: Int) -> Text {
-  point = points.get(axis.point) else return ""
-  point.bins.get(axis.bins.get(position) else -1)?.name else ""
+// Whether a table has this name, and one of its cells has these bins.
+internal spec fn Plan.is_location(self, index: Int, cell: Int, name: Str, bins: [Text]) -> Bool {
+  @tables.get(index) is some(table) and table.name == name and has_names(@points, table, cell, bins)
 }
 
 // Whether this plan has all that an earlier one had, in the same places.

@@ -105,6 +105,7 @@ pub fn report_for(plan: Plan, counts: Counts) -> Report {
 fn violations(plan: Plan, counts: Counts) -> List<Finding> {
   proved require counts.fit(plan)
   claim (result.size > 0) == counts.has_forbidden(plan)
+  claim are_violations(result, plan, counts)
 
   var found = List<Finding>()
   for at, rule in plan.rules {
@@ -117,6 +118,9 @@ fn violations(plan: Plan, counts: Counts) -> List<Finding> {
 }
 
 fn strays(plan: Plan, counts: Counts) -> List<Finding> {
+  proved require counts.fit(plan)
+  claim are_strays(result, plan, counts)
+
   var found = List<Finding>()
   for at, point in plan.points {
     if counts.strays[at] is :seen(times, first) { found.push(finding(point.name, times, first)) }
@@ -129,14 +133,51 @@ fn finding(name: Str, count: Int, first: Example) -> Finding {
   Finding { name, count, test: first.test, observation: first.observation }
 }
 
-// Whether each section is right, the score is their total, and no forbidden case is hidden.
+// The claims above are written in terms of these definitions, which are never compiled.
+
+// Whether each section is right, the score is their total, and nothing that was seen is hidden.
 internal spec fn Report.is_true_to(self, plan: Plan, counts: Counts) -> Bool {
   counts.fit(plan)
     and (@violations.size > 0) == counts.has_forbidden(plan)
+    and are_violations(@violations, plan, counts)
+    and are_strays(@strays, plan, counts)
+    and @tests == counts.tests
+    and @observations == counts.observations
+    and @ignored == counts.ignored
     and @sections.size == plan.tables.size
     and @score.met == @sections.sum(section => section.score.met)
     and @score.goals == @sections.sum(section => section.score.goals)
     and every at, section in @sections {
       section.is_true_to(plan, plan.tables[at], counts.hits[at])
+    }
+}
+
+// Whether these are the forbidden cases that were seen, each with its own name and count.
+spec fn are_violations(found: [Finding], plan: Plan, counts: Counts) -> Bool {
+  counts.fit(plan)
+    and (every at, rule in plan.rules {
+      if rule.effect is :forbid(name) and counts.matches[at] is :seen(times, _) {
+        any each in found { each.name == name and each.count == times }
+      }
+    })
+    and every each in found {
+      any at, rule in plan.rules {
+        rule.effect == :forbid(each.name) and counts.matches[at].count() == each.count > 0
+      }
+    }
+}
+
+// Whether these are the points that had a value in no bin, each with its own name and count.
+spec fn are_strays(found: [Finding], plan: Plan, counts: Counts) -> Bool {
+  counts.fit(plan)
+    and (every at, point in plan.points {
+      if counts.strays[at] is :seen(times, _) {
+        any each in found { each.name == point.name and each.count == times }
+      }
+    })
+    and every each in found {
+      any at, point in plan.points {
+        point.name == each.name and counts.strays[at].count() == each.count > 0
+      }
     }
 }

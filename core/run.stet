@@ -139,6 +139,12 @@ pub fn Run.from_json(take plan: Plan, source: [u8]) -> Run fails LoadError {
 // Returns the hits on one bin of a point, or on one combination or sequence. Its bins go in the
 // order of the declaration's points or steps.
 pub fn Run.hits(self, name: Str, bins: [Text]) -> Int fails Mistake {
+  claim every index, hits in @counts.hits {
+    every cell, count in hits {
+      if @plan.is_location(index, cell, name, bins) { succeeds and result == count }
+    }
+  }
+
   (table, cell) = @plan.locate(name, bins)
   @counts.hits[table][cell]
 }

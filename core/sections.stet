@@ -4,7 +4,8 @@ import ./counts { Count }
 import ./grid { Region, position_in }
 import ./holes { Status, has_gap, is_clear, is_gap }
 import ./lists
-import ./plan { Plan, Rule, Selection, fits, name_at }
+import ./names { name_at }
+import ./plan { Plan, Rule, Selection, fits }
 import ./points { Point }
 import ./tables { Table }
 import ./words
