@@ -6,7 +6,7 @@ import ./mistake { Mistake }
 import ./plan { Plan, Reading }
 import ./report { Report, report_for }
 import ./saved { LoadError }
-import ./sums { MergeError, is_sum }
+import ./sums { MergeError, can_add, is_sum }
 
 pub type Run { plan: Plan, fingerprint: Text, counts: Counts }
   claim @counts.fit(@plan)
@@ -111,6 +111,7 @@ pub fn Run.merge(edit self, other: Run) fails MergeError {
     identical(self, old self)
   }
 
+  claim succeeds == (@plan == other.plan and can_add(old @counts, other.counts))
   claim (fails :different_plans) == (@plan != other.plan)
   claim if succeeds and other.counts.has_forbidden(other.plan) { @counts.has_forbidden(@plan) }
 

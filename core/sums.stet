@@ -1,5 +1,5 @@
 // Adds up the counts of two runs.
-import ./counts { Count, Counts, Sightings }
+import ./counts { Count, Counts, Example, Sightings }
 
 // Sums stop well short of an Int's limit, so that a run can go on counting after any merge.
 const max_sum = 1 << 62
@@ -17,6 +17,7 @@ pub MergeError is Shown {
 
 pub fn add(first: Counts, second: Counts) -> Counts fails MergeError {
   claim if succeeds { is_sum(result, first, second) }
+  claim if have_same_shape(first, second) { succeeds == can_add(first, second) }
   claim if fails :different_plans { not have_same_shape(first, second) }
 
   if not have_same_shape(first, second) { fail :different_plans }
@@ -43,6 +44,7 @@ fn add_count(first: Count, second: Count) -> Count fails MergeError {
 
 fn add_hits(first: [Count], second: [Count]) -> List<Count> fails MergeError {
   require first.size == second.size
+  claim succeeds == can_add_hits(first, second)
   claim if succeeds { are_sums(result, first, second) } else { fails :count_too_large }
 
   List.filled_by(first.size, cell => add_count(first[cell], second[cell]))
@@ -51,6 +53,7 @@ fn add_hits(first: [Count], second: [Count]) -> List<Count> fails MergeError {
 // Where both runs saw something, the first one's example is kept.
 fn add_sightings(first: [Sightings], second: [Sightings]) -> List<Sightings> fails MergeError {
   require first.size == second.size
+  claim succeeds == can_add_sightings(first, second)
   claim if succeeds { are_sighting_sums(result, first, second) } else { fails :count_too_large }
 
   List.filled_by(first.size, at => {
@@ -77,6 +80,34 @@ spec fn are_sums(totals: [Count], first: [Count], second: [Count]) -> Bool {
 }
 
 spec fn are_sighting_sums(totals: [Sightings], first: [Sightings], second: [Sightings]) -> Bool {
-  totals.size == first.size == second.size
-    and every at, total in totals { total.count() == first[at].count() + second[at].count() }
+  totals.size == first.size == second.size and every at, total in totals {
+    total.count() == first[at].count() + second[at].count()
+      and example_of(total) == (example_of(first[at]) else example_of(second[at]))
+  }
 }
+
+spec fn example_of(sightings: Sightings) -> Example? {
+  if sightings is :seen(_, first) { first } else { none }
+}
+
+// Whether no sum would be over the limit that NOTES.md gives.
+pub spec fn can_add(first: Counts, second: Counts) -> Bool {
+  is_in_limit(first.tests + second.tests)
+    and is_in_limit(first.observations + second.observations)
+    and is_in_limit(first.ignored + second.ignored)
+    and can_add_sightings(first.matches, second.matches)
+    and can_add_sightings(first.strays, second.strays)
+    and first.hits.size == second.hits.size
+    and every at, hits in first.hits { can_add_hits(hits, second.hits[at]) }
+}
+
+spec fn can_add_hits(first: [Count], second: [Count]) -> Bool {
+  first.size == second.size and every at, count in first { is_in_limit(count + second[at]) }
+}
+
+spec fn can_add_sightings(first: [Sightings], second: [Sightings]) -> Bool {
+  first.size == second.size
+    and every at, sightings in first { is_in_limit(sightings.count() + second[at].count()) }
+}
+
+spec fn is_in_limit(count: Int) -> Bool { count <= 1 << 62 }
