@@ -33,7 +33,7 @@ pub fn Sightings.count(self) -> Count {
 }
 
 pub fn Counts.zero(plan: Plan) -> Counts {
-  claim result.fit(plan)
+  claim result.fit(plan) and result.are_zero()
 
   Counts {
     tests: 0,
@@ -43,6 +43,17 @@ pub fn Counts.zero(plan: Plan) -> Counts {
     matches: List.filled(plan.rules.size, Sightings.unseen),
     strays: List.filled(plan.points.size, Sightings.unseen),
   }
+}
+
+pub spec fn Counts.are_zero(self) -> Bool {
+  @tests == 0
+    and @observations == 0
+    and @ignored == 0
+    and (every hits in @hits {
+      every count in hits { count == 0 }
+    })
+    and (every sightings in @matches { sightings is :unseen })
+    and every sightings in @strays { sightings is :unseen }
 }
 
 // Whether there's a count for everything in a plan.

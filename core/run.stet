@@ -6,10 +6,11 @@ import ./mistake { Mistake }
 import ./plan { Plan, Reading }
 import ./report { Report, report_for }
 import ./saved { LoadError }
-import ./sums { MergeError, can_add, is_sum }
+import ./sums { MergeError, are_in_limit, can_add, is_sum }
 
-pub type Run { plan: Plan, fingerprint: Text, counts: Counts }
+pub type Run { internal readonly plan: Plan, fingerprint: Text, internal readonly counts: Counts }
   claim @counts.fit(@plan)
+  claim if @plan.fingerprint() returns hash { @fingerprint == hash }
 
   // A run keeps its plan, and nothing takes back a forbidden case.
   claim every pub method {
@@ -39,10 +40,7 @@ fn Test.is_for(self, run: Run) -> Bool {
 // The run keeps the plan as it is now, so later declarations don't reach it.
 pub fn Run.new(take plan: Plan) -> Run {
   claim identical(result.plan, plan)
-  claim every hits in result.counts.hits {
-    every count in hits { count == 0 }
-  }
-
+  claim result.counts.are_zero()
   claim not result.counts.has_forbidden(result.plan)
 
   Run { fingerprint: plan.fingerprint(), counts: Counts.zero(plan), plan }
@@ -120,10 +118,25 @@ pub fn Run.merge(edit self, other: Run) fails MergeError {
 }
 
 // Writes the counts, without the plan, for `from_json` to read in another process.
-pub fn Run.to_json(self) -> Text { saved.encode(@fingerprint, @counts) }
+pub fn Run.to_json(self) -> Text {
+  claim saved.holds(result, @fingerprint, @counts)
+
+  saved.encode(@fingerprint, @counts)
+}
 
 // Reads what `to_json` wrote for a run of the same plan.
 pub fn Run.from_json(take plan: Plan, source: [u8]) -> Run fails LoadError {
+  claim if succeeds { identical(result.plan, plan) }
+  claim every counts: Counts {
+    if saved.holds(source, plan.fingerprint(), counts) {
+      if counts.fit(plan) and are_in_limit(counts) {
+        succeeds and result.counts == counts
+      } else {
+        fails
+      }
+    }
+  }
+
   var run = Run.new(plan)
 
   // Adding the counts to zeros checks that they have the plan's shape, and aren't too large.

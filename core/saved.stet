@@ -19,11 +19,30 @@ pub LoadError is Shown {
 }
 
 pub fn encode(fingerprint: Str, counts: Counts) -> Text {
+  claim holds(result, fingerprint, counts)
+
   json.encode(SavedRun { plan: fingerprint, counts })
 }
 
 pub fn decode(fingerprint: Str, source: [u8]) -> Counts fails LoadError {
+  claim every saved: SavedRun {
+    if json.spells(source, saved) {
+      if saved.plan == fingerprint {
+        succeeds and result == saved.counts
+      } else {
+        fails :different_plan
+      }
+    }
+  }
+
   saved = json.decode_saved<SavedRun>(source) catch e { fail :unreadable("{e}") }
   if saved.plan != fingerprint { fail :different_plan }
   saved.counts
+}
+
+// Whether this is what's written for some counts of the plan that has this fingerprint.
+pub spec fn holds(source: [u8], fingerprint: Str, counts: Counts) -> Bool {
+  any saved: SavedRun {
+    json.spells(source, saved) and saved.plan == fingerprint and saved.counts == counts
+  }
 }

@@ -37,6 +37,54 @@ test "a run isn't read with a plan that has changed" {
   expect Run.from_json(changed, sample_json) fails :different_plan
 }
 
+// Two plans that differ only in these would count different things in lists of the same shape.
+data Details {
+  goal: Int = 1,
+  group: Text = "pay",
+  order: List<Text> = ["action", "outcome"],
+  step: Text = "pay",
+  is_forbidden: Bool = true,
+}
+
+fn detailed_plan(details: Details) -> Plan {
+  var detailed = Plan.new()
+  detailed.categories("action", ["pay", "refund"], details.goal)
+  detailed.categories("outcome", ["good", "bad"])
+  detailed.group("usual", "action", [details.group])
+  detailed.combinations("results", details.order)
+  detailed.sequences("pairs", "action", [[details.step], ["refund"]])
+  bad = [when("outcome", ["bad"])]
+  if details.is_forbidden { detailed.forbid("bad", bad) } else { detailed.ignore(bad) }
+  detailed
+}
+
+test "a run isn't read with a plan that differs in one detail" {
+  changed = each(
+    Details { goal: 2 },
+    Details { group: "refund" },
+    Details { order: ["outcome", "action"] },
+    Details { step: "refund" },
+    Details { is_forbidden: false },
+  )
+
+  source = Run.new(detailed_plan(Details {})).to_json()
+  expect Run.from_json(detailed_plan(changed), source) fails :different_plan
+}
+
+test "counts that a float couldn't hold are saved exactly" {
+  var doubled = sample_run()
+  for _ in 0..60 { doubled.merge(doubled) }
+  doubled.merge(sample_run())
+  loaded = Run.from_json(small_plan(), doubled.to_json())
+  expect loaded.hits("action", ["refund"]) == (1 << 60) + 1
+  expect loaded.report() == doubled.report()
+}
+
+test "a load that fails says why" {
+  expect "{LoadError.different_plan}" == "the run was saved with a different plan"
+  expect "{LoadError.unreadable("it's empty")}" == "this isn't a saved run: it's empty"
+}
+
 test "damaged counts are refused" {
   damaged = each(
     "",

@@ -17,7 +17,7 @@ pub MergeError is Shown {
 
 pub fn add(first: Counts, second: Counts) -> Counts fails MergeError {
   claim if succeeds { is_sum(result, first, second) }
-  claim if have_same_shape(first, second) { succeeds == can_add(first, second) }
+  claim succeeds == can_add(first, second)
   claim if fails :different_plans { not have_same_shape(first, second) }
 
   if not have_same_shape(first, second) { fail :different_plans }
@@ -99,6 +99,17 @@ pub spec fn can_add(first: Counts, second: Counts) -> Bool {
     and can_add_sightings(first.strays, second.strays)
     and first.hits.size == second.hits.size
     and every at, hits in first.hits { can_add_hits(hits, second.hits[at]) }
+}
+
+pub spec fn are_in_limit(counts: Counts) -> Bool {
+  is_in_limit(counts.tests)
+    and is_in_limit(counts.observations)
+    and is_in_limit(counts.ignored)
+    and (every hits in counts.hits {
+      every count in hits { is_in_limit(count) }
+    })
+    and (every sightings in counts.matches { is_in_limit(sightings.count()) })
+    and every sightings in counts.strays { is_in_limit(sightings.count()) }
 }
 
 spec fn can_add_hits(first: [Count], second: [Count]) -> Bool {
