@@ -343,9 +343,10 @@ spec fn Plan.added_table(self, earlier: Plan, name: Str, goal: Goal) -> Table? {
   if table.name == name and table.goal == goal { table } else { none }
 }
 
-// Returns the pattern of the one rule that was added to an earlier plan, if no table was.
+// Returns the pattern of the one rule that was added to an earlier plan, if nothing else was.
 internal spec fn Plan.added_rule(self, earlier: Plan, effect: Effect) -> Pattern? {
-  if @rules.size != earlier.rules.size + 1 or @tables != earlier.tables { return none }
+  if @rules.size != earlier.rules.size + 1 { return none }
+  if @points != earlier.points or @tables != earlier.tables { return none }
   rule = @rules[earlier.rules.size]
   if rule.effect == effect { rule.pattern } else { none }
 }

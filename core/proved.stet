@@ -1,7 +1,75 @@
 // Rules about several calls. Each function makes the calls that a user would, and is only here for
 // its claims.
+import ./history { Place, place_in }
+import ./plan { Plan, Reading, Selection }
+import ./points { Point, Value }
+import ./report { Report }
 import ./run { Run }
 import ./sums { can_add, is_sum }
+
+// A test that observes a forbidden combination is reported, whatever it observes before and after,
+// and whatever the plan ignores.
+pub fn forbid_and_observe(
+  plan: Plan,
+  name: Str,
+  combination: [Selection],
+  script: [List<Reading>],
+) -> Report {
+  claim if succeeds and any readings in script { holds(plan, readings, combination) } {
+    any found in result.violations { found.name == name }
+  }
+
+  var strict = copy plan
+  strict.forbid(name, combination)
+  spec declared = strict
+  spec rule = plan.rules.size
+
+  var run = Run.new(strict), player = run.start_test("any")
+  for at, readings in script {
+    invariant identical(run.plan, declared)
+    invariant if any earlier in script[..at] { holds(plan, earlier, combination) } {
+      run.counts.matches[rule].count() > 0
+    }
+
+    run.observe(edit player, readings)
+  }
+
+  run.report()
+}
+
+// So is a test that goes through a forbidden sequence, however long that is.
+pub fn forbid_sequence_and_observe(
+  plan: Plan,
+  name: Str,
+  index: Int,
+  steps: [List<Text>],
+  script: [List<Reading>],
+) -> Report {
+  require 0 <= index < plan.points.size
+  spec point = plan.points[index]
+  claim if succeeds
+      and any end in 0..=script.size { ends_with(point, values_of(point, script[..end]), steps) } {
+    any found in result.violations { found.name == name }
+  }
+
+  var strict = copy plan
+  strict.forbid_sequence(name, plan.points[index].name, steps)
+  spec declared = strict
+  spec rule = plan.rules.size
+
+  var run = Run.new(strict), player = run.start_test("any")
+  for at, readings in script {
+    invariant identical(run.plan, declared)
+    invariant recalls(player.seen.all, index, point, values_of(point, script[..at]))
+    invariant if any end in 0..=at { ends_with(point, values_of(point, script[..end]), steps) } {
+      run.counts.matches[rule].count() > 0
+    }
+
+    run.observe(edit player, readings)
+  }
+
+  run.report()
+}
 
 // Saving a run, loading it and merging it in is as good as merging the run itself.
 pub fn merge_through_json(edit total: Run, shard: Run) {
@@ -15,4 +83,44 @@ pub fn merge_through_json(edit total: Run, shard: Run) {
   }
 
   total.merge(Run.from_json(total.plan, shard.to_json()))
+}
+
+// The claims above are written in terms of these definitions, which are never compiled.
+
+// Whether each selection has a reading that's in one of its bins.
+spec fn holds(plan: Plan, readings: [Reading], combination: [Selection]) -> Bool {
+  every selection in combination {
+    any reading in readings {
+      reading.point == selection.point and any point in plan.points {
+        point.name == selection.point and is_in(point, reading.value, selection.bins)
+      }
+    }
+  }
+}
+
+// Returns the values that a test gave for one point, oldest first.
+spec fn values_of(point: Point, script: [List<Reading>]) -> [Value] {
+  newest = script.last() else return []
+  older = values_of(point, script[..script.size - 1])
+  reading = newest.first_where(each => each.point == point.name) else return older
+  older + [reading.value]
+}
+
+spec fn ends_with(point: Point, values: [Value], steps: [List<Text>]) -> Bool {
+  steps.size <= values.size
+    and every at, step in steps { is_in(point, values[values.size - steps.size + at], step) }
+}
+
+// Whether looking back through a test's observations finds the bins of these values.
+spec fn recalls(observations: [List<Place>], index: Int, point: Point, values: [Value]) -> Bool {
+  every at, value in values {
+    if point.bin_for(value) is some(bin) {
+      place_in(observations, index, values.size - at) == :bin(bin)
+    }
+  }
+}
+
+// Whether a value is in a bin that one of some names stands for.
+spec fn is_in(point: Point, value: Value, names: [Text]) -> Bool {
+  point.bin_for(value) is some(bin) and any name in names { point.goes_by(bin, name) }
 }

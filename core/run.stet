@@ -26,12 +26,12 @@ pub unique type Test {
   fingerprint: Text,
 
   // Forbidden sequences are looked for in all that the test saw, and goals in what wasn't ignored.
-  seen: History,
+  internal readonly seen: History,
   counted: History,
 }
 
 // The fingerprint is only a hash, so the shapes are what the proofs rely on.
-fn Test.is_for(self, run: Run) -> Bool {
+internal fn Test.is_for(self, run: Run) -> Bool {
   @fingerprint == run.fingerprint
     and @seen.has_shape(run.plan.points.size, run.plan.depth)
     and @counted.has_shape(run.plan.points.size, run.plan.depth)
@@ -65,8 +65,9 @@ pub fn Run.observe(edit self, edit test: Test, readings: [Reading]) fails Mistak
   claim if (old test).is_for(old self) { test.is_for(self) }
   claim succeeds == ((old test).is_for(old self) and @plan.accepts(readings))
   claim if fails { identical(self, old self) and identical(test, old test) }
-  claim if (old test).is_for(old self) and @plan.places_for(readings) returns places {
-    succeeds
+  claim if succeeds {
+    test.seen.all.last() is some(places)
+      and @plan.are_places_of(places, readings)
       and test.seen.follows(old test.seen, places)
       and has_matched(@plan, places, old test.seen.all, old @counts, @counts)
       and has_tallied(places, old @counts, @counts)
