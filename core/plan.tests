@@ -22,6 +22,15 @@ test "more combinations than could ever be counted are refused" {
   expect plan.combinations("all", switches) fails :too_many_combinations("all")
 }
 
+test "so are sequences too long to list their steps" {
+  var plan = Plan.new()
+  plan.categories("switch", ["on", "off"])
+  plan.categories("tick", ["tick"])
+  expect plan.all_sequences("s", "switch", each(49, 1 << 50)) fails :too_many_combinations("s")
+  expect plan.all_sequences("longest", "switch", 48) succeeds
+  expect plan.all_sequences("only one", "tick", 100) succeeds
+}
+
 test "a rule that could never apply, or always would, is refused" {
   var plan = shop.plan()
   expect plan.ignore([]) fails :no_points
