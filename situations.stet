@@ -3,6 +3,9 @@
 
 pub module
 
+// A panic would take a user's tests down with it, so every index and contract has to be proved.
+must only panic explicitly
+
 import ./core/mistake
 import ./core/plan
 import ./core/points

@@ -7,6 +7,13 @@ import ./tables { Table }
 
 pub type Count = Int where it >= 0
 
+// No merge or load leaves a count over 2^62, so it would take that many more calls to overflow one.
+pub fn one_more(count: Count) -> Positive {
+  claim result == count + 1
+
+  count.checked_add(1) else panic("no run makes 2^62 calls")
+}
+
 pub data Counts is Json {
   tests: Count,
   observations: Count,
@@ -83,7 +90,7 @@ pub fn add_hits(edit hits: List<List<Count>>, tables: [Table], scene: Scene) {
   }
 
   for at, table in tables {
-    if table.cell_for(scene) is some(cell) { hits[at][cell] += 1 }
+    if table.cell_for(scene) is some(cell) { hits[at][cell] = one_more(hits[at][cell]) }
   }
 }
 
@@ -98,7 +105,7 @@ pub fn add_sightings(edit all: List<Sightings>, were_seen: [Bool], test: Str, re
   for at, was_seen in were_seen {
     if not was_seen { continue }
     all[at] = match all[at] {
-      :seen(times, first) => :seen(times + 1, first)
+      :seen(times, first) => :seen(one_more(times), first)
       :unseen => :seen(1, Example { test, observation: readings.map(each => "{each}").join(", ") })
     }
   }

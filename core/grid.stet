@@ -25,8 +25,8 @@ pub fn Grid.of(lengths: [Length]) -> Grid? {
 
 // Returns the cell that has these positions.
 pub fn Grid.cell_at(self, positions: [Int]) -> Int {
-  require positions.size == @lengths.size
-  require every axis, position in positions { 0 <= position < @lengths[axis] }
+  proved require positions.size == @lengths.size
+  proved require every axis, position in positions { 0 <= position < @lengths[axis] }
   claim 0 <= result < @size
   claim every axis, position in positions { position_in(@lengths, axis, result) == position }
 
@@ -37,6 +37,7 @@ pub fn Grid.cell_at(self, positions: [Int]) -> Int {
       position_in(@lengths[..axis], earlier, cell) == positions[earlier]
     }
 
+    proof product_grows(@lengths, axis + 1)
     cell = cell * length + positions[axis]
   }
 
@@ -68,6 +69,7 @@ pub fn Grid.cells(self, region: Region) -> List<Int> {
       if lies_in(@lengths[..axis], region, cell) { cells.has(cell) }
     }
 
+    proof product_grows(@lengths, axis + 1)
     cells = extended(cells, length, region[axis])
 
     prove every cell in 0..product(@lengths[..axis + 1]) {
@@ -120,7 +122,7 @@ fn Grid.used_positions(self, axis: Int, side: [Int], cells: [Int]) -> List<Int> 
 
 // Follows each cell with each of some positions on one more axis.
 fn extended(cells: [Int], length: Length, positions: [Int]) -> List<Int> {
-  proved require every cell in cells { cell >= 0 }
+  proved require every cell in cells { cell >= 0 and (cell + 1) * length <= 1 << 48 }
   proved require every position in positions { 0 <= position < length }
   proved require is_rising(cells) and is_rising(positions)
   claim is_rising(result)
@@ -197,4 +199,11 @@ proof fn one_more_axis(lengths: [Length], region: Region, axis: Int, cell: Int) 
   claim lies_in(lengths[..axis + 1], region, cell)
     == (lies_in(lengths[..axis], region, cell / lengths[axis])
       and region[axis].has(cell % lengths[axis]))
+}
+
+proof fn product_grows(lengths: [Length], count: Int) {
+  require 0 <= count <= lengths.size
+  claim product(lengths[..count]) <= product(lengths)
+
+  if count < lengths.size { product_grows(lengths[..lengths.size - 1], count) }
 }

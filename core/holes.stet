@@ -57,6 +57,7 @@ fn grow_all(grid: Grid, statuses: [Status]) -> List<Region> {
 // The axis that's widened first limits the others, so this tries starting from each, and keeps the
 // region that covers the most unmet cells that weren't covered yet.
 fn best_around(grid: Grid, statuses: [Status], covered: [Bool], seed: Int) -> Region {
+  proved require covered.size == grid.size
   proved require statuses.size == grid.size and 0 <= seed < grid.size and statuses[seed] is :unmet
   claim is_clear(grid, statuses, result) and grid.holds(result, seed)
 
@@ -79,7 +80,7 @@ fn best_around(grid: Grid, statuses: [Status], covered: [Bool], seed: Int) -> Re
 // those make a hole easiest to describe.
 fn grown(grid: Grid, statuses: [Status], seed: Int, first_axis: Int) -> Region {
   proved require statuses.size == grid.size and 0 <= seed < grid.size and statuses[seed] is :unmet
-  require first_axis >= 0
+  require 0 <= first_axis < grid.lengths.size
   claim is_clear(grid, statuses, result) and grid.holds(result, seed)
 
   axis_count = grid.lengths.size

@@ -1,5 +1,6 @@
 // Sets the items at some indexes to one value.
 pub fn set_all<T: Plain>(edit items: List<T>, indexes: [Int], value: T) {
+  proved require every index in indexes { 0 <= index < items.size }
   claim items.size == old items.size
   claim every at, item in items {
     identical(item, if indexes.has(at) { value } else { (old items)[at] })

@@ -87,8 +87,8 @@ pub fn report_for(plan: Plan, counts: Counts) -> Report {
   parts =
     List.filled_by(plan.tables.size, at => section_for(plan, plan.tables[at], counts.hits[at]))
   score = Score {
-    met: parts.sum(part => part.score.met),
-    goals: parts.sum(part => part.score.goals),
+    met: total(parts.map(part => part.score.met)),
+    goals: total(parts.map(part => part.score.goals)),
   }
 
   Report {
@@ -100,6 +100,17 @@ pub fn report_for(plan: Plan, counts: Counts) -> Report {
     violations: violations(plan, counts),
     strays: strays(plan, counts),
   }
+}
+
+fn total(goals: [Int]) -> Int {
+  claim result == goals.sum()
+
+  var sum = 0
+  for each in goals {
+    sum = sum.checked_add(each) else panic("every goal has a count in memory")
+  }
+
+  sum
 }
 
 fn violations(plan: Plan, counts: Counts) -> List<Finding> {

@@ -44,6 +44,7 @@ test "the broadest hole comes first" {
 
 test "a score is never rounded up" {
   expect Score { met: 999, goals: 1000 }.percent() == 99
+  expect Score { met: Int.max_value() - 1, goals: Int.max_value() }.percent() == 99
   expect Run.new(shop.plan()).report().score.percent() == 0
   expect Run.new(Plan.new()).report().score.percent() == 100
 }

@@ -1,6 +1,6 @@
 // Counts the observations that tests submit.
 import ./conditions { Scene, is_met }
-import ./counts { Counts, add_hits, add_sightings, is_one_more }
+import ./counts { Counts, add_hits, add_sightings, is_one_more, one_more }
 import ./history { History, Place }
 import ./mistake { Mistake }
 import ./plan { Plan, Reading }
@@ -54,7 +54,7 @@ pub fn Run.start_test(edit self, name: Str) -> Test {
     counts: Counts { ..old @counts, tests: old @counts.tests + 1 },
   })
 
-  @counts.tests += 1
+  @counts.tests = one_more(@counts.tests)
   blank = @plan.blank_history()
   Test { name, fingerprint: @fingerprint, seen: blank, counted: blank }
 }
@@ -84,7 +84,7 @@ pub fn Run.observe(edit self, edit test: Test, readings: [Reading]) fails Mistak
 
   if not test.is_for(self) { fail Mistake.test_of_another_plan }
   places = @plan.places_for(readings)
-  @counts.observations += 1
+  @counts.observations = one_more(@counts.observations)
   add_sightings(edit @counts.strays, places.map(place => place is :stray), test.name, readings)
 
   // This comes before the test for an ignored observation, which mustn't hide a forbidden one.
@@ -93,7 +93,7 @@ pub fn Run.observe(edit self, edit test: Test, readings: [Reading]) fails Mistak
   add_sightings(edit @counts.matches, matches, test.name, readings)
 
   if @plan.ignores(scene) {
-    @counts.ignored += 1
+    @counts.ignored = one_more(@counts.ignored)
   } else {
     add_hits(edit @counts.hits, @plan.tables, Scene { places, earlier: test.counted })
     test.counted.add(places)

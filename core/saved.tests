@@ -80,6 +80,14 @@ test "counts that a float couldn't hold are saved exactly" {
   expect loaded.report() == doubled.report()
 }
 
+test "a run goes on counting after the largest count that can be loaded" {
+  largest = sample_json.replace("[[1,1],", "[[{1 << 62},1],")
+  var loaded = Run.from_json(small_plan(), largest), checkout = loaded.start_test("checkout")
+  loaded.observe(edit checkout, [action("pay")])
+  expect loaded.hits("action", ["pay"]) == (1 << 62) + 1
+  expect Run.from_json(small_plan(), loaded.to_json()) fails :unreadable(_)
+}
+
 test "a load that fails says why" {
   expect "{LoadError.different_plan}" == "the run was saved with a different plan"
   expect "{LoadError.unreadable("it's empty")}" == "this isn't a saved run: it's empty"

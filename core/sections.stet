@@ -1,5 +1,5 @@
 // Judges one table's hits against its goal.
-import ./conditions { Condition }
+import ./conditions { Pattern }
 import ./counts { Count }
 import ./grid { Region, position_in }
 import ./holes { Status, has_gap, is_clear, is_gap }
@@ -17,7 +17,8 @@ pub data Score { met: Int, goals: Int }
 pub fn Score.percent(self) -> Int {
   claim if 0 <= @met <= @goals { 0 <= result <= 100 and (result == 100) == (@met == @goals) }
 
-  if @goals == 0 { 100 } else { @met * 100 / @goals }
+  if @goals == 0 { return 100 }
+  Int.of(i128(@met) * 100 / @goals) else panic("no more goals are met than there are")
 }
 
 pub Score is Shown {
@@ -114,6 +115,7 @@ fn hole_for(
   }
 
   pattern = table.narrowed(region)
+  proof narrowed_fits(points, table, region, pattern)
   sides = pattern.map(side => selection_for(points[side.point], side.bins))
   proof names_match_region(points, table, region, pattern, sides)
 
@@ -127,9 +129,16 @@ fn hole_for(
 }
 
 fn selection_for(point: Point, bins: [Int]) -> Selection {
+  proved require every bin in bins { 0 <= bin < point.bins.size }
   claim is_selection_of(result, point, bins)
 
   Selection { point: point.name, bins: bins.map(bin => point.bins[bin].name) }
+}
+
+proof fn narrowed_fits(points: [Point], table: Table, region: Region, pattern: Pattern) {
+  require fits(table.axes, points), table.grid.fits(region), table.is_narrowed(pattern, region)
+  require any cell in 0..table.grid.size { table.grid.holds(region, cell) }
+  claim fits(pattern, points)
 }
 
 // Bins have names of their own, so a region's names stand for its cells and no others.
@@ -137,7 +146,7 @@ proof fn names_match_region(
   points: [Point],
   table: Table,
   region: Region,
-  pattern: [Condition],
+  pattern: Pattern,
   sides: [Selection],
 ) {
   require fits(table.axes, points), table.grid.fits(region), table.is_narrowed(pattern, region)
