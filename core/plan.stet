@@ -11,9 +11,6 @@ import ./names { cell_named, has_names }
 import ./points { Bin, Point, Value }
 import ./tables { Goal, Table }
 
-// A table has at most 2^48 cells, which is this many steps of two bins.
-const longest_with_choices = 48
-
 // One of the values that make up an observation.
 pub data Reading { point: Text, value: Value }
 
@@ -139,7 +136,9 @@ pub fn Plan.all_sequences(edit self, name: Str, point: Str, length: Size, goal: 
   bins = @points[@index_of(point)].bins.map(bin => bin.name)
 
   // This comes first, since listing the steps of a far longer sequence would use up the memory.
-  if bins.size > 1 and length > longest_with_choices { fail Mistake.too_many_combinations(name) }
+  // A list holds at most 2^48 cells or steps, and 48 steps of two bins make that many cells.
+  longest = if bins.size > 1 { 48 } else { 1 << 48 }
+  if length > longest { fail Mistake.too_many_combinations(name) }
   @sequences(name, point, List.filled(length, bins), goal)
 }
 

@@ -27,6 +27,7 @@ test "so are sequences too long to list their steps" {
   plan.categories("switch", ["on", "off"])
   plan.categories("tick", ["tick"])
   expect plan.all_sequences("s", "switch", each(49, 1 << 50)) fails :too_many_combinations("s")
+  expect plan.all_sequences("s", "tick", 1 << 50) fails :too_many_combinations("s")
   expect plan.all_sequences("longest", "switch", 48) succeeds
   expect plan.all_sequences("only one", "tick", 100) succeeds
 }
