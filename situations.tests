@@ -19,7 +19,13 @@ test "each mistake names what's wrong" {
     (:no_bins("p"), `no bins were given for "p"`),
     (:bin_is_empty("p", "a"), `no value could be in the bin "a" of "p"`),
     (:bins_overlap("p", "a", "b"), `a value of "p" could be in both "a" and "b"`),
+    (:no_points, "a combination needs at least one point"),
     (:no_such_point("p"), `no point is named "p"`),
+    (:point_repeated("p"), `the point "p" is given twice`),
+    (:too_few_steps, "a sequence needs at least two steps"),
+    (:too_many_combinations("s"), `"s" has more combinations than memory could hold`),
+    (:no_such_section("s"), `nothing with a goal is named "s"`),
+    (:test_of_another_plan, "the test was started by a run of another plan"),
     (:no_such_bin("p", "a"), `"p" has no bin "a"`),
     (:wrong_bin_count("s", 2), `a count of "s" is named by 2 bins`),
   )
