@@ -71,12 +71,6 @@ pub fn Grid.cells(self, region: Region) -> List<Int> {
 
     proof product_grows(@lengths, axis + 1)
     cells = extended(cells, length, region[axis])
-
-    prove every cell in 0..product(@lengths[..axis + 1]) {
-      if lies_in(@lengths[..axis + 1], region, cell) { cells.has(cell) }
-    } by {
-      one_more_axis(@lengths, region, axis, cell)
-    }
   }
 
   cells
@@ -133,7 +127,6 @@ fn extended(cells: [Int], length: Length, positions: [Int]) -> List<Int> {
 
   var all = List<Int>()
   for at, cell in cells {
-    invariant is_rising(all)
     invariant every longer in all { at > 0 and longer < (cells[at - 1] + 1) * length }
 
     all.append(positions.map(position => cell * length + position))
@@ -192,13 +185,6 @@ pub spec fn product(lengths: [Length]) -> Int {
 
 spec fn is_extension(longer: Int, cells: [Int], length: Length, positions: [Int]) -> Bool {
   longer >= 0 and cells.has(longer / length) and positions.has(longer % length)
-}
-
-proof fn one_more_axis(lengths: [Length], region: Region, axis: Int, cell: Int) {
-  require 0 <= axis < lengths.size, region.size == lengths.size, cell >= 0
-  claim lies_in(lengths[..axis + 1], region, cell)
-    == (lies_in(lengths[..axis], region, cell / lengths[axis])
-      and region[axis].has(cell % lengths[axis]))
 }
 
 proof fn product_grows(lengths: [Length], count: Int) {

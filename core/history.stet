@@ -44,16 +44,6 @@ pub fn History.add(edit self, places: [Place]) {
   claim @follows(old self, places)
 
   for point, place in places {
-    invariant @recent.size == places.size
-    invariant every other, kept in @recent {
-      kept
-        == if other < point {
-          shifted((old @recent)[other], places[other])
-        } else {
-          (old @recent)[other]
-        }
-    }
-
     if place is :absent { continue }
     @recent[point].insert(0, place)
     @recent[point].pop()
@@ -82,8 +72,4 @@ pub spec fn History.is_blank(self) -> Bool { @all.size == 0 }
 // Whether this is an earlier history with one more observation, and nothing else.
 pub spec fn History.follows(self, before: History, places: [Place]) -> Bool {
   @all == before.all + [places] and @recent.size == before.recent.size and @depth == before.depth
-}
-
-spec fn shifted(recent: [Place], place: Place) -> [Place] {
-  if place is :absent { recent } else { ([place] + recent)[..recent.size] }
 }

@@ -16,8 +16,6 @@ pub fn indexes_where(marks: [Bool]) -> List<Int> {
 
   var indexes = List<Int>()
   for at, mark in marks {
-    invariant is_rising(indexes) and every index in indexes { 0 <= index < at }
-
     if mark { indexes.push(at) }
   }
 
@@ -40,8 +38,6 @@ pub proof fn same_members(a: [Int], b: [Int]) {
   require every number in a { b.has(number) }
   require every number in b { a.has(number) }
   claim a == b
-
-  same_members_sorted(a, b, (first, second) => first < second)
 }
 
 pub proof fn has_all_when_full(indexes: [Int], count: Int) {
@@ -51,9 +47,7 @@ pub proof fn has_all_when_full(indexes: [Int], count: Int) {
   prove every at, index in indexes { at <= index }
   prove every at, index in indexes { index <= count - (indexes.size - at) }
 
-  if indexes.size == count {
-    prove every index in 0..count { indexes[index] == index }
-  } else if every index in 0..count { indexes.has(index) } {
+  if every index in 0..count { indexes.has(index) } {
     prove every index in indexes { range_list(0, count)[index] == index }
     same_members(indexes, range_list(0, count))
   }

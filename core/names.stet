@@ -32,7 +32,6 @@ pub fn cell_named(points: [Point], table: Table, bins: [Text]) -> Int {
   prove every cell in 0..table.grid.size {
     if has_names(points, table, cell, bins) { cell == found }
   } by {
-    prove every at, position in positions { position_in(table.grid.lengths, at, cell) == position }
     same_positions(table.grid.lengths, cell, found)
   }
 

@@ -145,7 +145,6 @@ pub fn Point.bins_named(self, names: [Text]) -> List<Int> {
   if names.is_empty() { fail Mistake.no_bins(@name) }
   var is_named = List.filled(@bins.size, false)
   for at, name in names {
-    invariant is_named.size == @bins.size
     invariant at == 0 or is_named.has(true)
     invariant every bin, is_in in is_named {
       is_in == any earlier in names[..at] { @goes_by(bin, earlier) }

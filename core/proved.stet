@@ -21,12 +21,10 @@ pub fn forbid_and_observe(
 
   var strict = copy plan
   strict.forbid(name, combination)
-  spec declared = strict
   spec rule = plan.rules.size
 
   var run = Run.new(strict), player = run.start_test("any")
   for at, readings in script {
-    invariant identical(run.plan, declared)
     invariant if any earlier in script[..at] { holds(plan, earlier, combination) } {
       run.counts.matches[rule].count() > 0
     }
