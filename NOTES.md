@@ -35,8 +35,12 @@
 - A forbidden observation that isn't also ignored still counts toward its other goals.
 - A hole may reach across ignored and forbidden combinations, which its size leaves out. It never
   lists a bin for their sake alone.
+- A description uses names just as they were declared, so one such as "a or b" can be misread. The
+  hole's sides are exact.
+- A test can go on in another run of the same plan, such as one that was saved and loaded, and its
+  sequences go on with it.
 - Two plans are the same only if they make the same declarations in the same order, groups included.
 - A merge doesn't notice that it has been given the same run before. It keeps the receiving run's
-  first example of a finding, and refuses a count over 2^62.
-- One declaration can have at most 2^48 combinations, which is all that a list can hold. Memory
-  runs out well before that.
+  first example of a finding, and refuses a count over 2^62. Loading a saved run refuses one too.
+- One declaration can have at most 2^48 combinations, or steps, which is all that a list can hold.
+  Memory runs out well before that.

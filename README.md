@@ -83,22 +83,54 @@ on. An observation takes about a microsecond in a small plan. With hits scattere
 took 0.04 s for 10,000 combinations, 0.6 s for 100,000 and 10 s for a million.
 
 ## What's proved
-- A report's holes cover every combination that missed its goal, and include none that met it.
-- The score counts exactly the goals, and those that were met. What's ignored or forbidden has no
-  goal, and an ignored observation changes no hits, nor what its test's later hits depend on.
-- An observation that meets a forbidden rule is recorded, even if it's also ignored. No later
-  observation or merge takes that back, merging it into another run carries it over, and the
-  report's `check` then fails.
-- A test starts with no history, only its own observations are added to that, and sequences are
-  matched against nothing else. So none spans two tests.
-- Each value goes to the one bin that lists it. An observation that isn't ignored adds one hit to
-  each bin, combination and sequence that it completes, and none to any other. One that's refused
-  changes nothing.
-- Merged counts are the sums of their parts. Runs of different plans are refused, and a merge that
-  fails changes nothing.
+These hold for every plan and every test, in calls that return. core/proved.stet has the rules that
+span several calls.
 
-The proofs are about numbered bins, and about calls that return. These jobs are only tested, mostly
-against a slow model in tests/: turning the names in a declaration or in `hits` into those numbers,
-the test of whether a value is in a range or a rule is met, finding a rule inside a longer sequence,
-remembering enough of a test for its longest sequence, and turning a hole back into names, sizes and
-words. So are saving and loading, that a merge of ordinary runs succeeds, and that holes are few.
+- **Declarations.** One that's accepted stores the points, bins, steps and goal that it named, with
+  each group standing for its bins. One that's refused changes nothing, and none takes back another.
+- **Observations.** One is accepted if its test is of the run's plan, and it names only declared
+  points, each once. Any other is refused, and changes nothing. Each value goes to the one bin that
+  lists it, or else to the bin for other values, if there is one. An observation that isn't ignored
+  adds one hit to each bin, combination and sequence that it completes, and none to any other.
+  `hits` returns the count that has the names it was given.
+- **Holes.** Their `sides` list every combination that missed its goal, and none that met it. A
+  hole's `size` and `untried` count exactly the goals that its sides list. The bins and groups that
+  are chosen to describe a side stand for exactly that side's bins.
+- **The score** counts exactly the goals, and those that were met. A bin or a combination that's
+  ignored or forbidden has no goal. An ignored observation changes no hits, nor what its test's
+  later hits depend on.
+- **Forbidden cases.** If you forbid a combination, or a sequence of any length, and a test observes
+  it, the report names it and its `check` fails. That holds even if it's also ignored. No later
+  observation or merge takes it back, and merging it into another run carries it over.
+- **Sequences.** A test starts with no history, and only its own observations are added to that.
+  Sequences are matched against that history and nothing else, so none spans two tests. Those that
+  are goals skip what was ignored.
+- **Merging.** Merged counts are the sums of their parts. A merge succeeds unless the plans differ
+  or a sum would be over 2^62, and one that fails changes nothing.
+- **Saving.** What `to_json` writes is read back with the same plan as the same counts, unless one
+  is over 2^62, and then it's refused. So sums and forbidden cases survive the trip between
+  processes. This relies on the claims of Stet's own JSON library.
+- **Panics.** No call can fail an index, a contract or an arithmetic check in this package's code.
+
+Three things are still checked at run time, and panic: that a count stays under 2^63, which would
+take 2^62 calls to break; that a report has under 2^63 goals, which memory couldn't hold; and that
+the percentage of a `Score` that you build yourself fits in an Int. A plan that's too large can also
+run out of memory. A goal under 1, or a minimum that isn't a percentage, is stopped by its type in
+your own code.
+
+## What's only tested
+tests/ compares whole reports with a slow model, on drawn plans with ranges, other values, groups,
+goals and rules. Its tests take turns, are refused, and go on after merges and saves. That, or an
+example, is all that checks these:
+
+- That a valid declaration is accepted, and which `Mistake` a bad call gets.
+- The one-line helpers `when`, `number`, `text`, `Bin.exactly`, `at_least`, `at_most` and
+  `otherwise`. What `between` and `one_of` hold is proved.
+- Which goal sequences lose their goal for containing an ignored or forbidden case before their last
+  step.
+- Joining a hole's terms into its `description`, and printing a report. The tests read each
+  description back, and compare it with the sides, using names that have no spaces.
+- That holes are few, come broadest first, and list no bin needlessly.
+- Which test and observation a finding gives as its first example.
+- That `from_json` refuses damaged text. Also that it refuses a run of another plan, as `observe`
+  does a test of one. Both tell plans apart by a SHA-256 hash of their declarations.
