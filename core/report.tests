@@ -1,5 +1,5 @@
 import ./run { Run }
-import ./plan { Selection }
+import ./plan { Reading, Selection }
 import ./shop { action, currency, items, when }
 
 test "the untried refunds in two currencies make one hole" {
@@ -65,6 +65,32 @@ test "an ignored bin is left out of every combination that it's in" {
   report = Run.new(plan).report()
   expect report.sections.map(section => section.score.goals) == [3, 2, 3, 6]
   expect report.sections[3].holes[0].sides[1].bins == ["USD", "EUR"]
+}
+
+test "ignoring combinations outside a gap doesn't break it up" {
+  european: List<Text> = ["EUR", "GBP", "CHF"]
+  asian: List<Text> = ["JPY", "CNY", "INR"]
+  all = european + asian
+  var plan = Plan.new()
+  for point in ["from", "to"] { plan.categories(point, all) }
+  plan.group("European", "from", european)
+  plan.group("Asian", "to", asian)
+  plan.combinations("exchanges", ["from", "to"])
+  for same in all { plan.ignore([when("from", [same]), when("to", [same])]) }
+
+  var run = Run.new(plan), exchange = run.start_test("exchange")
+  for from in all {
+    for to in all {
+      if european.has(from) and asian.has(to) { continue }
+      run.observe(edit exchange, [
+        Reading { point: "from", value: :text(from) },
+        Reading { point: "to", value: :text(to) },
+      ])
+    }
+  }
+
+  expect run.report().sections[2].holes.map(hole => hole.description)
+    == ["from is any European, and to is any Asian"]
 }
 
 test "a combination keeps its goal if it can be hit without being ignored" {
