@@ -53,6 +53,17 @@ test "every hole is needed, and together they hold all that's unmet" (statuses: 
   expect regions.all(region => only_once.any(cell => is_inside(region, cell)))
 }
 
+test "no two holes could be one, whatever is excluded" (statuses: [Status; 36]) {
+  regions = find(try Grid.of([3, 3, 4]), statuses)
+  met = List.filled_by(36, cell => cell).filter(cell => statuses[cell] is :met)
+  for at, region in regions {
+    for earlier in regions[..at] {
+      both: Region = List.filled_by(3, axis => earlier[axis] + region[axis])
+      expect met.any(cell => is_inside(both, cell))
+    }
+  }
+}
+
 type Side = List<Position> where it.size > 0
 type Position = Int where 0 <= it < 3
 

@@ -78,6 +78,7 @@ fn expect_section(run: Run, section: Section, model: Model, declared: Goals, cou
     expect section.holes.any(hole => cell.is_in(hole)) == (cell.hits < declared.goal)
   }
 
+  expect_no_needless_split(section.holes, cells.filter(cell => cell.hits >= declared.goal))
   expect section.holes.map(hole => -hole.size).is_sorted()
   printed = "{section}"
   expect printed.lines().size == 1 + section.holes.size
@@ -85,6 +86,16 @@ fn expect_section(run: Run, section: Section, model: Model, declared: Goals, cou
     expect_hole(hole, declared.shape, cells.filter(cell => cell.is_in(hole)))
     expect_words(hole, declared.shape, model)
     expect printed.lines()[1 + at] == line_for(hole, declared.goal)
+  }
+}
+
+// Two holes are apart only because one with the bins of both would have a cell that met its goal.
+fn expect_no_needless_split(holes: [Hole], met: [Cell]) {
+  for at, hole in holes {
+    for earlier in holes[..at] {
+      both = indexes(hole.sides.size).map(side => earlier.sides[side].bins + hole.sides[side].bins)
+      expect met.any(cell => indexes(both.size).all(side => both[side].has(cell.bins[side])))
+    }
   }
 }
 
