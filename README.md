@@ -77,10 +77,12 @@ A misspelled name or an overlap fails at once with a `Mistake`.
 | `run.report()` | Returns the `score`, the `sections` with their `holes`, the `violations`, and the `strays`, which are values that were in no bin. |
 | `report.check(min_percent: 90)` | Fails if a forbidden case was seen, or if the score is under the minimum, which is optional. |
 
-A hole has a `description`, and `sides` that list its bins. Holes may overlap, and are few but not
-always the fewest possible. A run keeps 8 bytes for each combination, and doesn't grow as tests go
-on. An observation takes about a microsecond in a small plan. With hits scattered at random, a report
-took 0.04 s for 10,000 combinations, 0.6 s for 100,000 and 10 s for a million.
+A hole has a `description`, and `sides` that list its bins. Holes may overlap. No two of them could
+be one, though they aren't always the fewest possible.
+
+A run keeps 8 bytes for each combination, and doesn't grow as tests go on. An observation takes
+about a microsecond in a small plan. With hits scattered at random, a report took 0.04 s for 10,000
+combinations, 0.6 s for 100,000 and 10 s for a million.
 
 ## What's proved
 These hold for every plan and every test, in calls that return. core/proved.stet has the rules that
@@ -130,7 +132,7 @@ example, is all that checks these:
   step.
 - Joining a hole's terms into its `description`, and printing a report. The tests read each
   description back, and compare it with the sides, using names that have no spaces.
-- That holes are few, come broadest first, and list no bin needlessly.
+- That no two holes could be one, and that they come broadest first and list no bin needlessly.
 - Which test and observation a finding gives as its first example.
 - That `from_json` refuses damaged text. Also that it refuses a run of another plan, as `observe`
   does a test of one. Both tell plans apart by a SHA-256 hash of their declarations.

@@ -89,6 +89,14 @@ pub fn Grid.region_at(self, cell: Int) -> Region {
   List.filled_by(@lengths.size, axis => [@position(axis, cell)])
 }
 
+// Returns the smallest region that holds all of another, and one more cell.
+pub fn Grid.stretched_to(self, region: Region, cell: Int) -> Region {
+  proved require @fits(region) and 0 <= cell < @size
+  claim @fits(result) and @encloses(result, region) and @holds(result, cell)
+
+  List.filled_by(region.size, axis => lists.with_member(region[axis], @position(axis, cell)))
+}
+
 // Returns the smallest part of a region that still holds some of its cells.
 pub fn Grid.trimmed(self, region: Region, cells: [Int]) -> Region {
   proved require @fits(region) and every cell in cells { @holds(region, cell) }
@@ -161,6 +169,12 @@ pub spec fn Grid.fits(self, region: Region) -> Bool {
 }
 
 pub spec fn Grid.holds(self, region: Region, cell: Int) -> Bool { lies_in(@lengths, region, cell) }
+
+pub spec fn Grid.encloses(self, outer: Region, inner: Region) -> Bool {
+  every cell in 0..@size {
+    if @holds(inner, cell) { @holds(outer, cell) }
+  }
+}
 
 pub spec fn lies_in(lengths: [Length], region: Region, cell: Int) -> Bool {
   0 <= cell < product(lengths)

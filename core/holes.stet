@@ -46,7 +46,7 @@ fn grow_all(grid: Grid, statuses: [Status]) -> List<Region> {
     }
 
     if status is not :unmet or covered[seed] { continue }
-    region = best_around(grid, statuses, covered, seed)
+    region = region_around(grid, statuses, covered, seed)
     lists.set_all(edit covered, grid.cells(region), true)
     regions.push(region)
   }
@@ -54,16 +54,36 @@ fn grow_all(grid: Grid, statuses: [Status]) -> List<Region> {
   regions
 }
 
-// The axis that's widened first limits the others, so this tries starting from each, and keeps the
-// region that covers the most unmet cells that weren't covered yet.
-fn best_around(grid: Grid, statuses: [Status], covered: [Bool], seed: Int) -> Region {
+// Returns a region that holds the seed, and can't be stretched to any other unmet cell.
+fn region_around(grid: Grid, statuses: [Status], covered: [Bool], seed: Int) -> Region {
   proved require covered.size == grid.size
   proved require statuses.size == grid.size and 0 <= seed < grid.size and statuses[seed] is :unmet
   claim is_clear(grid, statuses, result) and grid.holds(result, seed)
 
-  var best = grid.region_at(seed), best_gain = 0
+  // Growing can be stopped short by a position that it took for its excluded cells, and that's then
+  // trimmed away. So it starts again for as long as another unmet cell is within reach.
+  var start = grid.region_at(seed)
+  loop {
+    invariant is_clear(grid, statuses, start) and grid.holds(start, seed)
+
+    region = best_around(grid, statuses, covered, start)
+    start = with_another_unmet(grid, statuses, region) else return region
+  }
+}
+
+// The axis that's widened first limits the others, so this tries starting from each, and keeps the
+// region that covers the most unmet cells that weren't covered yet.
+fn best_around(grid: Grid, statuses: [Status], covered: [Bool], start: Region) -> Region {
+  proved require covered.size == grid.size
+  proved require statuses.size == grid.size and is_clear(grid, statuses, start)
+  claim is_clear(grid, statuses, result)
+  claim every cell, status in statuses {
+    if status is :unmet and grid.holds(start, cell) { grid.holds(result, cell) }
+  }
+
+  var best = copy start, best_gain = 0
   for first_axis in 0..grid.lengths.size {
-    region = grown(grid, statuses, seed, first_axis)
+    region = grown(grid, statuses, start, first_axis)
     unmet = unmet_cells(grid, statuses, region)
     gain = unmet.count(cell => not covered[cell])
     if gain > best_gain {
@@ -76,18 +96,18 @@ fn best_around(grid: Grid, statuses: [Status], covered: [Bool], seed: Int) -> Re
   best
 }
 
-// Widens a single cell until no position can be added. The first round only takes whole axes, since
+// Widens a region until no position can be added. The first round only takes whole axes, since
 // those make a hole easiest to describe.
-fn grown(grid: Grid, statuses: [Status], seed: Int, first_axis: Int) -> Region {
-  proved require statuses.size == grid.size and 0 <= seed < grid.size and statuses[seed] is :unmet
+fn grown(grid: Grid, statuses: [Status], start: Region, first_axis: Int) -> Region {
+  proved require statuses.size == grid.size and is_clear(grid, statuses, start)
   require 0 <= first_axis < grid.lengths.size
-  claim is_clear(grid, statuses, result) and grid.holds(result, seed)
+  claim is_clear(grid, statuses, result) and grid.encloses(result, start)
 
   axis_count = grid.lengths.size
-  var region = grid.region_at(seed)
+  var region = copy start
   for turn in 0..2 * axis_count {
     // However the axes are chosen, no widening lets in a met cell.
-    invariant is_clear(grid, statuses, region) and grid.holds(region, seed)
+    invariant is_clear(grid, statuses, region) and grid.encloses(region, start)
 
     axis = (first_axis + turn) % axis_count
     if region[axis].size == grid.lengths[axis] { continue }
@@ -96,6 +116,31 @@ fn grown(grid: Grid, statuses: [Status], seed: Int, first_axis: Int) -> Region {
   }
 
   region
+}
+
+// Stretches a region to one more unmet cell, if there's one that it can reach without a met one.
+fn with_another_unmet(grid: Grid, statuses: [Status], region: Region) -> Region? {
+  proved require statuses.size == grid.size and is_clear(grid, statuses, region)
+  claim if result is some(wider) {
+    is_clear(grid, statuses, wider) and grid.encloses(wider, region)
+  }
+
+  // Each of that cell's positions is one that its side could take alone.
+  reach: Region = List.filled_by(region.size, axis => widest_side(grid, statuses, region, axis))
+  if reach == region { return none }
+
+  // Many cells call for the same stretch, which is only tried once.
+  inside = Set.of(grid.cells(region))
+  var tried = Set<Region>()
+  for cell in unmet_cells(grid, statuses, reach) {
+    if inside.has(cell) { continue }
+    wider = grid.stretched_to(region, cell)
+    if tried.has(wider) { continue }
+    if grid.cells(wider).all(each => statuses[each] is not :met) { return wider }
+    tried.add(wider)
+  }
+
+  none
 }
 
 // Returns every position that one of a region's sides could have without taking in a met cell.

@@ -22,6 +22,17 @@ pub fn indexes_where(marks: [Bool]) -> List<Int> {
   indexes
 }
 
+// Returns some rising numbers with one more in its place, unless they have it already.
+pub fn with_member(numbers: [Int], member: Int) -> List<Int> {
+  proved require is_rising(numbers)
+  claim is_rising(result)
+  claim every number: Int {
+    result.has(number) == (number == member or numbers.has(number))
+  }
+
+  numbers.filter(number => number < member) + [member] + numbers.filter(number => number > member)
+}
+
 // Whether these are the indexes of one or more of some items, in order and without repeats.
 pub spec fn are_indexes(indexes: [Int], count: Int) -> Bool {
   indexes.size > 0 and is_rising(indexes) and every index in indexes { 0 <= index < count }
