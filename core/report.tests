@@ -42,6 +42,23 @@ test "the broadest hole comes first" {
   expect run.report().sections[3].holes.map(hole => hole.size) == [4, 2]
 }
 
+test "a description doesn't seem to name bins that met their goal" {
+  (bins, tried, description) = each(
+    ("cash/card/cash or card", "cash/card", `tender is "cash or card"`),
+    ("cash/anything", "cash", `tender is "anything"`),
+    ("cash/", "cash", `tender is ""`),
+  )
+
+  var plan = Plan.new()
+  plan.categories("tender", bins.split('/').map(bin => Text(bin)))
+  var run = Run.new(plan), checkout = run.start_test("checkout")
+  for bin in tried.split('/') {
+    run.observe(edit checkout, [Reading { point: "tender", value: :text(bin) }])
+  }
+
+  expect run.report().sections[0].holes.map(hole => hole.description) == [description]
+}
+
 test "a score is never rounded up" {
   expect Score { met: 999, goals: 1000 }.percent() == 99
   expect Score { met: Int.max_value() - 1, goals: Int.max_value() }.percent() == 99
