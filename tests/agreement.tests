@@ -80,12 +80,12 @@ fn expect_section(run: Run, section: Section, model: Model, declared: Goals, cou
 
   expect_no_needless_split(section.holes, cells.filter(cell => cell.hits >= declared.goal))
   expect section.holes.map(hole => -hole.size).is_sorted()
-  printed = "{section}"
-  expect printed.lines().size == 1 + section.holes.size
+  lines = "{section}".strip_prefix(declared.name)?.lines() else panic("its name comes first")
+  expect lines.size == 1 + section.holes.size
   for at, hole in section.holes {
     expect_hole(hole, declared.shape, cells.filter(cell => cell.is_in(hole)))
     expect_words(hole, declared.shape, model)
-    expect printed.lines()[1 + at] == line_for(hole, declared.goal)
+    expect lines[1 + at] == line_for(hole, declared.goal)
   }
 }
 

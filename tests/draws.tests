@@ -9,13 +9,26 @@ const point_names: List<Text> = ["p", "q", "r", "s"]
 const bin_names: List<Text> = ["a", "b", "c", "d", "e", "f"]
 const texts: List<Text> = ["a", "A", "b", "c", "", "1", "é", "\"quoted\"\n", "d", "e", "f", "g"]
 
+// Other names are made of these, so that they look like parts of a description.
+const name_words: List<Text> = [
+  "x", "x,", "or", "and", "is", "any", "anything", "but", "then", "for", "", "\"x\"", "\\", "\n",
+]
+
+// Returns a plain name, or sometimes an awkward one that isn't taken.
+fn name_like(edit rng: Rng, plain: Text, taken: [Text]) -> Text {
+  words = List.filled_by(rng.between(1, 3), _ => name_words[rng.below(name_words.size)])
+  awkward = words.join(" ")
+  if rng.chance(0.3) and not taken.has(awkward) { awkward } else { plain }
+}
+
 // Declarations come in any order, so a rule or a group may come before a point or a goal.
 pub fn declarations(edit rng: Rng) -> List<Declaration> {
   var all = List<Declaration>(), so_far = Model {}
   for at in 0..rng.between(1, 14) {
     is_point = at == 0 or (so_far.points.size < point_names.size and rng.chance(0.3))
     next = if is_point {
-      point(edit rng, point_names[so_far.points.size])
+      name = name_like(edit rng, point_names[so_far.points.size], so_far.points.keys())
+      point(edit rng, name)
     } else {
       about_points(edit rng, so_far, "n{at}")
     }
@@ -28,7 +41,11 @@ pub fn declarations(edit rng: Rng) -> List<Declaration> {
 }
 
 fn point(edit rng: Rng, name: Text) -> Declaration {
-  names = rng.sample(bin_names, rng.between(1, bin_names.size))
+  var names = List<Text>()
+  for plain in rng.sample(bin_names, rng.between(1, bin_names.size)) {
+    names.push(name_like(edit rng, plain, names))
+  }
+
   goal = rng.between(1, 3)
   if rng.chance(0.2) { return :categories(name, names, goal) }
 
@@ -57,7 +74,10 @@ fn about_points(edit rng: Rng, model: Model, name: Text) -> Declaration {
   first = points[0]
   goal = rng.between(1, 3)
   match rng.below(12) {
-    0..=2 => :group(name, first, some_bins(edit rng, model, first))
+    0..=2 => {
+      group = name_like(edit rng, name, bins_and_groups(model, first))
+      :group(group, first, some_bins(edit rng, model, first))
+    }
     3..=5 => :combinations(name, points, goal)
     6 => :sequences(name, first, steps(edit rng, model, first, 4), goal)
     7 => :all_sequences(name, first, rng.between(2, 3), goal)
@@ -68,10 +88,13 @@ fn about_points(edit rng: Rng, model: Model, name: Text) -> Declaration {
   }
 }
 
+fn bins_and_groups(model: Model, point: Text) -> List<Text> {
+  model.bin_names(point) + model.groups.keys().filter(key => key.0 == point).map(key => key.1)
+}
+
 // Names some of a point's bins and groups, in any order and perhaps twice.
 fn some_bins(edit rng: Rng, model: Model, point: Text) -> List<Text> {
-  groups = model.groups.keys().filter(key => key.0 == point).map(key => key.1)
-  names = model.bin_names(point) + groups
+  names = bins_and_groups(model, point)
   List.filled_by(rng.between(1, 4), _ => names[rng.below(names.size)])
 }
 
