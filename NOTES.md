@@ -35,8 +35,9 @@
 - A forbidden observation that isn't also ignored still counts toward its other goals.
 - A hole may reach across ignored and forbidden combinations, which its size leaves out. It never
   lists a bin for their sake alone.
-- A description uses names just as they were declared, so one such as "a or b" can be misread. The
-  hole's sides are exact.
+- A description puts a name in quotes if it could be misread: if it's empty, or has one of the
+  description's own words (such as "or" and "any"), a comma, a quote, a control character, or any
+  spacing but single spaces between words. A hole's sides have the names as they were declared.
 - A test can go on in another run of the same plan, such as one that was saved and loaded, and its
   sequences go on with it.
 - Two plans are the same only if they make the same declarations in the same order, groups included.

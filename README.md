@@ -131,7 +131,7 @@ example, is all that checks these:
 - Which goal sequences lose their goal for containing an ignored or forbidden case before their last
   step.
 - Joining a hole's terms into its `description`, and printing a report. The tests read each
-  description back, and compare it with the sides, using names that have no spaces.
+  description back, and compare it with the sides, even with names such as "cash or card".
 - That no two holes could be one, and that they come broadest first and list no bin needlessly.
 - Which test and observation a finding gives as its first example.
 - That `from_json` refuses damaged text. Also that it refuses a run of another plan, as `observe`

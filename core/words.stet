@@ -1,8 +1,12 @@
 // Puts a hole into words.
+import json
 import ./conditions { Pattern }
 import ./lists { are_indexes }
 import ./plan { fits }
 import ./points { Group, Point }
+
+// The words that descriptions are made of, apart from names.
+const own_words: List<Text> = ["and", "any", "anything", "but", "for", "is", "or", "then"]
 
 // A way to name some of a point's bins.
 type Wording = anything | anything_but(List<Int>) | any_of(Terms)
@@ -16,16 +20,20 @@ pub fn describe(points: [Point], sides: Pattern) -> Text {
 
   if sides[0].age > 0 {
     point = points[sides[0].point]
-    return "{point.name} is {sides.map(side => phrase(point, side.bins)).join(", then ")}"
+    steps = sides.map(side => phrase(point, side.bins))
+    return "{spelled(point.name)} is {steps.join(", then ")}"
   }
 
   narrow = sides.filter(side => not is_whole(points[side.point], side.bins))
   whole = sides.filter(side => is_whole(points[side.point], side.bins))
-  any_of_whole = whole.map(side => "any {points[side.point].name}").join(" and ")
+  any_of_whole = whole.map(side => "any {spelled(points[side.point].name)}").join(" and ")
   if narrow.is_empty() { return any_of_whole }
 
-  clauses =
-    narrow.map(side => "{points[side.point].name} is {phrase(points[side.point], side.bins)}")
+  clauses = narrow.map(side => {
+    point = points[side.point]
+    "{spelled(point.name)} is {phrase(point, side.bins)}"
+  })
+
   if whole.is_empty() {
     clauses.join(", and ")
   } else {
@@ -46,11 +54,26 @@ fn phrase(point: Point, bins: [Int]) -> Text {
 
   match wording_for(point, bins) {
     :anything => "anything"
-    :anything_but(others) => "anything but {alternatives(others.map(bin => point.bins[bin].name))}"
+    :anything_but(others) =>
+      "anything but {alternatives(others.map(bin => spelled(point.bins[bin].name)))}"
     :any_of(terms) => alternatives(
-      terms.groups.map(group => "any {group.name}") + terms.bins.map(bin => point.bins[bin].name)
+      terms.groups.map(group => "any {spelled(group.name)}")
+        + terms.bins.map(bin => spelled(point.bins[bin].name))
     )
   }
+}
+
+// Quotes a name that could be taken for part of the sentence, or that a reader couldn't see all of.
+fn spelled(name: Str) -> Text {
+  if name.split(' ').all(word => is_plain(word)) { name } else { json.quote(name) }
+}
+
+fn is_plain(word: Str) -> Bool {
+  not word.is_empty()
+    and not own_words.has(word.lower_ascii())
+    and not word.char_list().any(char => {
+      char is ',' | '"' or char.is_space() or char.is_unsafe_to_print()
+    })
 }
 
 // Names some of a point's bins, in as few terms as it can.

@@ -22,6 +22,19 @@ test currencies {
   [0, 1, 2, 3, 4, 5] => "anything"
 }
 
+test spelled {
+  "gift card"   => "gift card"
+  "order"       => "order"
+  "1-9 €"       => "1-9 €"
+  "10 or more"  => `"10 or more"`
+  "Anything"    => `"Anything"`
+  "red, green"  => `"red, green"`
+  "12\" disc"   => `"12\" disc"`
+  "cash "       => `"cash "`
+  "\t"          => `"\t"`
+  "a\u{a0}or b" => "\"a\u{a0}or b\""
+}
+
 test "a point that's wholly in a hole is mentioned last" {
   refund = Condition { point: 0, bins: [1] }
   any_action = Condition { point: 0, bins: [0, 1, 2] }
