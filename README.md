@@ -94,13 +94,13 @@ span several calls.
   points, each once. Any other is refused, and changes nothing. Each value goes to the one bin that
   lists it, or else to the bin for other values, if there is one. An observation that isn't ignored
   adds one hit to each bin, combination and sequence that it completes, and none to any other.
-  `hits` returns the count that has the names it was given.
+  `hits` returns the count that has the names it was given, and fails if there's none.
 - **Holes.** Their `sides` list every combination that missed its goal, and none that met it. A
   hole's `size` and `untried` count exactly the goals that its sides list. The bins and groups that
   are chosen to describe a side stand for exactly that side's bins.
-- **The score** counts exactly the goals, and those that were met. A bin or a combination that's
-  ignored or forbidden has no goal. An ignored observation changes no hits, nor what its test's
-  later hits depend on.
+- **The score** counts exactly the goals, and those that were met. Its percentage is their ratio,
+  rounded down. A bin or a combination that's ignored or forbidden has no goal. An ignored
+  observation changes no hits, nor what its test's later hits depend on.
 - **Forbidden cases.** If you forbid a combination, or a sequence of any length, and a test observes
   it, the report names it and its `check` fails. That holds even if it's also ignored. No later
   observation or merge takes it back, and merging it into another run carries it over.

@@ -75,6 +75,7 @@ pub Finding is Shown {
 // Fails if a forbidden case was seen, or if the score is under a minimum.
 pub fn Report.check(self, min_percent: Percent = 0) fails Failure {
   claim fails == (@violations.size > 0 or @score.percent() < min_percent)
+  claim (fails :forbidden(_)) == (@violations.size > 0)
 
   if not @violations.is_empty() { fail Failure.forbidden(@violations) }
   if @score.percent() < min_percent { fail Failure.too_low(@score.percent(), min_percent) }

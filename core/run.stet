@@ -160,6 +160,13 @@ pub fn Run.hits(self, name: Str, bins: [Text]) -> Int fails Mistake {
     }
   }
 
+  // A name that wasn't declared is never answered with some other count.
+  claim if succeeds {
+    any index, hits in @counts.hits {
+      any cell in 0..hits.size { @plan.is_location(index, cell, name, bins) }
+    }
+  }
+
   (table, cell) = @plan.locate(name, bins)
   @counts.hits[table][cell]
 }

@@ -16,6 +16,7 @@ pub data Score { met: Int, goals: Int }
 // This rounds down, so it's 100 only if every goal was met.
 pub fn Score.percent(self) -> Int {
   claim if 0 <= @met <= @goals { 0 <= result <= 100 and (result == 100) == (@met == @goals) }
+  claim if @met >= 0 and @goals > 0 { result * @goals <= 100 * @met < (result + 1) * @goals }
 
   if @goals == 0 { return 100 }
   Int.of(i128(@met) * 100 / @goals) else panic("no more goals are met than there are")
