@@ -81,8 +81,10 @@ A hole has a `description`, and `sides` that list its bins. Holes may overlap. N
 be one, though they aren't always the fewest possible.
 
 A run keeps 8 bytes for each combination, and doesn't grow as tests go on. An observation takes
-about a microsecond in a small plan. With hits scattered at random, a report took 0.04 s for 10,000
-combinations, 0.6 s for 100,000 and 10 s for a million.
+about a microsecond in a small plan. With hits scattered at random, a report took 0.02 s for 10,000
+combinations, 0.3 s for 100,000 and 5 s for a million, of points with 10 bins. More points take
+longer: a million combinations of 20 switches took up to 40 s. Declaring a point compares each pair
+of its bins, which took 0.2 s for 10,000 bins and 20 s for 100,000.
 
 ## What's proved
 These hold for every plan and every test, in calls that return. core/proved.stet has the rules that

@@ -137,7 +137,8 @@ fn extended(cells: [Int], length: Length, positions: [Int]) -> List<Int> {
   for at, cell in cells {
     invariant every longer in all { at > 0 and longer < (cells[at - 1] + 1) * length }
 
-    all.append(positions.map(position => cell * length + position))
+    // This is a report's busiest line, so it mustn't make a list for each cell.
+    for position in positions { all.push(cell * length + position) }
   }
 
   all
