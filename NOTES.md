@@ -5,6 +5,22 @@
   We take that at its word: an observation that holds one counts toward no goal at all, not even
   those of its own bins, and the sequences that are goals go on as if it hadn't been submitted. The
   other reading, in which only the combination itself is left out, would let it raise the score.
+- **Should an ignored observation break a sequence?** Today it doesn't. With "cancel" ignored, a
+  test that does pay, cancel, refund meets the goal "pay, then refund", which no test tried back to
+  back. Refund, cancel, refund likewise adds a hit to "refund, then refund", yet passes a rule that
+  forbids that sequence, since rules see the cancel. Breaking the sequence would end both, but then
+  an ignored observation could lower the score.
+- **May a hole reach across what's ignored or forbidden?** Today it may, which keeps holes few. So
+  "never tried: any action and any currency" can take in a forbidden yen refund, or an ignored
+  combination that was tried, and only the hole's size leaves them out. Stopping at them would make
+  more holes.
+- **Should a value that's in no bin fail a run?** Today it's only reported, so a refund in "jpy"
+  gets past a rule that forbids one in "JPY". `check` could fail on strays, always or on request.
+- **Should a merge refuse a run that it already has?** Today it adds it again, so one hit that's
+  merged twice meets a goal of 2. To notice that, each run would need a name or an id.
+- **Should a plan have a limit on its size?** Today 12 points of 10 bins can be combined, and
+  `Run.new` then ends the program, out of memory. A limit that callers can raise would make that a
+  `Mistake`, but SPEC.md gives none.
 - **Does a low score fail a run?** SPEC.md only says that a forbidden case does. So a low score
   fails only if the caller asks for a minimum.
 
@@ -30,8 +46,8 @@
 - Forbidden sequences are looked for in all that a test observed, including what's ignored.
 - Ignoring a sequence takes away the goal of every sequence that contains it. The observations that
   make it up still count toward their own bins and combinations.
-- A rule applies to the whole plan, whenever it was declared. It takes away a goal only if that
-  goal can't be hit without meeting the rule.
+- A rule applies to the whole plan, wherever it comes among the declarations. It takes away a goal
+  only if that goal can't be hit without meeting the rule.
 - A forbidden observation that isn't also ignored still counts toward its other goals.
 - A hole may reach across ignored and forbidden combinations, which its size leaves out. It never
   lists a bin for their sake alone.

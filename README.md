@@ -64,7 +64,8 @@ has goals takes `goal: n`, the hits that each of them needs, which is 1 if you l
 | `ignore_sequence(point, steps)` | A sequence that has no goal. |
 | `forbid_sequence(name, point, steps)` | One that has no goal, and fails the run if it's seen. |
 
-A misspelled name or an overlap fails at once with a `Mistake`.
+A misspelled name or an overlap fails at once with a `Mistake`. Finish a plan before `Run.new`,
+since a run doesn't see later declarations.
 
 ## Counting and reporting
 | Call | What it does |
@@ -97,9 +98,10 @@ span several calls.
   lists it, or else to the bin for other values, if there is one. An observation that isn't ignored
   adds one hit to each bin, combination and sequence that it completes, and none to any other.
   `hits` returns the count that has the names it was given, and fails if there's none.
-- **Holes.** Their `sides` list every combination that missed its goal, and none that met it. A
-  hole's `size` and `untried` count exactly the goals that its sides list. The bins and groups that
-  are chosen to describe a side stand for exactly that side's bins.
+- **Holes.** Their `sides` list every combination that missed its goal, and none that met it. They
+  may also list ignored and forbidden ones, which have no goal. A hole's `size` and `untried` count
+  exactly the goals that its sides list. The bins and groups that are chosen to describe a side
+  stand for exactly that side's bins.
 - **The score** counts exactly the goals, and those that were met. Its percentage is their ratio,
   rounded down. A bin or a combination that's ignored or forbidden has no goal. An ignored
   observation changes no hits, nor what its test's later hits depend on.
@@ -132,9 +134,11 @@ example, is all that checks these:
   `otherwise`. What `between` and `one_of` hold is proved.
 - Which goal sequences lose their goal for containing an ignored or forbidden case before their last
   step.
-- Joining a hole's terms into its `description`, and printing a report. The tests read each
-  description back, and compare it with the sides, even with names such as "cash or card".
+- Joining a hole's terms into its `description`, quoting a name such as "cash or card" there, and
+  printing a report. The tests read each description back, and compare it with the sides.
 - That no two holes could be one, and that they come broadest first and list no bin needlessly.
 - Which test and observation a finding gives as its first example.
-- That `from_json` refuses damaged text. Also that it refuses a run of another plan, as `observe`
-  does a test of one. Both tell plans apart by a SHA-256 hash of their declarations.
+- That `from_json` refuses text that's cut short, or whose counts don't fit the plan. It has no
+  checksum, so it accepts a count that was changed to another.
+- That `from_json` refuses a run of another plan, as `observe` does a test of one. Both tell plans
+  apart by a SHA-256 hash of their declarations.
