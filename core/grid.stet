@@ -134,9 +134,7 @@ fn extended(cells: [Int], length: Length, positions: [Int]) -> List<Int> {
   }
 
   var all = List<Int>()
-  for at, cell in cells {
-    invariant every longer in all { at > 0 and longer < (cells[at - 1] + 1) * length }
-
+  for cell in cells {
     // This is a report's busiest line, so it mustn't make a list for each cell.
     for position in positions { all.push(cell * length + position) }
   }

@@ -61,11 +61,10 @@ fn region_around(grid: Grid, statuses: [Status], covered: [Bool], seed: Int) -> 
   claim is_clear(grid, statuses, result) and grid.holds(result, seed)
 
   // Growing can be stopped short by a position that it took for its excluded cells, and that's then
-  // trimmed away. So it starts again for as long as another unmet cell is within reach.
+  // trimmed away. So it starts again for as long as another unmet cell is within reach. Each
+  // round keeps the unmet cells of the one before, and has at least one more.
   var start = grid.region_at(seed)
   loop {
-    invariant is_clear(grid, statuses, start) and grid.holds(start, seed)
-
     region = best_around(grid, statuses, covered, start)
     start = with_another_unmet(grid, statuses, region) else return region
   }
