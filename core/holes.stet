@@ -61,12 +61,15 @@ fn region_around(grid: Grid, statuses: [Status], covered: [Bool], seed: Int) -> 
   claim is_clear(grid, statuses, result) and grid.holds(result, seed)
 
   // Growing can be stopped short by a position that it took for its excluded cells, and that's then
-  // trimmed away. So it starts again for as long as another unmet cell is within reach. Each
-  // round keeps the unmet cells of the one before, and has at least one more.
+  // trimmed away. So it starts again for as long as another unmet cell is within reach.
   var start = grid.region_at(seed)
   loop {
+    decreases unmet_outside(grid, statuses, start, grid.size)
+
     region = best_around(grid, statuses, covered, start)
-    start = with_another_unmet(grid, statuses, region) else return region
+    wider = with_another_unmet(grid, statuses, region) else return region
+    proof fewer_outside(grid, statuses, start, wider, grid.size)
+    start = wider
   }
 }
 
@@ -121,7 +124,9 @@ fn grown(grid: Grid, statuses: [Status], start: Region, first_axis: Int) -> Regi
 fn with_another_unmet(grid: Grid, statuses: [Status], region: Region) -> Region? {
   proved require statuses.size == grid.size and is_clear(grid, statuses, region)
   claim if result is some(wider) {
-    is_clear(grid, statuses, wider) and grid.encloses(wider, region)
+    is_clear(grid, statuses, wider) and grid.encloses(wider, region) and any cell in 0..grid.size {
+      is_gap(grid, statuses, wider, cell) and not grid.holds(region, cell)
+    }
   }
 
   // Each of that cell's positions is one that its side could take alone.
@@ -211,6 +216,22 @@ fn last_holders(grid: Grid, regions: [Region]) -> List<Int> {
   holders
 }
 
+// A region that keeps another's unmet cells, and has one more, leaves fewer outside.
+proof fn fewer_outside(grid: Grid, statuses: [Status], before: Region, after: Region, end: Int) {
+  require every cell in 0..end {
+    if is_gap(grid, statuses, before, cell) { grid.holds(after, cell) }
+  }
+
+  claim unmet_outside(grid, statuses, after, end) <= unmet_outside(grid, statuses, before, end)
+  claim if any cell in 0..end {
+    is_gap(grid, statuses, after, cell) and not grid.holds(before, cell)
+  } {
+    unmet_outside(grid, statuses, after, end) < unmet_outside(grid, statuses, before, end)
+  }
+
+  if end > 0 { fewer_outside(grid, statuses, before, after, end - 1) }
+}
+
 // The claims above are written in terms of these definitions, which are never compiled.
 
 // Whether a region is part of the grid, and holds no cell that met its goal.
@@ -236,4 +257,13 @@ pub spec fn covers_unmet(grid: Grid, statuses: [Status], regions: [Region]) -> B
 
 pub spec fn covers(grid: Grid, regions: [Region], cell: Int) -> Bool {
   any region in regions { grid.holds(region, cell) }
+}
+
+// Counts the unmet cells, of those before `end`, that a region doesn't hold.
+spec fn unmet_outside(grid: Grid, statuses: [Status], region: Region, end: Int) -> Int {
+  claim result >= 0
+
+  if end <= 0 { return 0 }
+  is_outside = statuses.get(end - 1) is some(:unmet) and not grid.holds(region, end - 1)
+  unmet_outside(grid, statuses, region, end - 1) + Int(is_outside)
 }
