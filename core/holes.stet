@@ -59,6 +59,7 @@ fn region_around(grid: Grid, statuses: [Status], covered: [Bool], seed: Int) -> 
   proved require covered.size == grid.size
   proved require statuses.size == grid.size and 0 <= seed < grid.size and statuses[seed] is :unmet
   claim is_clear(grid, statuses, result) and grid.holds(result, seed)
+  claim terminates
 
   // Growing can be stopped short by a position that it took for its excluded cells, and that's then
   // trimmed away. So it starts again for as long as another unmet cell is within reach.
