@@ -1,28 +1,7 @@
 # Notes
 
 ## Open questions
-- **How far does "ignored" reach?** SPEC.md says that ignored combinations never affect the score.
-  We take that at its word: an observation that holds one counts toward no goal at all, not even
-  those of its own bins, and the sequences that are goals go on as if it hadn't been submitted. The
-  other reading, in which only the combination itself is left out, would let it raise the score.
-- **Should an ignored observation break a sequence?** Today it doesn't. With "cancel" ignored, a
-  test that does pay, cancel, refund meets the goal "pay, then refund", which no test tried back to
-  back. Refund, cancel, refund likewise adds a hit to "refund, then refund", yet passes a rule that
-  forbids that sequence, since rules see the cancel. Breaking the sequence would end both, but then
-  an ignored observation could lower the score.
-- **May a hole reach across what's ignored or forbidden?** Today it may, which keeps holes few. So
-  "never tried: any action and any currency" can take in a forbidden yen refund, or an ignored
-  combination that was tried, and only the hole's size leaves them out. Stopping at them would make
-  more holes.
-- **Should a value that's in no bin fail a run?** Today it's only reported, so a refund in "jpy"
-  gets past a rule that forbids one in "JPY". `check` could fail on strays, always or on request.
-- **Should a merge refuse a run that it already has?** Today it adds it again, so one hit that's
-  merged twice meets a goal of 2. To notice that, each run would need a name or an id.
-- **Should a plan have a limit on its size?** Today 12 points of 10 bins can be combined, and
-  `Run.new` then ends the program, out of memory. A limit that callers can raise would make that a
-  `Mistake`, but SPEC.md gives none.
-- **Does a low score fail a run?** SPEC.md only says that a forbidden case does. So a low score
-  fails only if the caller asks for a minimum.
+None.
 
 ## Rules that must always hold
 1. Every combination that missed its goal is in a reported hole.
@@ -32,10 +11,21 @@
 5. A sequence never starts in one test and ends in another.
 6. Merged counts equal the sums of their parts.
 7. A hit is counted once, and only for what a test really observed.
+8. If I submit the suggestions as given, I get exactly the promised score, and nothing that I submit
+   is ignored, forbidden, refused or a stray.
+9. Without a limit, every unmet goal is either met by the suggestions or listed as blocked, and
+   never both.
+10. No goal is listed as blocked that a test could hit while giving every point a bin and keeping
+    clear of all that's ignored or forbidden.
 
 ## Other rules that a user would notice
 - Every goal weighs the same in the score, so a large set of combinations outweighs a point. The
   percentage rounds down, and a plan with no goals scores 100%.
+- A low score fails a run only if the caller asks for a minimum.
+- An observation that holds an ignored combination counts toward no goal at all, not even those of
+  its own bins.
+- An ignored observation doesn't break a sequence that's a goal, which goes on as if it hadn't been
+  submitted. So with "cancel" ignored, pay, cancel, refund meets the goal "pay, then refund".
 - A range includes both of its ends, and a text has to match exactly.
 - A value that's in no bin is reported as a stray, and doesn't fail the run. It meets no rule, and
   breaks its point's sequences. The observation's other values still count.
@@ -57,7 +47,20 @@
 - A test can go on in another run of the same plan, such as one that was saved and loaded, and its
   sequences go on with it.
 - Two plans are the same only if they make the same declarations in the same order, groups included.
-- A merge doesn't notice that it has been given the same run before. It keeps the receiving run's
-  first example of a finding, and refuses a count over 2^62. Loading a saved run refuses one too.
-- One declaration can have at most 2^48 combinations, or steps, which is all that a list can hold.
-  Memory runs out well before that.
+- A run that's merged twice counts twice. A merge keeps the receiving run's first example of a
+  finding, and refuses a count over 2^62. Loading a saved run refuses one too.
+- A plan has no limit on its size, except that one declaration can have at most 2^48 combinations,
+  or steps, which is all that a list can hold. Memory runs out well before that, in `Run.new`.
+- A suggestion is one test, no longer than the longest sequence that's declared as a goal, or of one
+  observation if there's none. Each observation gives every point a bin, in declared order.
+- A suggested value is a range's number nearest to zero, or a list's first text. For the bin for
+  other values it's a free number, if the other bins are all ranges and leave one, and else a text.
+- A suggestion is run just often enough to meet every unmet goal that it hits, of which it has at
+  least one. Each time is a separate test.
+- No suggestion meets more goals than the one before it, and none begins or ends with an observation
+  that does nothing for its goals.
+- A limit takes suggestions from the front of the full list, and the promised score is for those
+  alone. It doesn't change the blocked goals.
+- Blocked goals come in the order of their declarations, and then of their bins. They stay in the
+  score and the holes. The search for a test never gives up, however long it takes.
+- Suggestions depend only on the plan and the hits, and asking for them changes nothing in the run.
