@@ -67,6 +67,21 @@ has goals takes `goal: n`, the hits that each of them needs, which is 1 if you l
 A misspelled name or an overlap fails at once with a `Mistake`. Finish a plan before `Run.new`,
 since a run doesn't see later declarations.
 
+**An ignored observation doesn't break a sequence.** With "cancel" ignored, a test that does pay,
+cancel, refund counts as "pay, then refund", though it didn't try them back to back.
+
+**A value that's in no bin doesn't fail a run,** so "jpy" gets past a rule that forbids "JPY". To
+make it fail, give the point a bin for other values, and forbid that bin:
+
+```stet
+plan.point("currency", [
+  Bin.one_of("USD", ["USD"]),
+  Bin.one_of("JPY", ["JPY"]),
+  Bin.otherwise("unknown"),
+])
+plan.forbid("unknown currency", [when("currency", ["unknown"])])
+```
+
 ## Counting and reporting
 | Call | What it does |
 |-|-|
@@ -77,6 +92,8 @@ since a run doesn't see later declarations.
 | `run.to_json()`, `Run.from_json(plan, source)` | Carry a run from one process to another. |
 | `run.report()` | Returns the `score`, the `sections` with their `holes`, the `violations`, and the `strays`, which are values that were in no bin. |
 | `report.check(min_percent: 90)` | Fails if a forbidden case was seen, or if the score is under the minimum, which is optional. |
+
+**A run that's merged twice counts twice,** so one hit could meet a goal of 2. Merge each run once.
 
 A hole has a `description`, and `sides` that list its bins. Holes may overlap. No two of them could
 be one, though they aren't always the fewest possible.

@@ -39,3 +39,30 @@ test "a failed check says why" {
     == `forbidden: theft: 2 times, first in "night", with door = 1`
   expect "{Failure.too_low(50, 80)}" == "the score is 50%, and has to be at least 80%"
 }
+
+test "forbidding the bin for other values makes a misspelled value fail the run" {
+  var shop = Plan.new()
+  shop.point("currency", [
+    Bin.one_of("USD", ["USD"]),
+    Bin.one_of("JPY", ["JPY"]),
+    Bin.otherwise("unknown"),
+  ])
+  shop.forbid("unknown currency", [when("currency", ["unknown"])])
+
+  var suite = Run.new(shop), checkout = suite.start_test("checkout")
+  suite.observe(edit checkout, [text("currency", "JPY")])
+  expect suite.report().check() succeeds
+  suite.observe(edit checkout, [text("currency", "jpy")])
+  expect suite.report().check() fails :forbidden(_)
+}
+
+test "a run that's merged twice counts twice" {
+  var coin = Plan.new()
+  coin.categories("side", ["heads"], goal: 2)
+
+  var total = Run.new(coin), shard = Run.new(coin), toss = shard.start_test("toss")
+  shard.observe(edit toss, [text("side", "heads")])
+  for _ in 0..2 { total.merge(shard) }
+
+  expect total.report().score == Score { met: 1, goals: 1 }
+}
