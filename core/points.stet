@@ -78,6 +78,10 @@ pub type Point {
 }
   claim @bins.size > 0
   claim are_apart(@bins)
+  claim every bin in @bins { not bin.is_empty() }
+  claim every at, bin in @bins {
+    every earlier in @bins[..at] { not (earlier.members is :others and bin.members is :others) }
+  }
   claim every group in @groups { are_indexes(group.bins, @bins.size) }
 
   // A name stands for one bin or one group.
@@ -121,6 +125,58 @@ pub fn Point.bin_for(self, value: Value) -> Int? {
 
   @bins.find_where(bin => bin.lists(value)) else @bins.find_where(bin => bin.members is :others)
 }
+
+// Returns a value that's in one of the bins.
+pub fn Point.value_in(self, at: Int) -> Value {
+  require 0 <= at < @bins.size
+  claim @bin_for(result) == at
+
+  match @bins[at].members {
+    :range(low, high) => :number(0.clamp(low, high))
+    :texts(texts) => :text(texts[0])
+    :others => if @free_number() is some(number) { :number(number) } else { :text(@free_text()) }
+  }
+}
+
+// Returns a number that no bin lists, if there is one and the point isn't for texts.
+fn Point.free_number(self) -> Int? {
+  claim if result is some(number) { not @lists(:number(number)) }
+
+  // If 0 is taken and another number is free, then so is one that's next to a range.
+  var candidates: List<Int> = [0]
+  for bin in @bins {
+    if bin.members is :texts(_) { return none }
+    :range(low, high) = bin.members else continue
+    if high.checked_add(1) is some(above) { candidates.push(above) }
+    if low.checked_sub(1) is some(below) { candidates.push(below) }
+  }
+
+  candidates.first_where(number => not @lists(:number(number)))
+}
+
+fn Point.free_text(self) -> Text {
+  claim not @lists(:text(result))
+
+  if not @lists(:text("other")) { return "other" }
+
+  // This is longer than any that's listed.
+  var longest: Text = ""
+  for at, bin in @bins {
+    invariant every done in @bins[..at] {
+      if done.members is :texts(texts) {
+        every text in texts { text.size <= longest.size }
+      }
+    }
+
+    if bin.members is :texts(texts) and texts.max_by(text => text.size) is some(text) {
+      if text.size > longest.size { longest = text }
+    }
+  }
+
+  longest + "?"
+}
+
+fn Point.lists(self, value: Value) -> Bool { @bins.any(bin => bin.lists(value)) }
 
 pub fn Point.add_group(edit self, name: Str, members: [Text]) {
   claim if fails { identical(self, old self) }
