@@ -1,4 +1,7 @@
 // Tests that give every point a bin at every step, as suggested ones do.
+import ./conditions { depth_of }
+import ./plan { Plan }
+import ./tables { Table }
 
 // For each step of a test, each point's bin. Both points and bins are given by their indexes.
 pub type Script = List<List<Int>>
@@ -8,4 +11,20 @@ pub type Sketch = List<List<Int?>>
 
 pub fn blank_sketch(steps: Size, point_count: Size) -> Sketch {
   List.filled(steps, List<Int?>.filled(point_count, none))
+}
+
+// Returns how many observations it takes to hit one of a table's cells.
+pub fn steps_for(table: Table) -> Size { depth_of(table.axes) + 1 }
+
+// Returns the length of the longest sequence that's a goal, or 1 if there's none.
+pub fn most_steps(plan: Plan) -> Size { plan.tables.map(steps_for).max() else 1 }
+
+// Returns a sketch with just the bins that make it hit a cell at one of its steps.
+pub fn sketch_for(plan: Plan, table: Table, cell: Int, steps: Size, end: Int) -> Sketch {
+  var sketch = blank_sketch(steps, plan.points.size)
+  for at, axis in table.axes {
+    sketch[end - axis.age][axis.point] = axis.bins[table.grid.position(at, cell)]
+  }
+
+  sketch
 }

@@ -29,7 +29,7 @@ type Choice = bin(Int) | dead_end(blame: Terms)
 // work, but it bounds the memory, and never changes whether a script is found.
 const bans_to_remember = 256
 
-pub type Search { plan: read Plan, bans: Bans }
+pub type Search { pub readonly plan: read Plan, bans: Bans }
 
 // Prepares to search for scripts of up to some number of steps.
 pub fn Search.new(plan: Plan, steps: Size) -> Search {

@@ -84,7 +84,7 @@ pub fn section_for(plan: Plan, table: Table, hits: [Count]) -> Section {
   Section { name: table.name, goal: table.goal, score, holes: found.sorted_by(hole => -hole.size) }
 }
 
-fn statuses_for(plan: Plan, table: Table, hits: [Count]) -> List<Status> {
+pub fn statuses_for(plan: Plan, table: Table, hits: [Count]) -> List<Status> {
   proved require hits.size == table.grid.size
   claim result == judged(plan, table, hits)
 
