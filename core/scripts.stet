@@ -1,5 +1,5 @@
 // Tests that give every point a bin at every step, as suggested ones do.
-import ./conditions { depth_of }
+import ./conditions { Condition, depth_of }
 import ./plan { Plan }
 import ./tables { Table }
 
@@ -27,4 +27,20 @@ pub fn sketch_for(plan: Plan, table: Table, cell: Int, steps: Size, end: Int) ->
   }
 
   sketch
+}
+
+// Returns the cell that a script hits at one of its steps, if it hits one.
+pub fn cell_hit(table: Table, script: Script, end: Int) -> Int? {
+  var positions = List<Int>()
+  for axis in table.axes {
+    positions.push(try position_of(axis, try script.get(end - axis.age)?.get(axis.point)))
+  }
+
+  table.grid.cell_at(positions)
+}
+
+// An axis may have thousands of bins, so this searches by halves.
+pub fn position_of(axis: Condition, bin: Int) -> Int? {
+  at = axis.bins.partition_point(each => each < bin)
+  if axis.bins.get(at) == bin { at } else { none }
 }
