@@ -6,6 +6,7 @@ pub module
 // A panic would take a user's tests down with it, so every index and contract has to be proved.
 must only panic explicitly
 
+import ./core/advice
 import ./core/mistake
 import ./core/plan
 import ./core/points
@@ -39,6 +40,13 @@ pub type Percent = report.Percent
 pub type Score = sections.Score
 pub type Section = sections.Section
 pub type Hole = sections.Hole
+
+// Asking what to test next.
+pub type Advice = advice.Advice
+pub type Suggestion = advice.Suggestion
+pub type Observation = advice.Observation
+pub type BlockedGoal = advice.BlockedGoal
+pub type Limit = advice.Limit
 
 // Some of a point's bins, for a rule.
 pub fn when(point: Str, bins: [Text]) -> Selection { Selection { point, bins: copy bins } }

@@ -103,7 +103,7 @@ pub fn report_for(plan: Plan, counts: Counts) -> Report {
   }
 }
 
-fn total(goals: [Int]) -> Int {
+pub fn total(goals: [Int]) -> Int {
   claim result == goals.sum()
 
   var sum = 0

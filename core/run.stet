@@ -1,4 +1,5 @@
 // Counts the observations that tests submit.
+import ./advice { Advice, Limit, advice_for }
 import ./conditions { Scene, is_met }
 import ./counts { Counts, add_hits, add_sightings, is_one_more, one_more }
 import ./history { History, Place }
@@ -177,6 +178,10 @@ pub fn Run.report(self) -> Report {
 
   report_for(@plan, @counts)
 }
+
+// Suggests the tests to write next, and names the goals that no such test could meet. A limit takes
+// that many from the front of the list.
+pub fn Run.suggest(self, limit: Limit? = none) -> Advice { advice_for(@plan, @counts, limit) }
 
 // The claims above are written in terms of these definitions, which are never compiled.
 

@@ -1,0 +1,102 @@
+// The tests to write next, and the goals that no such test could meet.
+import ./counts { Counts }
+import ./plan { Plan, Reading }
+import ./points { Point, Value }
+import ./prospects { Prospect, prospects_for }
+import ./ranking { Pick, ranked }
+import ./report { total }
+import ./scripts { most_steps }
+import ./search { Search }
+import ./sections { Score }
+import ./tables { Table }
+import ./packing
+
+// The most suggestions to give.
+pub type Limit = Int where it >= 1
+
+pub type Advice {
+  // None meets more goals than the one before it.
+  pub readonly suggestions: List<Suggestion>,
+
+  // What the run's score would be after all of these suggestions.
+  pub readonly score: Score,
+
+  // In the plan's order.
+  pub readonly blocked: List<BlockedGoal>,
+}
+
+// One test to write.
+pub type Suggestion {
+  pub readonly observations: List<Observation>,
+
+  // How many times to run it, each as a separate test.
+  pub readonly times: Int,
+
+  // How many goals that newly meets, after the run's hits and the suggestions before this one.
+  pub readonly meets: Int,
+}
+
+// A bin for each of the plan's points, in declared order, and a reading that's in that bin.
+pub type Observation { pub readonly bins: List<Text>, pub readonly readings: List<Reading> }
+
+// An unmet goal that no test could hit, if it gave every point a bin and kept clear of every rule.
+// It's named as it would be for `Run.hits`.
+pub type BlockedGoal { pub readonly declaration: Text, pub readonly bins: List<Text> }
+
+pub fn advice_for(plan: Plan, counts: Counts, limit: Limit?) -> Advice {
+  proved require counts.fit(plan)
+
+  search = Search.new(plan, most_steps(plan))
+  all = List.filled_by(
+    plan.tables.size,
+    at => prospects_for(search, plan.tables[at], counts.hits[at]),
+  )
+  open = all.map(prospects => prospects.map(prospect => prospect is :open))
+
+  // A limit only cuts the list, since a script that's packed late may be ranked early.
+  var picks = ranked(plan.tables, counts.hits, open, packing.scripts_for(search, open))
+  if limit is some(most) and most < picks.size { picks.truncate(most) }
+
+  values = plan.points.map(point => List.filled_by(point.bins.size, bin => point.value_in(bin)))
+  met_before = all.map(prospects => prospects.count(prospect => prospect is :met))
+  Advice {
+    suggestions: picks.map(pick => suggestion_for(plan.points, values, pick)),
+    score: Score {
+      met: total(met_before + picks.map(pick => pick.meets)),
+      goals: total(all.map(prospects => prospects.count(prospect => prospect is not :no_goal))),
+    },
+    blocked: blocked_goals(plan, all),
+  }
+}
+
+fn suggestion_for(points: [Point], values: [List<Value>], pick: Pick) -> Suggestion {
+  observations = pick.script.map(bins => Observation {
+    bins: List.filled_by(points.size, at => points[at].bins[bins[at]].name),
+    readings: List.filled_by(points.size, at => Reading {
+      point: points[at].name,
+      value: values[at][bins[at]],
+    }),
+  })
+
+  Suggestion { observations, times: pick.times, meets: pick.meets }
+}
+
+fn blocked_goals(plan: Plan, all: [List<Prospect>]) -> List<BlockedGoal> {
+  var blocked = List<BlockedGoal>()
+  for at, table in plan.tables {
+    for cell, prospect in all[at] {
+      if prospect is :blocked { blocked.push(blocked_goal(plan.points, table, cell)) }
+    }
+  }
+
+  blocked
+}
+
+fn blocked_goal(points: [Point], table: Table, cell: Int) -> BlockedGoal {
+  bins = List.filled_by(table.axes.size, at => {
+    axis = table.axes[at]
+    points[axis.point].bins[axis.bins[table.grid.position(at, cell)]].name
+  })
+
+  BlockedGoal { declaration: table.name, bins }
+}

@@ -1,0 +1,186 @@
+// Examples of what a run suggests.
+import situations { Advice, Bin, Plan, Run, Score, Suggestion, Value, number, text, when }
+
+fn submit(edit run: Run, suggestions: [Suggestion]) {
+  for suggestion in suggestions {
+    for _ in 0..suggestion.times {
+      var player = run.start_test("suggested")
+      for observation in suggestion.observations { run.observe(edit player, observation.readings) }
+    }
+  }
+}
+
+// Returns the bins of each suggestion, as in "pay live, refund trial".
+fn outline(advice: Advice) -> List<Text> {
+  advice.suggestions.map(each => each.observations.map(step => step.bins.join(" ")).join(", "))
+}
+
+fn blocked(advice: Advice) -> List<Text> {
+  advice.blocked.map(goal => "{goal.declaration}: {goal.bins.join(" ")}")
+}
+
+// This is the plan at the top of README.md.
+fn shop() -> Plan {
+  var plan = Plan.new()
+  plan.categories("action", ["pay", "refund"])
+  plan.categories("currency", ["USD", "EUR", "JPY"])
+  plan.group("foreign", "currency", ["EUR", "JPY"])
+  plan.point("cart", [Bin.exactly("empty", 0), Bin.at_least("filled", 1)])
+  plan.combinations("payments", ["action", "currency"])
+  plan.forbid("refund of nothing", [when("action", ["refund"]), when("cart", ["empty"])])
+  plan
+}
+
+fn checkouts(currencies: [Text]) -> Run {
+  var run = Run.new(shop())
+  for currency in currencies {
+    var player = run.start_test("checkout in {currency}")
+    for action in ["pay", "refund"] {
+      if action == "refund" and currency != "USD" { continue }
+      run.observe(edit player, [
+        text("action", action),
+        text("currency", currency),
+        number("cart", 2),
+      ])
+    }
+  }
+
+  run
+}
+
+test "three tests finish the shop, and a limit takes the first of them" {
+  var run = checkouts(["USD", "EUR", "JPY"])
+  advice = run.suggest()
+  expect outline(advice) == ["refund EUR filled", "refund JPY filled", "pay USD empty"]
+  expect advice.suggestions.all(each => each.times == 1 and each.meets == 1)
+  expect advice.suggestions.map(each => each.observations[0].readings[2])
+    == [1, 1, 0].map(items => number("cart", items))
+  expect advice.score == Score { met: 13, goals: 13 } and advice.blocked.is_empty()
+
+  expect run.suggest(limit: 2).suggestions == advice.suggestions[..2]
+  expect run.suggest(limit: 2).score == Score { met: 12, goals: 13 }
+  expect run.suggest(limit: Int.max_value()) == advice
+
+  submit(edit run, advice.suggestions)
+  expect run.report().check(min_percent: 100) succeeds
+  expect run.suggest().suggestions.is_empty() and run.suggest().score == advice.score
+}
+
+test "saving and merging change no answer, and a forbidden case doesn't stop one" {
+  var run = checkouts(["JPY"])
+  run.merge(Run.from_json(shop(), checkouts(["USD", "EUR"]).to_json()))
+  expect run.suggest() == checkouts(["USD", "EUR", "JPY"]).suggest()
+
+  var player = run.start_test("mistake")
+  run.observe(edit player, [text("action", "refund"), text("currency", "USD"), number("cart", 0)])
+  expect run.report().score == Score { met: 11, goals: 13 }
+
+  advice = run.suggest()
+  expect outline(advice) == ["refund EUR filled", "refund JPY filled"]
+  expect advice.score == Score { met: 13, goals: 13 }
+  expect run.report().check() fails :forbidden(_)
+  submit(edit run, advice.suggestions)
+  expect run.report().check() fails :forbidden(_)
+}
+
+test "a bin that two rules block together is named, and stays in the score" {
+  var plan = Plan.new()
+  plan.categories("a", ["x", "y"])
+  plan.categories("b", ["u", "v"])
+  plan.combinations("both", ["a", "b"])
+  plan.ignore([when("a", ["y"]), when("b", ["u"])])
+  plan.forbid("y and v", [when("a", ["y"]), when("b", ["v"])])
+
+  run = Run.new(plan)
+  advice = run.suggest()
+  expect outline(advice) == ["x u", "x v"] and advice.suggestions.map(each => each.meets) == [3, 2]
+  expect advice.score == Score { met: 5, goals: 6 } and blocked(advice) == ["a: y"]
+  expect run.report().score == Score { met: 0, goals: 6 }
+}
+
+test "a sequence takes the other bins that its steps allow, unless those can't follow each other" {
+  var plan = Plan.new()
+  plan.categories("action", ["pay", "refund"])
+  plan.categories("mode", ["live", "trial"])
+  plan.sequences("undo", "action", [["pay"], ["refund"]])
+  plan.forbid("trial payment", [when("action", ["pay"]), when("mode", ["trial"])])
+  plan.ignore([when("action", ["refund"]), when("mode", ["live"])])
+  advice = Run.new(plan).suggest()
+  expect outline(advice) == ["pay live, refund trial"]
+    and advice.score == Score { met: 5, goals: 5 }
+
+  plan.forbid_sequence("back to trial", "mode", [["live"], ["trial"]])
+  stricter = Run.new(plan).suggest()
+  expect stricter.score == Score { met: 4, goals: 5 } and blocked(stricter) == ["undo: pay refund"]
+}
+
+test "a high goal repeats a suggestion, and doesn't lengthen the list" {
+  goal = each(1_000_000, Int.max_value())
+  var plan = Plan.new()
+  plan.categories("side", ["heads", "tails"], goal)
+  var run = Run.new(plan), player = run.start_test("tosses")
+  for _ in 0..3 { run.observe(edit player, [text("side", "heads")]) }
+
+  advice = run.suggest()
+  expect outline(advice) == ["heads", "tails"]
+  expect advice.suggestions.map(each => (each.times, each.meets)) == [(goal - 3, 1), (goal, 1)]
+}
+
+fn values_for(bins: [Bin]) -> List<Value> {
+  var plan = Plan.new()
+  plan.point("p", bins + [Bin.otherwise("rest")])
+  Run.new(plan).suggest().suggestions.map(each => each.observations[0].readings[0].value)
+}
+
+test "each kind of bin is given a value that's in it" {
+  ranges = [Bin.at_most("low", -2), Bin.between("middle", -1, 5), Bin.at_least("high", 10)]
+  expect values_for(ranges) == [:number(-2), :number(0), :number(10), :number(6)]
+  expect values_for([Bin.one_of("euro", ["euro", "EUR"])]) == [:text("euro"), :text("other")]
+}
+
+test "a plan with no points has nothing to suggest" {
+  advice = Run.new(Plan.new()).suggest()
+  expect advice.suggestions.is_empty()
+    and advice.blocked.is_empty()
+    and advice.score.percent() == 100
+}
+
+// Its points are p1, p2 and so on, their bins are numbered from 0, and each pair is combined.
+fn all_pairs(bin_counts: [Size]) -> Plan {
+  var plan = Plan.new()
+  for at, count in bin_counts {
+    plan.categories("p{at + 1}", List.filled_by(count, bin => "{bin}"))
+    for earlier in 1..=at {
+      plan.combinations("p{earlier} p{at + 1}", ["p{earlier}", "p{at + 1}"])
+    }
+  }
+
+  plan
+}
+
+test "every pair of six points takes few tests" {
+  var run = Run.new(all_pairs([3, 5, 3, 4, 3, 3]))
+  advice = run.suggest()
+  expect advice.suggestions.size <= 26 and advice.score == Score { met: 203, goals: 203 }
+  submit(edit run, advice.suggestions)
+  expect run.report().score == advice.score
+}
+
+test "every pair of twenty points takes few tests, though one bin is blocked from far away" {
+  var plan = all_pairs(List.filled(20, Size(10)))
+  not_zero = List.filled_by(9, bin => "{bin + 1}")
+  plan.ignore([when("p1", ["0"]), when("p19", not_zero)])
+  plan.ignore([when("p1", ["0"]), when("p20", not_zero)])
+  plan.forbid("two zeros", [when("p19", ["0"]), when("p20", ["0"])])
+
+  var run = Run.new(plan)
+  advice = run.suggest()
+  expect advice.suggestions.size <= 280 and advice.score == Score { met: 19_008, goals: 19_181 }
+  expect advice.blocked.size == 173 and blocked(advice)[0] == "p1: 0"
+  expect advice.blocked[1..].all(
+    goal => goal.declaration.starts_with("p1 ") and goal.bins[0] == "0"
+  )
+  submit(edit run, advice.suggestions)
+  expect run.report().score == advice.score and run.report().ignored == 0
+  expect run.report().check() succeeds
+}
