@@ -28,7 +28,7 @@ pub fn declarations(edit rng: Rng) -> List<Declaration> {
     is_point = at == 0 or (so_far.points.size < point_names.size and rng.chance(0.3))
     next = if is_point {
       name = name_like(edit rng, point_names[so_far.points.size], so_far.points.keys())
-      point(edit rng, name)
+      point(edit rng, name, bin_names.size)
     } else {
       about_points(edit rng, so_far, "n{at}")
     }
@@ -40,9 +40,34 @@ pub fn declarations(edit rng: Rng) -> List<Declaration> {
   all
 }
 
-fn point(edit rng: Rng, name: Text) -> Declaration {
+// Draws a plan that's small enough to try every test of, and whose rules often block a goal.
+pub fn tangled_declarations(edit rng: Rng) -> List<Declaration> {
+  var all = point_names[..rng.between(2, 3)].map(name => point(edit rng, name, 3))
+  points_only = Model.of(all)
+  for at in 0..rng.between(1, 4) { all.push(about_points(edit rng, points_only, "n{at}")) }
+
+  for at in 0..rng.between(1, 8) {
+    sides = rng.sample(points_only.points.keys(), 2).map(point => {
+      Selection { point, bins: rng.sample(points_only.bin_names(point), 1) }
+    })
+
+    point = sides[0].point
+    pair = [sides[0].bins, some_bins(edit rng, points_only, point)]
+    all.push(match rng.below(7) {
+      0 | 1 => :ignore(sides)
+      2 => :forbid("r{at}", sides)
+      3 => :ignore_sequence(point, pair)
+      4 => :forbid_sequence("r{at}", point, pair.reversed())
+      else => :all_sequences("r{at}", point, rng.between(2, 3), rng.between(1, 3))
+    })
+  }
+
+  all
+}
+
+fn point(edit rng: Rng, name: Text, most_bins: Int) -> Declaration {
   var names = List<Text>()
-  for plain in rng.sample(bin_names, rng.between(1, bin_names.size)) {
+  for plain in rng.sample(bin_names, rng.between(1, most_bins)) {
     names.push(name_like(edit rng, plain, names))
   }
 

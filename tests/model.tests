@@ -175,4 +175,30 @@ pub fn Model.ignores(self, observation: Observation) -> Bool {
   })
 }
 
+pub fn Model.is_clear(self, script: Script) -> Bool {
+  @rules.all(rule => rule.shape.times_in(script) == 0)
+}
+
+// Tries every test that gives each point a bin and is just long enough to hit a cell.
+pub fn Model.is_blocked(self, shape: Shape, cell: [Text]) -> Bool {
+  points = @points.keys()
+  whole = Shape { sides: points.map(point => Selection { point, bins: @bin_names(point) }) }
+  observations: List<Observation> = whole.cells().map(bins => {
+    Map.of(indexes(points.size), at => (points[at], some(bins[at])))
+  })
+
+  sides = shape.narrowed_to(cell).sides
+  steps = if shape.is_sequence { sides.map(side => [side].list()) } else { [sides] }
+  not @can_go_on([], steps.map(step => {
+    observations.filter(observation => step.all(side => is_within(observation, side)))
+  }))
+}
+
+// Whether a test keeps clear of the rules, and still can with one of each step's observations.
+fn Model.can_go_on(self, script: Script, steps: [List<Observation>]) -> Bool {
+  if not @is_clear(script) { return false }
+  choices = steps.first() else return true
+  choices.any(next => @can_go_on(script + [next], steps[1..]))
+}
+
 pub fn indexes(size: Size) -> List<Int> { List.filled_by(size, at => at) }
