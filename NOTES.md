@@ -63,4 +63,6 @@ None.
   alone. It doesn't change the blocked goals.
 - Blocked goals come in the order of their declarations, and then of their bins. They stay in the
   score and the holes. The search for a test never gives up, however long it takes.
+- Printed suggestions and blocked goals quote names as a description does. A value follows its bin
+  in parentheses, unless it's a text that's the same as the bin's name.
 - Suggestions depend only on the plan and the hits, and asking for them changes nothing in the run.

@@ -1,4 +1,5 @@
 // The tests to write next, and the goals that no such test could meet.
+import json
 import ./counts { Counts }
 import ./plan { Plan, Reading }
 import ./points { Point, Value }
@@ -9,6 +10,7 @@ import ./scripts { most_steps }
 import ./search { Search }
 import ./sections { Score }
 import ./tables { Table }
+import ./words { spelled }
 import ./packing
 
 // The most suggestions to give.
@@ -25,6 +27,22 @@ pub type Advice {
   pub readonly blocked: List<BlockedGoal>,
 }
 
+pub Advice is Shown {
+  fn text(self) -> Text {
+    var paragraphs: List<Text> = ["{@score}, after {@suggestions.size.with_noun("suggestion")}"]
+    if not @suggestions.is_empty() {
+      paragraphs.push(@suggestions.map(suggestion => "{suggestion}").join("\n"))
+    }
+
+    if not @blocked.is_empty() {
+      lines = @blocked.map(goal => "\n  {goal}").join("")
+      paragraphs.push("Blocked by what's ignored or forbidden:{lines}")
+    }
+
+    paragraphs.join("\n\n")
+  }
+}
+
 // One test to write.
 pub type Suggestion {
   pub readonly observations: List<Observation>,
@@ -36,12 +54,45 @@ pub type Suggestion {
   pub readonly meets: Int,
 }
 
+pub Suggestion is Shown {
+  fn text(self) -> Text {
+    steps = @observations.map(observation => "{observation}").join("\n  then ")
+    "Run {@times.with_noun("time")}, to meet {@meets.with_noun("goal")}:\n  {steps}"
+  }
+}
+
 // A bin for each of the plan's points, in declared order, and a reading that's in that bin.
 pub type Observation { pub readonly bins: List<Text>, pub readonly readings: List<Reading> }
+  claim @bins.size == @readings.size
+
+pub Observation is Shown {
+  fn text(self) -> Text {
+    List.filled_by(@bins.size, at => clause_for(@bins[at], @readings[at])).join(", and ")
+  }
+}
+
+// The value follows the bin's name, unless it would only repeat it.
+fn clause_for(bin: Str, reading: Reading) -> Text {
+  clause = "{spelled(reading.point)} is {spelled(bin)}"
+  match reading.value {
+    :number(number) => "{clause} ({number})"
+    :text(text) => if text == bin { clause } else { "{clause} ({json.quote(text)})" }
+  }
+}
 
 // An unmet goal that no test could hit, if it gave every point a bin and kept clear of every rule.
-// It's named as it would be for `Run.hits`.
-pub type BlockedGoal { pub readonly declaration: Text, pub readonly bins: List<Text> }
+pub type BlockedGoal {
+  // These name it as they would for `Run.hits`.
+  pub readonly declaration: Text,
+  pub readonly bins: List<Text>,
+
+  // Such as "action is pay, then refund".
+  pub readonly description: Text,
+}
+
+pub BlockedGoal is Shown {
+  fn text(self) -> Text { "{spelled(@declaration)}: {@description}" }
+}
 
 pub fn advice_for(plan: Plan, counts: Counts, limit: Limit?) -> Advice {
   proved require counts.fit(plan)
@@ -98,5 +149,17 @@ fn blocked_goal(points: [Point], table: Table, cell: Int) -> BlockedGoal {
     points[axis.point].bins[axis.bins[table.grid.position(at, cell)]].name
   })
 
-  BlockedGoal { declaration: table.name, bins }
+  // Each step of a sequence is of the same point, which only the first one names.
+  clauses = List.filled_by(bins.size, at => {
+    clause = "{spelled(points[table.axes[at].point].name)} is {spelled(bins[at])}"
+    if at == 0 {
+      clause
+    } else if table.axes[0].age > 0 {
+      "then {spelled(bins[at])}"
+    } else {
+      "and {clause}"
+    }
+  })
+
+  BlockedGoal { declaration: table.name, bins, description: clauses.join(", ") }
 }

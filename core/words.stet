@@ -64,7 +64,7 @@ fn phrase(point: Point, bins: [Int]) -> Text {
 }
 
 // Quotes a name that could be taken for part of the sentence, or that a reader couldn't see all of.
-fn spelled(name: Str) -> Text {
+pub fn spelled(name: Str) -> Text {
   if name.split(' ').all(word => is_plain(word)) { name } else { json.quote(name) }
 }
 

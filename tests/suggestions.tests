@@ -184,3 +184,40 @@ test "every pair of twenty points takes few tests, though one bin is blocked fro
   expect run.report().score == advice.score and run.report().ignored == 0
   expect run.report().check() succeeds
 }
+
+test "printed advice has the promise first, and then each test" {
+  expect "{checkouts(["USD", "EUR", "JPY"]).suggest()}" == """
+    13 of 13 goals met (100%), after 3 suggestions
+
+    Run 1 time, to meet 1 goal:
+      action is refund, and currency is EUR, and cart is filled (1)
+    Run 1 time, to meet 1 goal:
+      action is refund, and currency is JPY, and cart is filled (1)
+    Run 1 time, to meet 1 goal:
+      action is pay, and currency is USD, and cart is empty (0)
+    """
+
+  expect "{Run.new(Plan.new()).suggest()}" == "0 of 0 goals met (100%), after 0 suggestions"
+}
+
+test "printed advice names each blocked goal, and quotes a name that could be misread" {
+  var plan = Plan.new()
+  plan.point("paid by", [Bin.one_of("cash or card", ["visa"]), Bin.otherwise("")], goal: 2000)
+  plan.categories("is new", ["yes"])
+  plan.categories("tip", ["none"])
+  plan.combinations("who and how", ["is new", "paid by"])
+  plan.sequences("pairs", "paid by", [["cash or card"], ["cash or card", ""]])
+  plan.ignore([when("paid by", [""]), when("tip", ["none"])])
+  expect "{Run.new(plan).suggest()}" == """
+    5 of 8 goals met (62%), after 1 suggestion
+
+    Run 1,000 times, to meet 5 goals:
+      paid by is "cash or card" ("visa"), and "is new" is yes, and tip is none
+      then paid by is "cash or card" ("visa"), and "is new" is yes, and tip is none
+
+    Blocked by what's ignored or forbidden:
+      paid by: paid by is ""
+      "who and how": "is new" is yes, and paid by is ""
+      pairs: paid by is "cash or card", then ""
+    """
+}
