@@ -6,7 +6,7 @@ import ./points { Point, Value }
 import ./prospects { Prospect, prospects_for }
 import ./ranking { Pick, ranked }
 import ./report { total }
-import ./scripts { most_steps }
+import ./scripts { bin_on, most_steps }
 import ./search { Search }
 import ./sections { Score }
 import ./tables { Table }
@@ -144,10 +144,10 @@ fn blocked_goals(plan: Plan, all: [List<Prospect>]) -> List<BlockedGoal> {
 }
 
 fn blocked_goal(points: [Point], table: Table, cell: Int) -> BlockedGoal {
-  bins = List.filled_by(table.axes.size, at => {
-    axis = table.axes[at]
-    points[axis.point].bins[axis.bins[table.grid.position(at, cell)]].name
-  })
+  bins = List.filled_by(
+    table.axes.size,
+    at => points[table.axes[at].point].bins[bin_on(table, at, cell)].name,
+  )
 
   // Each step of a sequence is of the same point, which only the first one names.
   clauses = List.filled_by(bins.size, at => {

@@ -4,7 +4,9 @@
 // still wanted, and its other bins are then chosen one at a time, for the most goals that they
 // serve.
 import ./conditions { Condition }
-import ./scripts { Script, Sketch, cell_hit, most_steps, position_of, sketch_for, steps_for }
+import ./scripts {
+  Script, Sketch, bin_on, cell_hit, most_steps, position_of, sketch_for, steps_for,
+}
 import ./search { Search }
 import ./tables { Table }
 import ./wanted { Wanted }
@@ -95,7 +97,7 @@ fn useful_bins(
       positions = positions_in(sketch, table.axes, step + axis.age) else continue
       is_last = positions.count(position => position is none) == 1
       for cell in wanted[index].matching(table.grid, positions, voters_per_table) {
-        edit votes = tally.get_or_insert(axis.bins[table.grid.position(at, cell)], Votes {})
+        edit votes = tally.get_or_insert(bin_on(table, at, cell), Votes {})
         if is_last { votes.completed += 1 } else { votes.furthered += 1 }
       }
     }

@@ -19,12 +19,15 @@ pub fn steps_for(table: Table) -> Size { depth_of(table.axes) + 1 }
 // Returns the length of the longest sequence that's a goal, or 1 if there's none.
 pub fn most_steps(plan: Plan) -> Size { plan.tables.map(steps_for).max() else 1 }
 
+// Returns the bin that a cell has on one of its table's axes.
+pub fn bin_on(table: Table, axis: Int, cell: Int) -> Int {
+  table.axes[axis].bins[table.grid.position(axis, cell)]
+}
+
 // Returns a sketch with just the bins that make it hit a cell at one of its steps.
 pub fn sketch_for(plan: Plan, table: Table, cell: Int, steps: Size, end: Int) -> Sketch {
   var sketch = blank_sketch(steps, plan.points.size)
-  for at, axis in table.axes {
-    sketch[end - axis.age][axis.point] = axis.bins[table.grid.position(at, cell)]
-  }
+  for at, axis in table.axes { sketch[end - axis.age][axis.point] = bin_on(table, at, cell) }
 
   sketch
 }

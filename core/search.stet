@@ -5,7 +5,7 @@
 // never tries other bins for slots that had no part in a dead end.
 import ./conditions { depth_of }
 import ./plan { Plan }
-import ./scripts { Script, Sketch }
+import ./scripts { Script, Sketch, blank_sketch }
 
 // One point at one step of a script. Slots are filled a step at a time, in the points' order.
 data Slot { step: Int, point: Int }
@@ -50,7 +50,28 @@ pub fn Search.new(plan: Plan, steps: Size) -> Search {
     }
   }
 
-  Search { plan, bans }
+  var search = Search { plan, bans }
+  search.ban_unusable_bins()
+  search
+}
+
+// Bans outright each bin that no observation could have. It can take long to find that out, so it's
+// done once here, and not again in every search that tries the bin.
+fn Search.ban_unusable_bins(edit self) {
+  var hint = Script()
+  for point in 0..@plan.points.size {
+    var unusable = List<Int>()
+    for bin in 0..@plan.points[point].bins.size {
+      var sketch = blank_sketch(1, @plan.points.size)
+      sketch[0][point] = bin
+      if @complete(sketch, hint) is some(script) { hint = script } else { unusable.push(bin) }
+    }
+
+    // It goes first, since it blames no other slot.
+    for edit step in @bans {
+      step[point].insert(0, Ban { earlier: Terms(), bins: unusable })
+    }
+  }
 }
 
 // Returns a script that has a sketch's bins and meets no rule, or none if there's no such script.

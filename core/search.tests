@@ -1,5 +1,4 @@
 import random { Rng }
-import ./scripts { blank_sketch }
 import ./shop { when }
 
 fn names(count: Size) -> List<Text> { List.filled_by(count, at => "{at}") }

@@ -221,3 +221,19 @@ test "printed advice names each blocked goal, and quotes a name that could be mi
       pairs: paid by is "cash or card", then ""
     """
 }
+
+test "a bin that's hard to rule out isn't ruled out again for each of its thousands of goals" {
+  var plan = all_pairs([5, 5, 5, 5, 5, 5, 200, 200])
+
+  // Six points can't each have their own one of five bins, so no observation is clear.
+  for later in 1..=6 {
+    for earlier in 1..later {
+      for bin in 0..5 {
+        plan.ignore([when("p{earlier}", ["{bin}"]), when("p{later}", ["{bin}"])])
+      }
+    }
+  }
+
+  advice = Run.new(plan).suggest()
+  expect advice.suggestions.is_empty() and advice.blocked.size == advice.score.goals > 40_000
+}
