@@ -33,6 +33,14 @@ pub fn with_member(numbers: [Int], member: Int) -> List<Int> {
   numbers.filter(number => number < member) + [member] + numbers.filter(number => number > member)
 }
 
+// Finds one of some rising numbers, by halves.
+pub fn find_rising(numbers: [Int], number: Int) -> Int? {
+  at = numbers.partition_point(each => each < number)
+  if numbers.get(at) == number { at } else { none }
+}
+
+pub fn has_rising(numbers: [Int], number: Int) -> Bool { find_rising(numbers, number) is not none }
+
 // Whether these are the indexes of one or more of some items, in order and without repeats.
 pub spec fn are_indexes(indexes: [Int], count: Int) -> Bool {
   indexes.size > 0 and is_rising(indexes) and every index in indexes { 0 <= index < count }

@@ -4,9 +4,8 @@
 // still wanted, and its other bins are then chosen one at a time, for the most goals that they
 // serve.
 import ./conditions { Condition }
-import ./scripts {
-  Script, Sketch, bin_on, cell_hit, most_steps, position_of, sketch_for, steps_for,
-}
+import ./lists { find_rising }
+import ./scripts { Script, Sketch, bin_on, cell_hit, most_steps, sketch_for, steps_for }
 import ./search { Search }
 import ./tables { Table }
 import ./wanted { Wanted }
@@ -114,7 +113,7 @@ fn positions_in(sketch: Sketch, axes: [Condition], end: Int) -> List<Int?>? {
   var positions = List<Int?>()
   for axis in axes {
     chosen = try sketch.get(end - axis.age)?.get(axis.point)
-    positions.push(if chosen is some(bin) { try position_of(axis, bin) } else { none })
+    positions.push(if chosen is some(bin) { try find_rising(axis.bins, bin) } else { none })
   }
 
   positions

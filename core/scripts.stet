@@ -1,5 +1,6 @@
 // Tests that give every point a bin at every step, as suggested ones do.
-import ./conditions { Condition, depth_of }
+import ./conditions { depth_of }
+import ./lists { find_rising }
 import ./plan { Plan }
 import ./tables { Table }
 
@@ -36,14 +37,8 @@ pub fn sketch_for(plan: Plan, table: Table, cell: Int, steps: Size, end: Int) ->
 pub fn cell_hit(table: Table, script: Script, end: Int) -> Int? {
   var positions = List<Int>()
   for axis in table.axes {
-    positions.push(try position_of(axis, try script.get(end - axis.age)?.get(axis.point)))
+    positions.push(try find_rising(axis.bins, try script.get(end - axis.age)?.get(axis.point)))
   }
 
   table.grid.cell_at(positions)
-}
-
-// An axis may have thousands of bins, so this searches by halves.
-pub fn position_of(axis: Condition, bin: Int) -> Int? {
-  at = axis.bins.partition_point(each => each < bin)
-  if axis.bins.get(at) == bin { at } else { none }
 }

@@ -4,6 +4,7 @@
 // ban from the earlier bins that are to blame, and goes straight back to the last of those. So it
 // never tries other bins for slots that had no part in a dead end.
 import ./conditions { depth_of }
+import ./lists { has_rising }
 import ./plan { Plan }
 import ./scripts { Script, Sketch, blank_sketch }
 
@@ -116,40 +117,41 @@ pub fn Search.complete(self, sketch: Sketch, hint: Script) -> Script? {
 fn Search.choose(self, slot: Slot, given: Int?, learned: [Ban], script: Script) -> Choice {
   bans = @bans[slot.step][slot.point]
   preferred = given else script[slot.step][slot.point]
-  if ban_against(preferred, bans, learned, script) is none { return :bin(preferred) }
+  ban = bans.first_where(each => each.rules_out(preferred, script))
+    else learned.first_where(each => each.rules_out(preferred, script))
+    else return :bin(preferred)
+  if given is not none { return :dead_end(ban.earlier) }
 
-  (low, high) = if given is some(bin) {
-    (bin, bin + 1)
-  } else {
-    (0, @plan.points[slot.point].bins.size)
-  }
-
-  var blame = Terms()
-  for bin in low..high {
-    ban = ban_against(bin, bans, learned, script) else return :bin(bin)
-    for earlier, bins in ban.earlier { narrow(edit blame, earlier, bins) }
-  }
-
-  :dead_end(blame)
+  var is_free = List.filled(@plan.points[slot.point].bins.size, true), blame = Terms()
+  strike_out(edit is_free, edit blame, bans, script)
+  strike_out(edit is_free, edit blame, learned, script)
+  if is_free.find(true) is some(bin) { :bin(bin) } else { :dead_end(blame) }
 }
 
-fn ban_against(bin: Int, bans: [Ban], learned: [Ban], script: Script) -> read Ban? {
-  bans.first_where(ban => ban.rules_out(bin, script))
-    else learned.first_where(ban => ban.rules_out(bin, script))
+// Marks the bins that some bans rule out, and blames the terms of each ban that was needed.
+fn strike_out(edit is_free: List<Bool>, edit blame: Terms, bans: [Ban], script: Script) {
+  for ban in bans {
+    if hold(ban.earlier, script) and ban.bins.any(bin => is_free[bin]) {
+      lists.set_all(edit is_free, ban.bins, false)
+      for slot, bins in ban.earlier { narrow(edit blame, slot, bins) }
+    }
+  }
 }
 
 fn Ban.rules_out(self, bin: Int, script: Script) -> Bool {
-  @bins.has(bin) and hold(@earlier, script)
+  has_rising(@bins, bin) and hold(@earlier, script)
 }
 
 fn hold(terms: Terms, script: Script) -> Bool {
-  terms.all((slot, bins) => script.get(slot.step)?.get(slot.point) is some(bin) and bins.has(bin))
+  terms.all(
+    (slot, bins) => script.get(slot.step)?.get(slot.point) is some(bin) and has_rising(bins, bin)
+  )
 }
 
 // Adds one more term.
 fn narrow(edit terms: Terms, slot: Slot, bins: [Int]) {
   terms[slot] = if terms.get(slot) is some(before) {
-    before.filter(bin => bins.has(bin))
+    before.filter(bin => has_rising(bins, bin))
   } else {
     copy bins
   }
