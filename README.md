@@ -3,7 +3,7 @@
 Every line of a program can run without anyone trying an empty cart with an expired coupon. With
 this Stet package you declare the situations that matter, and your tests submit what they observe.
 It counts hits against goals, watches for forbidden cases, merges runs, and condenses all that was
-missed into a few holes.
+missed into a few holes. Then it suggests the tests that would close them.
 
 Add it to your project with `stet add DIR local/situations`, where DIR is this folder.
 
@@ -103,6 +103,58 @@ about a microsecond in a small plan. With hits scattered at random, a report too
 combinations, 0.3 s for 100,000 and 5 s for a million, of points with 10 bins. More points take
 longer: a million combinations of 20 switches took up to 40 s. Declaring a point compares each pair
 of its bins, which took 0.2 s for 10,000 bins and 20 s for 100,000.
+
+## Suggesting the tests to write next
+`run.suggest()` returns a short list of tests that would meet the remaining goals. For the run at
+the top, `Console.print("{run.suggest()}")` prints:
+
+```text
+13 of 13 goals met (100%), after 3 suggestions
+
+Run 1 time, to meet 1 goal:
+  action is refund, and currency is EUR, and cart is filled (1)
+Run 1 time, to meet 1 goal:
+  action is refund, and currency is JPY, and cart is filled (1)
+Run 1 time, to meet 1 goal:
+  action is pay, and currency is USD, and cart is empty (0)
+```
+
+A program can read the same answer, and submit it as it is. A limit, of 1 or more, takes that many
+from the front of the list.
+
+```stet
+advice = run.suggest(limit: 2)
+for suggestion in advice.suggestions {
+  for _ in 0..suggestion.times {
+    var test = run.start_test("suggested")  // Each time is a separate test.
+    for observation in suggestion.observations {
+      // A real test would put the shop in this situation here, and check what it did.
+      run.observe(edit test, observation.readings)
+    }
+  }
+}
+// The run's score is now advice.score, which is 12 of 13.
+```
+
+| Field | What it holds |
+|-|-|
+| `advice.suggestions` | The tests, with those that meet most first. None holds anything that's ignored or forbidden, and none is longer than the longest sequence that's a goal. They aren't always the fewest possible. |
+| `suggestion.observations` | Each has `bins` and `readings`, with one for every point, in declared order. |
+| `suggestion.times`, `meets` | How many times to run it, and how many goals that newly meets, after the suggestions before it. |
+| `advice.score` | The score that the run would have after them all. |
+| `advice.blocked` | The unmet goals that no test could hit while giving every point a bin and keeping clear of all that's ignored or forbidden. Each has its `declaration`, its `bins` and a `description`. They stay in the score and the holes, and a limit doesn't change them. |
+
+A range's value is its number nearest to zero, and a list of texts gives its first. The bin for
+other values gives a free number if the point's other bins are all ranges and leave one, and else a
+free text. Asking changes nothing in the run, and the same plan and hits always get the same answer.
+
+Every pair of 20 points with 10 bins took 0.1 s, and 225 suggestions. A million combinations took
+4 s, or 12 s for 20 switches. A limit doesn't make it quicker.
+
+**Tangled rules can make this very slow.** A goal is only called blocked once every way to hit it
+has been ruled out, and the search never gives up. At worst, its time grows exponentially with the
+points and steps that rules tie together. With random rules on pairs of those 20 points, 200 rules
+took 0.3 s, 300 took 35 s, and 500 hadn't finished after a minute.
 
 ## What's proved
 These hold for every plan and every test, in calls that return. core/proved.stet has the rules that
