@@ -1,12 +1,13 @@
 // The tests to write next, and the goals that no such test could meet.
 import json
 import ./counts { Counts }
+import ./names { has_names }
 import ./plan { Plan, Reading }
 import ./points { Point, Value }
-import ./prospects { Prospect, prospects_for }
+import ./prospects { Prospect, prospect_of, prospects_for }
 import ./ranking { Pick, ranked }
 import ./report { total }
-import ./scripts { bin_on, most_steps }
+import ./scripts { Script, bin_on, is_clear, is_script, is_table, most_steps }
 import ./search { Search }
 import ./sections { Score }
 import ./tables { Table }
@@ -96,6 +97,7 @@ pub BlockedGoal is Shown {
 
 pub fn advice_for(plan: Plan, counts: Counts, limit: Limit?) -> Advice {
   proved require counts.fit(plan)
+  claim result.is_true_to(plan, counts)
 
   search = Search.new(plan, most_steps(plan))
   all = List.filled_by(
@@ -105,22 +107,26 @@ pub fn advice_for(plan: Plan, counts: Counts, limit: Limit?) -> Advice {
   open = all.map(prospects => prospects.map(prospect => prospect is :open))
 
   // A limit only cuts the list, since a script that's packed late may be ranked early.
-  var picks = ranked(plan.tables, counts.hits, open, packing.scripts_for(search, open))
+  var picks = ranked(plan, counts.hits, open, packing.scripts_for(search, open))
   if limit is some(most) and most < picks.size { picks.truncate(most) }
 
   values = plan.points.map(point => List.filled_by(point.bins.size, bin => point.value_in(bin)))
   met_before = all.map(prospects => prospects.count(prospect => prospect is :met))
   Advice {
-    suggestions: picks.map(pick => suggestion_for(plan.points, values, pick)),
+    suggestions: picks.map(pick => suggestion_for(plan, values, pick)),
     score: Score {
       met: total(met_before + picks.map(pick => pick.meets)),
       goals: total(all.map(prospects => prospects.count(prospect => prospect is not :no_goal))),
     },
-    blocked: blocked_goals(plan, all),
+    blocked: blocked_goals(plan, all, proof_only(counts)),
   }
 }
 
-fn suggestion_for(points: [Point], values: [List<Value>], pick: Pick) -> Suggestion {
+fn suggestion_for(plan: Plan, values: [List<Value>], pick: Pick) -> Suggestion {
+  proved require is_script(plan, pick.script) and are_values(values, plan.points)
+  claim result.spells(pick.script, plan.points) and result.times >= 1 and result.meets >= 1
+
+  points = plan.points
   observations = pick.script.map(bins => Observation {
     bins: List.filled_by(points.size, at => points[at].bins[bins[at]].name),
     readings: List.filled_by(points.size, at => Reading {
@@ -132,18 +138,36 @@ fn suggestion_for(points: [Point], values: [List<Value>], pick: Pick) -> Suggest
   Suggestion { observations, times: pick.times, meets: pick.meets }
 }
 
-fn blocked_goals(plan: Plan, all: [List<Prospect>]) -> List<BlockedGoal> {
+fn blocked_goals(
+  plan: Plan,
+  all: [List<Prospect>],
+  counts: ProofOnly<Counts>,
+) -> List<BlockedGoal> {
+  proved require counts.fit(plan)
+    and all.size == plan.tables.size
+    and every at, table in plan.tables {
+      all[at].size == table.grid.size and every cell, prospect in all[at] {
+        prospect == prospect_of(plan, table, cell, counts.hits[at][cell])
+      }
+    }
+
+  claim are_blocked(result, plan, counts)
+
   var blocked = List<BlockedGoal>()
   for at, table in plan.tables {
     for cell, prospect in all[at] {
-      if prospect is :blocked { blocked.push(blocked_goal(plan.points, table, cell)) }
+      if prospect is :blocked { blocked.push(blocked_goal(plan, table, cell)) }
     }
   }
 
   blocked
 }
 
-fn blocked_goal(points: [Point], table: Table, cell: Int) -> BlockedGoal {
+fn blocked_goal(plan: Plan, table: Table, cell: Int) -> BlockedGoal {
+  proved require is_table(plan, table) and 0 <= cell < table.grid.size
+  claim result.names(plan, table, cell)
+
+  points = plan.points
   bins = List.filled_by(
     table.axes.size,
     at => points[table.axes[at].point].bins[bin_on(table, at, cell)].name,
@@ -162,4 +186,67 @@ fn blocked_goal(points: [Point], table: Table, cell: Int) -> BlockedGoal {
   })
 
   BlockedGoal { declaration: table.name, bins, description: clauses.join(", ") }
+}
+
+// The claims above are written in terms of these definitions, which are never compiled.
+
+// Whether each suggestion is a clear script in words, and just the goals that are blocked are
+// listed.
+internal spec fn Advice.is_true_to(self, plan: Plan, counts: Counts) -> Bool {
+  are_blocked(@blocked, plan, counts) and every suggestion in @suggestions {
+    suggestion.times >= 1 and suggestion.meets >= 1 and any script: Script {
+      suggestion.spells(script, plan.points) and is_clear(plan, script) and is_short(script, plan)
+    }
+  }
+}
+
+// Whether a script has one step, or else no more than some sequence that's a goal.
+spec fn is_short(script: Script, plan: Plan) -> Bool {
+  script.size == 1 or any table in plan.tables {
+    any axis in table.axes { 1 <= script.size <= axis.age + 1 }
+  }
+}
+
+// Whether a suggestion names a script's bins, and has a reading in each, for every point in order.
+internal spec fn Suggestion.spells(self, script: Script, points: [Point]) -> Bool {
+  @observations.size == script.size
+    and every step, observation in @observations { observation.spells(script[step], points) }
+}
+
+internal spec fn Observation.spells(self, bins: [Int], points: [Point]) -> Bool {
+  @bins.size == @readings.size == bins.size == points.size and every at, point in points {
+    point.bins.get(bins[at])?.name == @bins[at]
+      and @readings[at].point == point.name
+      and point.bin_for(@readings[at].value) == bins[at]
+  }
+}
+
+spec fn are_values(values: [List<Value>], points: [Point]) -> Bool {
+  values.size == points.size and every at, point in points {
+    values[at].size == point.bins.size
+      and every bin, value in values[at] { point.bin_for(value) == bin }
+  }
+}
+
+// Whether these are all the unmet goals that no clear script could hit, and no others.
+spec fn are_blocked(goals: [BlockedGoal], plan: Plan, counts: Counts) -> Bool {
+  counts.fit(plan)
+    and (every at, table in plan.tables {
+      every cell, hits in counts.hits[at] {
+        if prospect_of(plan, table, cell, hits) is :blocked {
+          any goal in goals { goal.names(plan, table, cell) }
+        }
+      }
+    })
+    and every goal in goals {
+      any at, table in plan.tables {
+        any cell, hits in counts.hits[at] {
+          goal.names(plan, table, cell) and prospect_of(plan, table, cell, hits) is :blocked
+        }
+      }
+    }
+}
+
+spec fn BlockedGoal.names(self, plan: Plan, table: Table, cell: Int) -> Bool {
+  @declaration == table.name and has_names(plan.points, table, cell, @bins)
 }

@@ -17,6 +17,7 @@ pub type Pattern = List<Condition>
 // Returns how many of a point's earlier values a pattern looks at.
 pub fn depth_of(pattern: Pattern) -> Size {
   claim is_within(pattern, result)
+  claim result == 0 or any condition in pattern { condition.age == result }
 
   var depth: Size = 0
   for condition in pattern { depth = max(depth, condition.age) }
@@ -76,4 +77,14 @@ pub spec fn Scene.remembers(self, pattern: Pattern) -> Bool {
 // Whether a pattern looks at no more than some number of a point's earlier values.
 pub spec fn is_within(pattern: Pattern, depth: Int) -> Bool {
   every condition in pattern { condition.age <= depth }
+}
+
+// Whether a pattern ends at the newest observation, reaches back no further than it has conditions
+// for, and asks about no value twice.
+pub spec fn is_proper(pattern: Pattern) -> Bool {
+  pattern.size > 0 and pattern[pattern.size - 1].age == 0 and every at, condition in pattern {
+    condition.age < pattern.size and every earlier in 0..at {
+      pattern[earlier].point != condition.point or pattern[earlier].age != condition.age
+    }
+  }
 }

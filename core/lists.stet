@@ -35,11 +35,35 @@ pub fn with_member(numbers: [Int], member: Int) -> List<Int> {
 
 // Finds one of some rising numbers, by halves.
 pub fn find_rising(numbers: [Int], number: Int) -> Int? {
+  proved require is_rising(numbers)
+  claim if result is some(at) { numbers.get(at) == number } else { not numbers.has(number) }
+
   at = numbers.partition_point(each => each < number)
   if numbers.get(at) == number { at } else { none }
 }
 
-pub fn has_rising(numbers: [Int], number: Int) -> Bool { find_rising(numbers, number) is not none }
+pub fn has_rising(numbers: [Int], number: Int) -> Bool {
+  proved require is_rising(numbers)
+  claim result == numbers.has(number)
+
+  find_rising(numbers, number) is not none
+}
+
+// Returns the numbers that are in both of two rising lists.
+pub fn in_both(first: [Int], second: [Int]) -> List<Int> {
+  proved require is_rising(first) and is_rising(second)
+  claim is_rising(result)
+  claim every number: Int {
+    result.has(number) == (first.has(number) and second.has(number))
+  }
+
+  var both = List<Int>()
+  for number in first {
+    if has_rising(second, number) { both.push(number) }
+  }
+
+  both
+}
 
 // Whether these are the indexes of one or more of some items, in order and without repeats.
 pub spec fn are_indexes(indexes: [Int], count: Int) -> Bool {

@@ -3,32 +3,51 @@
 // Finding the very fewest is NP-hard, so this is greedy. Each script starts from a goal that's
 // still wanted, and its other bins are then chosen one at a time, for the most goals that they
 // serve.
-import ./conditions { Condition }
+import ./conditions { is_within }
+import ./counts { Count, one_more }
 import ./lists { find_rising }
-import ./scripts { Script, Sketch, bin_on, cell_hit, most_steps, sketch_for, steps_for }
+import ./plan { Plan }
+import ./scripts {
+  Script, Sketch, bin_on, can_be_hit, cell_hit, completes, cut_to_a_hit, is_clear, is_most_steps,
+  is_sketch, is_table, sketch_for, steps_for,
+}
 import ./search { Search }
 import ./tables { Table }
-import ./wanted { Wanted }
+import ./wanted { Wanted, are_positions }
 
 // How many of a table's goals have a say in one choice. It keeps a large table from making each
 // choice slow, and only affects how many scripts it takes.
 const voters_per_table = 64
 
 // The wanted goals that a bin would complete, and those that it would bring a step closer.
-data Votes { completed: Int = 0, furthered: Int = 0 }
+data Votes { completed: Count = 0, furthered: Count = 0 }
 
 // Returns scripts that keep clear of every rule, and between them hit each goal that's marked open.
 pub fn scripts_for(search: Search, open: [List<Bool>]) -> List<Script> {
+  proved require is_most_steps(search.plan, search.steps)
+  proved require open.size == search.plan.tables.size and every at, table in search.plan.tables {
+    open[at].size == table.grid.size and every cell, is_open in open[at] {
+      if is_open { can_be_hit(search.plan, table, cell) }
+    }
+  }
+
+  claim every script in result {
+    is_clear(search.plan, script) and script.size <= search.steps
+  }
+
   tables = search.plan.tables
-  steps = most_steps(search.plan)
   var wanted = open.map(cells => Wanted.new(cells)), scripts = List<Script>()
 
   // The largest table needs the most scripts, and the goals of smaller ones can ride along.
   for at in List.filled_by(tables.size, at => at).sorted_by(at => -tables[at].grid.size) {
     for cell in 0..tables[at].grid.size {
+      invariant are_for(wanted, search.plan) and are_among(wanted, open)
+      invariant every script in scripts {
+        is_clear(search.plan, script) and script.size <= search.steps
+      }
+
       if not wanted[at].cells[cell] { continue }
-      (sketch, script) =
-        longest_start(search, tables[at], cell, steps) else panic("an open goal has a script")
+      (sketch, script) = longest_start(search, tables[at], cell)
       scripts.push(filled_in(search, edit wanted, sketch, script))
     }
   }
@@ -38,16 +57,23 @@ pub fn scripts_for(search: Search, open: [List<Bool>]) -> List<Script> {
 
 // Returns a sketch that hits a cell, with as much room for other goals as the rules allow, and one
 // way to complete it. The rules may only let the cell come first, or last.
-fn longest_start(search: Search, table: Table, cell: Int, most: Size) -> (Sketch, Script)? {
+fn longest_start(search: Search, table: Table, cell: Size) -> (Sketch, Script) {
+  proved require is_table(search.plan, table) and is_within(table.axes, search.steps - 1)
+  proved require can_be_hit(search.plan, table, cell)
+  claim is_start(search, result.0, result.1)
+
   least = steps_for(table)
-  for steps in reverse least..most + 1 {
+  for steps in reverse least + 1..search.steps + 1 {
     for end in [least - 1, steps - 1] {
       sketch = sketch_for(search.plan, table, cell, steps, end)
       if search.complete(sketch, []) is some(script) { return (sketch, script) }
     }
   }
 
-  none
+  proof cut_to_a_hit(search.plan, table, cell, least)
+  shortest = sketch_for(search.plan, table, cell, least, least - 1)
+  script = search.complete(shortest, []) else never
+  (shortest, script)
 }
 
 // Chooses the bins that a sketch leaves open, and crosses off the goals that it then hits. All the
@@ -58,21 +84,29 @@ fn filled_in(
   take start: Sketch,
   take found: Script,
 ) -> Script {
-  var sketch = start, script = found
-  for step in 0..sketch.size {
-    for point in 0..search.plan.points.size {
-      if sketch[step][point] is not none { continue }
-      for bin in useful_bins(search.plan.tables, wanted, sketch, step, point) {
-        if script[step][point] == bin { break }
-        sketch[step][point] = bin
-        script = search.complete(sketch, script) else continue
-        break
-      }
+  proved require are_for(wanted, search.plan) and is_start(search, start, found)
+  claim is_clear(search.plan, result) and result.size <= search.steps
+  claim are_for(wanted, search.plan) and are_among(wanted, (old wanted).map(each => each.cells))
 
-      sketch[step][point] = script[step][point]
+  steps = start.size
+  var sketch = start, script = found
+  for step in 0..steps {
+    invariant sketch.size == steps and is_start(search, sketch, script)
+    invariant are_for(wanted, search.plan)
+      and are_among(wanted, (old wanted).map(each => each.cells))
+
+    for point in 0..search.plan.points.size {
+      invariant sketch.size == steps and is_start(search, sketch, script)
+
+      if sketch[step][point] is not none { continue }
+      bins = useful_bins(search.plan, wanted, sketch, step, point)
+      choose_first(search, edit sketch, edit script, step, point, bins)
     }
 
     for at, table in search.plan.tables {
+      invariant are_for(wanted, search.plan)
+        and are_among(wanted, (old wanted).map(each => each.cells))
+
       if cell_hit(table, script, step) is some(cell) { wanted[at].cross_off(cell) }
     }
   }
@@ -80,24 +114,56 @@ fn filled_in(
   script
 }
 
+// Gives a sketch the first of some bins that it can still be completed with, or else the script's.
+fn choose_first(
+  search: Search,
+  edit sketch: Sketch,
+  edit script: Script,
+  step: Size,
+  point: Size,
+  bins: [Int],
+) {
+  proved require is_start(search, sketch, script)
+    and step < sketch.size
+    and point < search.plan.points.size
+  proved require every bin in bins { 0 <= bin < search.plan.points[point].bins.size }
+  claim is_start(search, sketch, script) and sketch.size == old sketch.size
+
+  for bin in bins {
+    if script[step][point] == bin { break }
+    sketch[step][point] = bin
+    script = search.complete(sketch, script) else continue
+    return
+  }
+
+  sketch[step][point] = script[step][point]
+}
+
 // Returns the bins that would serve a wanted goal at one point and step of a sketch, best first.
-fn useful_bins(
-  tables: [Table],
-  wanted: [Wanted],
-  sketch: Sketch,
-  step: Int,
-  point: Int,
-) -> List<Int> {
+fn useful_bins(plan: Plan, wanted: [Wanted], sketch: Sketch, step: Size, point: Size) -> List<Int> {
+  proved require are_for(wanted, plan) and point < plan.points.size
+  claim every bin in result { 0 <= bin < plan.points[point].bins.size }
+
   var tally = Map<Int, Votes>()
-  for index, table in tables {
+  for index, table in plan.tables {
+    invariant every bin, _ in tally { 0 <= bin < plan.points[point].bins.size }
+
     if wanted[index].is_empty() { continue }
     for at, axis in table.axes {
+      invariant every bin, _ in tally { 0 <= bin < plan.points[point].bins.size }
+
       if axis.point != point { continue }
-      positions = positions_in(sketch, table.axes, step + axis.age) else continue
+      positions = positions_in(sketch, table, step + axis.age) else continue
       is_last = positions.count(position => position is none) == 1
       for cell in wanted[index].matching(table.grid, positions, voters_per_table) {
+        invariant every bin, _ in tally { 0 <= bin < plan.points[point].bins.size }
+
         edit votes = tally.get_or_insert(bin_on(table, at, cell), Votes {})
-        if is_last { votes.completed += 1 } else { votes.furthered += 1 }
+        if is_last {
+          votes.completed = one_more(votes.completed)
+        } else {
+          votes.furthered = one_more(votes.furthered)
+        }
       }
     }
   }
@@ -107,14 +173,39 @@ fn useful_bins(
     .map(each => each.key)
 }
 
-// Returns the position that a sketch has chosen on each axis, if it could still hit a cell at
-// `end`.
-fn positions_in(sketch: Sketch, axes: [Condition], end: Int) -> List<Int?>? {
+// Returns the position that a sketch has chosen on each axis, if its step could still hit a cell.
+fn positions_in(sketch: Sketch, table: Table, end: Int) -> List<Int?>? {
+  proved require end >= 0
+  claim if result is some(positions) { are_positions(positions, table.grid) }
+
   var positions = List<Int?>()
-  for axis in axes {
+  for axis in table.axes {
     chosen = try sketch.get(end - axis.age)?.get(axis.point)
     positions.push(if chosen is some(bin) { try find_rising(axis.bins, bin) } else { none })
   }
 
   positions
+}
+
+// The claims above are written in terms of these definitions, which are never compiled.
+
+// Whether a script is a clear way to complete a sketch, which a search can go on from.
+spec fn is_start(search: Search, sketch: Sketch, script: Script) -> Bool {
+  1 <= sketch.size <= search.steps
+    and is_sketch(search.plan, sketch)
+    and is_clear(search.plan, script)
+    and completes(script, sketch)
+}
+
+spec fn are_for(wanted: [Wanted], plan: Plan) -> Bool {
+  wanted.size == plan.tables.size
+    and every at, table in plan.tables { wanted[at].cells.size == table.grid.size }
+}
+
+spec fn are_among(wanted: [Wanted], open: [List<Bool>]) -> Bool {
+  every at, each in wanted {
+    every cell, is_wanted in each.cells {
+      if is_wanted { open.get(at)?.get(cell) == true }
+    }
+  }
 }

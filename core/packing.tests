@@ -1,4 +1,4 @@
-import ./plan { Plan }
+import ./scripts { most_steps }
 import ./shop { when }
 
 fn names(count: Size) -> List<Text> { List.filled_by(count, at => "{at}") }

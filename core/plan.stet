@@ -3,7 +3,7 @@
 import codec
 import json { Json }
 import sha256
-import ./conditions { Condition, Pattern, Scene, depth_of, is_within }
+import ./conditions { Condition, Pattern, Scene, depth_of, is_proper, is_within }
 import ./history { History, Place }
 import ./lists { are_indexes, is_rising }
 import ./mistake { Mistake }
@@ -43,6 +43,8 @@ pub type Plan {
   claim every rule in @rules {
     fits(rule.pattern, @points) and is_within(rule.pattern, @depth)
   }
+  claim every table in @tables { is_proper(table.axes) }
+  claim every rule in @rules { is_proper(rule.pattern) }
 
   // A point has a table of its own name, which is what keeps two points from sharing one.
   claim @points.all_distinct(point => point.name) and @tables.all_distinct(table => table.name)
@@ -180,7 +182,7 @@ pub fn Plan.forbid_sequence(edit self, name: Str, point: Str, steps: [List<Text>
 }
 
 fn Plan.add_rule(edit self, take effect: Effect, take pattern: Pattern) {
-  proved require fits(pattern, @points)
+  proved require fits(pattern, @points) and is_proper(pattern)
 
   if effect is :forbid(name) and @rules.any(rule => rule.effect == effect) {
     fail Mistake.name_taken(name)
@@ -192,7 +194,7 @@ fn Plan.add_rule(edit self, take effect: Effect, take pattern: Pattern) {
 
 fn Plan.pattern_for(self, combination: [Selection]) -> Pattern {
   claim if succeeds {
-    fits(result, @points) and @is_combination(result, combination)
+    fits(result, @points) and is_proper(result) and @is_combination(result, combination)
   }
 
   if combination.is_empty() { fail Mistake.no_points }
@@ -203,7 +205,9 @@ fn Plan.pattern_for(self, combination: [Selection]) -> Pattern {
 }
 
 fn Plan.pattern_for_steps(self, name: Str, steps: [List<Text>]) -> Pattern {
-  claim if succeeds { fits(result, @points) and @is_sequence(result, name, steps) }
+  claim if succeeds {
+    fits(result, @points) and is_proper(result) and @is_sequence(result, name, steps)
+  }
 
   point = @index_of(name)
   if steps.size < 2 { fail Mistake.too_few_steps }
@@ -213,7 +217,7 @@ fn Plan.pattern_for_steps(self, name: Str, steps: [List<Text>]) -> Pattern {
 }
 
 fn Plan.add_table(edit self, name: Str, goal: Goal, take axes: List<Condition>) {
-  proved require fits(axes, @points)
+  proved require fits(axes, @points) and is_proper(axes)
 
   table = @new_table(name, goal, axes)
   @depth = max(@depth, depth_of(table.axes))
@@ -236,6 +240,12 @@ fn Plan.index_of(self, name: Str) -> Int {
 }
 
 fn Plan.indexes_of(self, names: [Text]) -> List<Int> {
+  claim if succeeds {
+    result.size == names.size and every at, index in result {
+      @points.get(index)?.name == names[at] and every earlier in 0..at { result[earlier] != index }
+    }
+  }
+
   for at, name in names {
     if names[..at].has(name) { fail Mistake.point_repeated(name) }
   }

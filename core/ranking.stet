@@ -1,43 +1,56 @@
 // Puts scripts in order, and works out what each one does after those before it.
-import ./counts { Count }
-import ./scripts { Script, cell_hit }
-import ./tables { Table }
+import ./counts { Count, Positive, hits_fit, one_more }
+import ./plan { Plan }
+import ./scripts { Script, cell_hit, cut_is_clear, is_clear, steps_for }
 
 // A script, how many times to run it, and how many goals that newly meets.
-pub data Pick { script: Script, times: Int, meets: Int }
+pub data Pick { script: Script, times: Positive, meets: Positive }
 
-// A step of a script that hits an open goal.
-data Hit { step: Int, table: Int, cell: Int }
+// What one run of a script does for the open goals.
+data Gain {
+  // The hits on each goal, which is given by its table and its cell.
+  hits: Map<(Int, Int), Positive> = Map(),
+
+  // The steps that those take, from the first to just after the last.
+  start: Size,
+  end: Size = 0,
+}
 
 // Picks the script that meets the most open goals, again and again, until none meets any. A pick
 // is run often enough to meet every open goal that it hits, so none leaves a goal partly done.
 pub fn ranked(
-  tables: [Table],
+  plan: Plan,
   counts: [List<Count>],
   take open: List<List<Bool>>,
   scripts: [Script],
 ) -> List<Pick> {
+  proved require hits_fit(counts, plan.tables) and marks_fit(open, plan)
+  proved require every script in scripts { is_clear(plan, script) }
+  claim every pick in result { pick.is_cut_from(scripts, plan) }
+
   // A script only does less as others are picked, so what it did when last seen is a bound.
-  var bounds = scripts.map(script => hits_by(script, tables, open).size), picks = List<Pick>()
+  var bounds = scripts.map(script => gain_of(script, plan, open).hits.size), picks = List<Pick>()
   for best in reverse 1..(bounds.max() else 0) + 1 {
     for at, script in scripts {
+      invariant marks_fit(open, plan) and bounds.size == scripts.size
+      invariant every pick in picks { pick.is_cut_from(scripts, plan) }
+
       if bounds[at] < best { continue }
-      hits = hits_by(script, tables, open)
-      goals = tallied(hits)
-      bounds[at] = goals.size
-      if goals.size < best { continue }
+      gain = gain_of(script, plan, open)
+      bounds[at] = gain.hits.size
+      if gain.hits.size < best { continue }
 
-      // The steps before its first hit and after its last would only make work for the reader.
-      start = hits.map(hit => hit.step - tables[hit.table].axes[0].age).min() else 0
-      end = hits[hits.size - 1].step + 1
+      var times: Positive = 1
+      for (table, cell), each_time in gain.hits {
+        invariant marks_fit(open, plan)
 
-      var times = 1
-      for (table, cell), each_time in goals {
-        times = max(times, (tables[table].goal - counts[table][cell]).ceil_div(each_time))
+        times = max(times, (plan.tables[table].goal - counts[table][cell]).ceil_div(each_time))
         open[table][cell] = false
       }
 
-      picks.push(Pick { script: copy script[start..end], times, meets: goals.size })
+      // The steps before its first hit and after its last would only make work for the reader.
+      proof cut_is_clear(plan, script, gain.start, gain.end)
+      picks.push(Pick { script: copy script[gain.start..gain.end], times, meets: gain.hits.size })
       bounds[at] = 0
     }
   }
@@ -45,23 +58,41 @@ pub fn ranked(
   picks
 }
 
-fn hits_by(script: Script, tables: [Table], open: [List<Bool>]) -> List<Hit> {
-  var hits = List<Hit>()
+fn gain_of(script: Script, plan: Plan, open: [List<Bool>]) -> Gain {
+  proved require marks_fit(open, plan)
+  claim result.fits(script, plan)
+
+  var gain = Gain { start: script.size }
   for step in 0..script.size {
-    for at, table in tables {
-      if cell_hit(table, script, step) is some(cell) and open[at][cell] {
-        hits.push(Hit { step, table: at, cell })
-      }
+    for at, table in plan.tables {
+      invariant gain.fits(script, plan)
+
+      cell = cell_hit(table, script, step) else continue
+      if not open[at][cell] { continue }
+      gain.hits[(at, cell)] = one_more(gain.hits.get((at, cell)) else 0)
+      gain.start = min(gain.start, step + 1 - steps_for(table))
+      gain.end = step + 1
     }
   }
 
-  hits
+  gain
 }
 
-// Counts the hits on each goal, which is given by its table and its cell.
-fn tallied(hits: [Hit]) -> Map<(Int, Int), Int> {
-  var goals = Map<(Int, Int), Int>()
-  for hit in hits { goals.increment((hit.table, hit.cell)) }
+// The claims above are written in terms of these definitions, which are never compiled.
 
-  goals
+// Whether there's a mark for each cell of each of a plan's tables.
+spec fn marks_fit(marks: [List<Bool>], plan: Plan) -> Bool {
+  marks.size == plan.tables.size
+    and every at, table in plan.tables { marks[at].size == table.grid.size }
+}
+
+spec fn Gain.fits(self, script: Script, plan: Plan) -> Bool {
+  (@hits.size == 0 or @start < @end <= script.size) and every goal, _ in @hits {
+    plan.tables.get(goal.0) is some(table) and 0 <= goal.1 < table.grid.size
+  }
+}
+
+// Whether a pick is clear, has a step, and is no longer than one of some scripts.
+pub spec fn Pick.is_cut_from(self, scripts: [Script], plan: Plan) -> Bool {
+  is_clear(plan, @script) and any whole in scripts { 1 <= @script.size <= whole.size }
 }

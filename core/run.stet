@@ -181,7 +181,11 @@ pub fn Run.report(self) -> Report {
 
 // Suggests the tests to write next, and names the goals that no such test could meet. A limit takes
 // that many from the front of the list.
-pub fn Run.suggest(self, limit: Limit? = none) -> Advice { advice_for(@plan, @counts, limit) }
+pub fn Run.suggest(self, limit: Limit? = none) -> Advice {
+  claim result.is_true_to(@plan, @counts)
+
+  advice_for(@plan, @counts, limit)
+}
 
 // The claims above are written in terms of these definitions, which are never compiled.
 

@@ -43,7 +43,7 @@ test "a dead end doesn't make it try other bins for slots that had no part in it
   for at in 1..35 { keep_apart(edit plan, ["{at - 1}", "{at}"], 4) }
 
   keep_apart(edit plan, ["35", "36", "37", "38", "39"], 4)
-  expect completed(plan, blank_sketch(1, 40)) is none
+  expect completed(plan, blank_sketch(1, plan)) is none
 }
 
 test "it doesn't try every path through a long sequence that has no way out" {
@@ -51,7 +51,7 @@ test "it doesn't try every path through a long sequence that has no way out" {
   plan.forbid_sequence("from 0", "0", [["0"], ["2"]])
   plan.forbid_sequence("from 1", "0", [["1"], ["2"]])
 
-  var sketch = blank_sketch(100, 1)
+  var sketch = blank_sketch(100, plan)
   sketch[99][0] = 2
   expect completed(plan, sketch) == List.filled(100, [2])
   sketch[0][0] = 0
@@ -68,7 +68,7 @@ test "it's still right when it has too many dead ends to remember" {
   }
 
   // The first and last points have to share the last bin, and the rest can come in any order.
-  expect completed(plan, blank_sketch(1, 8)) is some([bins])
+  expect completed(plan, blank_sketch(1, plan)) is some([bins])
     and bins[0] == bins[7] == 6
     and bins[1..7].sorted() == [0, 1, 2, 3, 4, 5]
 }
@@ -102,7 +102,7 @@ test "it finds a script just when trying them all would" (seed: u64) {
     }
   }
 
-  var sketch = blank_sketch(2, 3)
+  var sketch = blank_sketch(2, plan)
   for _ in 0..rng.below(4) { sketch[rng.below(2)][rng.below(3)] = rng.below(3) }
 
   hint = List.filled_by(rng.below(4), _ => List.filled_by(3, _ => rng.below(3)))

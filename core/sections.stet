@@ -229,7 +229,7 @@ spec fn judged(plan: Plan, table: Table, hits: [Count]) -> List<Status> {
   range_list(0, hits.size).map(cell => status_of(plan.rules, table, cell, hits.get(cell) else 0))
 }
 
-spec fn status_of(rules: [Rule], table: Table, cell: Int, hits: Int) -> Status {
+pub spec fn status_of(rules: [Rule], table: Table, cell: Int, hits: Int) -> Status {
   if any rule in rules { table.is_ruled_by(cell, rule.pattern) } { return :excluded }
   if hits >= table.goal { :met } else { :unmet }
 }
