@@ -1,10 +1,14 @@
 // Rules about several calls. Each function makes the calls that a user would, and is only here for
 // its claims.
+import ./advice { Limit, Observation, Suggestion }
+import ./conditions { is_met }
+import ./counts { Counts }
 import ./history { Place, place_in }
 import ./plan { Plan, Reading, Selection }
 import ./points { Point, Value }
 import ./report { Report }
-import ./run { Run }
+import ./run { Run, Test }
+import ./scripts { Script, are_seen, is_clear, is_judged_as_observed, is_seen }
 import ./sums { can_add, is_sum }
 
 // A test that observes a forbidden combination is reported, whatever it observes before and after,
@@ -83,6 +87,78 @@ pub fn merge_through_json(edit total: Run, shard: Run) {
   total.merge(Run.from_json(total.plan, shard.to_json()))
 }
 
+// If I submit the suggestions as given, none is refused, and none is ignored, forbidden or a stray.
+pub fn follow_advice(edit run: Run, limit: Limit?) {
+  claim succeeds and has_no_new_findings(run.counts, old run.counts)
+
+  advice = run.suggest(limit)
+  for suggestion in advice.suggestions {
+    invariant has_no_new_findings(run.counts, old run.counts) and identical(run.plan, old run.plan)
+
+    for _ in 0..suggestion.times {
+      invariant has_no_new_findings(run.counts, old run.counts)
+        and identical(run.plan, old run.plan)
+
+      submit(edit run, suggestion)
+    }
+  }
+}
+
+fn submit(edit run: Run, suggestion: Suggestion) {
+  proved require any script: Script {
+    suggestion.spells(script, run.plan.points) and is_clear(run.plan, script)
+  }
+
+  claim succeeds
+    and has_no_new_findings(run.counts, old run.counts)
+    and identical(run.plan, old run.plan)
+
+  var player = run.start_test("suggested")
+  for step, observation in suggestion.observations {
+    invariant has_no_new_findings(run.counts, old run.counts) and identical(run.plan, old run.plan)
+    invariant player.is_for(run) and player.seen.all.size == step
+    invariant every script: Script {
+      if suggestion.spells(script, run.plan.points) and is_clear(run.plan, script) {
+        are_seen(player.seen.all, script)
+      }
+    }
+
+    submit_step(edit run, edit player, observation)
+  }
+}
+
+fn submit_step(edit run: Run, edit player: Test, observation: Observation) {
+  proved require player.is_for(run)
+  spec earlier = (old player).seen.all
+  claim player.is_for(run) and identical(run.plan, old run.plan)
+  claim every script: Script {
+    if is_next(observation, script, earlier, run.plan) {
+      succeeds
+        and has_no_new_findings(run.counts, old run.counts)
+        and player.seen.all.size == earlier.size + 1
+        and are_seen(player.seen.all, script)
+    }
+  }
+
+  prove every script: Script {
+    if is_next(observation, script, earlier, run.plan) { run.plan.accepts(observation.readings) }
+  }
+
+  run.observe(edit player, observation.readings)
+  spec places = player.seen.all[earlier.size]
+  prove every script: Script {
+    if is_next(observation, script, earlier, run.plan) {
+      is_seen(places, script[earlier.size])
+        and every rule in run.plan.rules { not is_met(rule.pattern, earlier, places) }
+    }
+  } by {
+    if is_next(observation, script, earlier, run.plan) {
+      prove is_seen(places, script[earlier.size])
+      is_judged_as_observed(run.plan, script, earlier, places)
+    }
+  }
+}
+
 // The claims above are written in terms of these definitions, which are never compiled.
 
 // Whether each selection has a reading that's in one of its bins.
@@ -121,4 +197,26 @@ spec fn recalls(observations: [List<Place>], index: Int, point: Point, values: [
 // Whether a value is in a bin that one of some names stands for.
 spec fn is_in(point: Point, value: Value, names: [Text]) -> Bool {
   point.bin_for(value) is some(bin) and any name in names { point.goes_by(bin, name) }
+}
+
+// Whether nothing more was ignored, met a rule or was in no bin.
+spec fn has_no_new_findings(after: Counts, before: Counts) -> Bool {
+  after.ignored == before.ignored
+    and after.matches.size == before.matches.size
+    and after.strays.size == before.strays.size
+    and (every at, sightings in after.matches { sightings.count() == before.matches[at].count() })
+    and every at, sightings in after.strays { sightings.count() == before.strays[at].count() }
+}
+
+// Whether an observation is the next step of a clear script that a test has followed so far.
+spec fn is_next(
+  observation: Observation,
+  script: Script,
+  earlier: [List<Place>],
+  plan: Plan,
+) -> Bool {
+  is_clear(plan, script)
+    and earlier.size < script.size
+    and are_seen(earlier, script)
+    and observation.spells(script[earlier.size], plan.points)
 }

@@ -24,3 +24,9 @@ test "a forbidden case in a saved run fails the run that it's merged into" {
   merge_through_json(edit total, shard)
   expect total.report().check() fails :forbidden(_)
 }
+
+test "following the advice meets every goal" {
+  var run = Run.new(shop.plan())
+  follow_advice(edit run, none)
+  expect run.report().check(min_percent: 100) succeeds
+}

@@ -1,6 +1,7 @@
 // Tests that give every point a bin at every step, as suggested ones do.
-import ./conditions { Pattern, depth_of, is_proper, is_within }
+import ./conditions { Condition, Pattern, bin_in, depth_of, is_met, is_proper, is_within }
 import ./grid { position_in }
+import ./history { Place, place_in }
 import ./lists { find_rising }
 import ./plan { Plan, fits }
 import ./tables { Table }
@@ -142,6 +143,53 @@ pub proof fn cut_to_a_hit(plan: Plan, table: Table, cell: Int, steps: Int) {
   }
 }
 
+// A script's step meets just the rules, and hits just the cells, that it would when it's observed.
+pub proof fn is_judged_as_observed(
+  plan: Plan,
+  script: Script,
+  earlier: [List<Place>],
+  places: [Place],
+) {
+  require is_script(plan, script), earlier.size < script.size
+  require are_seen(earlier, script), is_seen(places, script[earlier.size])
+  claim every rule in plan.rules {
+    is_met(rule.pattern, earlier, places) == meets_at(script, earlier.size, rule.pattern)
+  }
+
+  claim every table in plan.tables {
+    every cell in 0..table.grid.size {
+      table.is_hit(cell, earlier, places) == hits_at(script, earlier.size, table, cell)
+    }
+  }
+
+  prove every condition: Condition {
+    if 0 <= condition.point < plan.points.size {
+      bin_in(earlier, places, condition)
+        == bin_at(script, earlier.size - condition.age, condition.point)
+    }
+  } by {
+    if 0 <= condition.point < plan.points.size and condition.age >= 1 {
+      looks_back(plan, script, earlier, condition.point, condition.age)
+    }
+  }
+}
+
+proof fn looks_back(plan: Plan, script: Script, earlier: [List<Place>], point: Int, age: Int) {
+  require is_script(plan, script),
+    are_seen(earlier, script),
+    0 <= point < plan.points.size,
+    age >= 1
+  claim if age <= earlier.size {
+    place_in(earlier, point, age) == earlier[earlier.size - age][point]
+  } else {
+    place_in(earlier, point, age) is :absent
+  }
+
+  if earlier.size > 0 and age > 1 {
+    looks_back(plan, script, earlier[..earlier.size - 1], point, age - 1)
+  }
+}
+
 // The claims above are written in terms of these definitions, which are never compiled.
 
 pub spec fn bin_at(script: [List<Int>], step: Int, point: Int) -> Int? {
@@ -209,4 +257,15 @@ pub spec fn is_most_steps(plan: Plan, steps: Int) -> Bool {
     and (steps == 1 or any table in plan.tables {
       any axis in table.axes { axis.age == steps - 1 }
     })
+}
+
+// Whether a test's observations are a script's first steps.
+pub spec fn are_seen(observations: [List<Place>], script: Script) -> Bool {
+  observations.size <= script.size
+    and every step, places in observations { is_seen(places, script[step]) }
+}
+
+pub spec fn is_seen(places: [Place], bins: [Int]) -> Bool {
+  places.size == bins.size
+    and every point, place in places { place is :bin(bin) and bin == bins[point] }
 }
