@@ -7,7 +7,7 @@ import ./points { Point, Value }
 import ./prospects { Prospect, prospect_of, prospects_for }
 import ./ranking { Pick, ranked }
 import ./report { total }
-import ./scripts { Script, bin_on, is_clear, is_script, is_table, most_steps }
+import ./scripts { Script, bin_on, hits, is_clear, is_script, is_table, most_steps }
 import ./search { Search }
 import ./sections { Score }
 import ./tables { Table }
@@ -98,6 +98,7 @@ pub BlockedGoal is Shown {
 pub fn advice_for(plan: Plan, counts: Counts, limit: Limit?) -> Advice {
   proved require counts.fit(plan)
   claim result.is_true_to(plan, counts)
+  claim if limit is none { result.hits_each_open_goal(plan, counts) }
 
   search = Search.new(plan, most_steps(plan))
   all = List.filled_by(
@@ -105,15 +106,27 @@ pub fn advice_for(plan: Plan, counts: Counts, limit: Limit?) -> Advice {
     at => prospects_for(search, plan.tables[at], counts.hits[at]),
   )
   open = all.map(prospects => prospects.map(prospect => prospect is :open))
+  spec was_open = open
 
   // A limit only cuts the list, since a script that's packed late may be ranked early.
   var picks = ranked(plan, counts.hits, open, packing.scripts_for(search, open))
+  prove every at, table in plan.tables {
+    every cell, count in counts.hits[at] {
+      if prospect_of(plan, table, cell, count) is :open {
+        was_open[at][cell] and any pick in picks { hits(pick.script, table, cell) }
+      }
+    }
+  }
+
   if limit is some(most) and most < picks.size { picks.truncate(most) }
 
   values = plan.points.map(point => List.filled_by(point.bins.size, bin => point.value_in(bin)))
+  suggestions = picks.map(pick => suggestion_for(plan, values, pick))
+  prove every at, pick in picks { suggestions[at].spells(pick.script, plan.points) }
+
   met_before = all.map(prospects => prospects.count(prospect => prospect is :met))
   Advice {
-    suggestions: picks.map(pick => suggestion_for(plan, values, pick)),
+    suggestions,
     score: Score {
       met: total(met_before + picks.map(pick => pick.meets)),
       goals: total(all.map(prospects => prospects.count(prospect => prospect is not :no_goal))),
@@ -200,6 +213,21 @@ internal spec fn Advice.is_true_to(self, plan: Plan, counts: Counts) -> Bool {
   }
 }
 
+// Whether each unmet goal that isn't blocked is hit by a suggestion.
+internal spec fn Advice.hits_each_open_goal(self, plan: Plan, counts: Counts) -> Bool {
+  counts.fit(plan) and every at, table in plan.tables {
+    every cell, count in counts.hits[at] {
+      if prospect_of(plan, table, cell, count) is :open {
+        any suggestion in @suggestions {
+          any script: Script {
+            suggestion.spells(script, plan.points) and hits(script, table, cell)
+          }
+        }
+      }
+    }
+  }
+}
+
 // Whether a script has one step, or else no more than some sequence that's a goal.
 spec fn is_short(script: Script, plan: Plan) -> Bool {
   script.size == 1 or any table in plan.tables {
@@ -232,16 +260,16 @@ spec fn are_values(values: [List<Value>], points: [Point]) -> Bool {
 spec fn are_blocked(goals: [BlockedGoal], plan: Plan, counts: Counts) -> Bool {
   counts.fit(plan)
     and (every at, table in plan.tables {
-      every cell, hits in counts.hits[at] {
-        if prospect_of(plan, table, cell, hits) is :blocked {
+      every cell, count in counts.hits[at] {
+        if prospect_of(plan, table, cell, count) is :blocked {
           any goal in goals { goal.names(plan, table, cell) }
         }
       }
     })
     and every goal in goals {
       any at, table in plan.tables {
-        any cell, hits in counts.hits[at] {
-          goal.names(plan, table, cell) and prospect_of(plan, table, cell, hits) is :blocked
+        any cell, count in counts.hits[at] {
+          goal.names(plan, table, cell) and prospect_of(plan, table, cell, count) is :blocked
         }
       }
     }

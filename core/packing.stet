@@ -8,8 +8,8 @@ import ./counts { Count, one_more }
 import ./lists { find_rising }
 import ./plan { Plan }
 import ./scripts {
-  Script, Sketch, bin_on, can_be_hit, cell_hit, completes, cut_to_a_hit, is_clear, is_most_steps,
-  is_sketch, is_table, sketch_for, steps_for,
+  Script, Sketch, bin_on, can_be_hit, cell_hit, completes, cut_to_a_hit, hits, is_clear,
+  is_most_steps, is_sketch, is_table, sketch_for, steps_for,
 }
 import ./search { Search }
 import ./tables { Table }
@@ -35,23 +35,51 @@ pub fn scripts_for(search: Search, open: [List<Bool>]) -> List<Script> {
     is_clear(search.plan, script) and script.size <= search.steps
   }
 
+  claim every at, table in search.plan.tables {
+    every cell, is_open in open[at] {
+      if is_open {
+        any script in result { hits(script, table, cell) }
+      }
+    }
+  }
+
   tables = search.plan.tables
   var wanted = open.map(cells => Wanted.new(cells)), scripts = List<Script>()
 
   // The largest table needs the most scripts, and the goals of smaller ones can ride along.
-  for at in List.filled_by(tables.size, at => at).sorted_by(at => -tables[at].grid.size) {
+  order = List.filled_by(tables.size, at => at).sorted_by(at => -tables[at].grid.size)
+  for turn, at in order {
+    invariant are_for(wanted, search.plan) and is_progress(wanted, open, scripts, tables)
+    invariant every script in scripts {
+      is_clear(search.plan, script) and script.size <= search.steps
+    }
+
+    invariant every done in order[..turn] {
+      every is_wanted in wanted[done].cells { not is_wanted }
+    }
+
     for cell in 0..tables[at].grid.size {
-      invariant are_for(wanted, search.plan) and are_among(wanted, open)
+      invariant are_for(wanted, search.plan) and is_progress(wanted, open, scripts, tables)
       invariant every script in scripts {
         is_clear(search.plan, script) and script.size <= search.steps
       }
 
+      invariant every done in order[..turn] {
+        every is_wanted in wanted[done].cells { not is_wanted }
+      }
+
+      invariant every done in 0..cell { not wanted[at].cells[done] }
+
       if not wanted[at].cells[cell] { continue }
       (sketch, script) = longest_start(search, tables[at], cell)
+
+      // The sketch already has this goal, so none of its other steps should be spent on it.
+      wanted[at].cross_off(cell)
       scripts.push(filled_in(search, edit wanted, sketch, script))
     }
   }
 
+  prove every at in 0..tables.size { order.has(at) }
   scripts
 }
 
@@ -61,6 +89,9 @@ fn longest_start(search: Search, table: Table, cell: Size) -> (Sketch, Script) {
   proved require is_table(search.plan, table) and is_within(table.axes, search.steps - 1)
   proved require can_be_hit(search.plan, table, cell)
   claim is_start(search, result.0, result.1)
+  claim every script: Script {
+    if completes(script, result.0) { hits(script, table, cell) }
+  }
 
   least = steps_for(table)
   for steps in reverse least + 1..search.steps + 1 {
@@ -85,18 +116,31 @@ fn filled_in(
   take found: Script,
 ) -> Script {
   proved require are_for(wanted, search.plan) and is_start(search, start, found)
-  claim is_clear(search.plan, result) and result.size <= search.steps
-  claim are_for(wanted, search.plan) and are_among(wanted, (old wanted).map(each => each.cells))
+  claim is_clear(search.plan, result) and result.size <= search.steps and completes(result, start)
+  claim are_for(wanted, search.plan)
+    and lost_only_hits(wanted, old wanted, result, search.plan.tables)
 
   steps = start.size
+  spec first = start
   var sketch = start, script = found
   for step in 0..steps {
-    invariant sketch.size == steps and is_start(search, sketch, script)
+    invariant sketch.size == steps and is_start(search, sketch, script) and keeps(sketch, first)
     invariant are_for(wanted, search.plan)
-      and are_among(wanted, (old wanted).map(each => each.cells))
+    invariant every row in sketch[..step] {
+      every chosen in row { chosen is not none }
+    }
 
+    invariant lost_only_hits(wanted, old wanted, script[..step], search.plan.tables)
+
+    spec earlier = script[..step]
     for point in 0..search.plan.points.size {
-      invariant sketch.size == steps and is_start(search, sketch, script)
+      invariant sketch.size == steps and is_start(search, sketch, script) and keeps(sketch, first)
+      invariant every row in sketch[..step] {
+        every chosen in row { chosen is not none }
+      }
+
+      invariant every chosen in sketch[step][..point] { chosen is not none }
+      invariant script[..step] == earlier
 
       if sketch[step][point] is not none { continue }
       bins = useful_bins(search.plan, wanted, sketch, step, point)
@@ -105,7 +149,7 @@ fn filled_in(
 
     for at, table in search.plan.tables {
       invariant are_for(wanted, search.plan)
-        and are_among(wanted, (old wanted).map(each => each.cells))
+      invariant lost_only_hits(wanted, old wanted, script[..step + 1], search.plan.tables)
 
       if cell_hit(table, script, step) is some(cell) { wanted[at].cross_off(cell) }
     }
@@ -126,8 +170,10 @@ fn choose_first(
   proved require is_start(search, sketch, script)
     and step < sketch.size
     and point < search.plan.points.size
+  proved require sketch[step][point] is none
   proved require every bin in bins { 0 <= bin < search.plan.points[point].bins.size }
-  claim is_start(search, sketch, script) and sketch.size == old sketch.size
+  claim is_start(search, sketch, script) and keeps(sketch, old sketch)
+  claim sketch[step][point] is not none
 
   for bin in bins {
     if script[step][point] == bin { break }
@@ -202,10 +248,45 @@ spec fn are_for(wanted: [Wanted], plan: Plan) -> Bool {
     and every at, table in plan.tables { wanted[at].cells.size == table.grid.size }
 }
 
-spec fn are_among(wanted: [Wanted], open: [List<Bool>]) -> Bool {
-  every at, each in wanted {
-    every cell, is_wanted in each.cells {
-      if is_wanted { open.get(at)?.get(cell) == true }
+// Whether a sketch has every bin that an earlier one had chosen.
+spec fn keeps(sketch: Sketch, earlier: Sketch) -> Bool {
+  sketch.size == earlier.size and every step, row in earlier {
+    every point, chosen in row { chosen is none or sketch[step].get(point) == some(chosen) }
+  }
+}
+
+// Whether just open goals are wanted, and each open goal that isn't has a script that hits it.
+spec fn is_progress(
+  wanted: [Wanted],
+  open: [List<Bool>],
+  scripts: [Script],
+  tables: [Table],
+) -> Bool {
+  wanted.size == open.size == tables.size and every at, table in tables {
+    wanted[at].cells.size == open[at].size and every cell, is_wanted in wanted[at].cells {
+      if is_wanted {
+        open[at][cell]
+      } else {
+        not open[at][cell] or any script in scripts { hits(script, table, cell) }
+      }
+    }
+  }
+}
+
+// Whether nothing more is wanted than before, and a script hits all that no longer is.
+spec fn lost_only_hits(
+  wanted: [Wanted],
+  before: [Wanted],
+  script: [List<Int>],
+  tables: [Table],
+) -> Bool {
+  wanted.size == before.size == tables.size and every at, table in tables {
+    wanted[at].cells.size == before[at].cells.size and every cell, is_wanted in wanted[at].cells {
+      if is_wanted {
+        before[at].cells[cell]
+      } else {
+        not before[at].cells[cell] or hits(script, table, cell)
+      }
     }
   }
 }

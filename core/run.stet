@@ -183,6 +183,7 @@ pub fn Run.report(self) -> Report {
 // that many from the front of the list.
 pub fn Run.suggest(self, limit: Limit? = none) -> Advice {
   claim result.is_true_to(@plan, @counts)
+  claim if limit is none { result.hits_each_open_goal(@plan, @counts) }
 
   advice_for(@plan, @counts, limit)
 }

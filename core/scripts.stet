@@ -1,6 +1,6 @@
 // Tests that give every point a bin at every step, as suggested ones do.
 import ./conditions { Condition, Pattern, bin_in, depth_of, is_met, is_proper, is_within }
-import ./grid { position_in }
+import ./grid { position_in, same_positions }
 import ./history { Place, place_in }
 import ./lists { find_rising }
 import ./plan { Plan, fits }
@@ -87,6 +87,14 @@ pub fn sketch_for(plan: Plan, table: Table, cell: Int, steps: Steps, end: Int) -
 pub fn cell_hit(table: Table, script: Script, end: Size) -> Int? {
   claim if result is some(cell) {
     0 <= cell < table.grid.size and hits_at(script, end, table, cell)
+  }
+
+  claim every cell in 0..table.grid.size {
+    if hits_at(script, end, table, cell) { result == cell }
+  } by {
+    if result is some(found) and hits_at(script, end, table, cell) {
+      same_positions(table.grid.lengths, cell, found)
+    }
   }
 
   var positions = List<Int>()
@@ -241,11 +249,13 @@ pub spec fn hits_at(script: [List<Int>], end: Int, table: Table, cell: Int) -> B
   }
 }
 
+pub spec fn hits(script: [List<Int>], table: Table, cell: Int) -> Bool {
+  any end in 0..script.size { hits_at(script, end, table, cell) }
+}
+
 // Whether any clear script, however long, hits a cell.
 pub spec fn can_be_hit(plan: Plan, table: Table, cell: Int) -> Bool {
-  any script: Script {
-    is_clear(plan, script) and any end in 0..script.size { hits_at(script, end, table, cell) }
-  }
+  any script: Script { is_clear(plan, script) and hits(script, table, cell) }
 }
 
 pub spec fn is_table(plan: Plan, table: Table) -> Bool {

@@ -2,7 +2,8 @@
 //
 // The search gives each slot a bin in turn. When all of a slot's bins are banned, it learns a new
 // ban from the earlier bins that are to blame, and goes straight back to the last of those. So it
-// never tries other bins for slots that had no part in a dead end.
+// never tries other bins for slots that had no part in a dead end. It has to end, since each new
+// ban leaves its slot one bin fewer for as long as the earlier slots stay as they are.
 import ./bans {
   Ban, Bans, Slot, Terms, add_ban, all_hold, are_bans, are_before, are_terms, ban_on, bans_for,
   is_banned, narrow_all, no_bans,
