@@ -185,10 +185,17 @@ span several calls.
 - **Saving.** What `to_json` writes is read back with the same plan as the same counts, unless one
   is over 2^62, and then it's refused. So sums and forbidden cases survive the trip between
   processes. This relies on the claims of Stet's own JSON library.
+- **Suggestions.** Each observation names a bin for every point, in declared order, and has a value
+  in that bin. A suggestion has one observation, or else no more than a sequence that's a goal, and
+  holds nothing that's ignored or forbidden. If you submit them as given, nothing is refused,
+  ignored, forbidden or a stray. Without a limit, each unmet goal that isn't blocked is hit by one.
+  That it's hit often enough, and the promised score, are only tested.
+- **Blocked goals.** With any limit, an unmet goal is listed just if no test of any length could hit
+  it, while giving every point a bin and keeping clear of every rule. No other goal is listed.
 - **Panics.** No call can fail an index, a contract or an arithmetic check in this package's code.
 
 Three things are still checked at run time, and panic: that a count stays under 2^63, which would
-take 2^62 calls to break; that a report has under 2^63 goals, which memory couldn't hold; and that
+take 2^62 calls to break; that a run has under 2^63 goals, which memory couldn't hold; and that
 the percentage of a `Score` that you build yourself fits in an Int. A plan that's too large can also
 run out of memory. A goal under 1, or a minimum that isn't a percentage, is stopped by its type in
 your own code.
@@ -211,3 +218,13 @@ example, is all that checks these:
   checksum, so it accepts a count that was changed to another.
 - That `from_json` refuses a run of another plan, as `observe` does a test of one. Both tell plans
   apart by a SHA-256 hash of their declarations.
+
+On drawn plans, tests/ also submits each suggestion to the run, and on small ones with tangled rules
+it tries every test that could hit a blocked goal. That, or an example, is all that checks these:
+
+- That each suggestion's `times` and `meets` are exact, and that you get the promised score, so
+  that the blocked goals are the only ones left unmet.
+- That the list is short and has those that meet most first, and that a limit takes from its front.
+- Which of a bin's values is suggested, and the order of the blocked goals.
+- That the same plan and hits get the same answer after a merge, a save or a load.
+- That the search for a test comes to an end, and how the answer is printed.
