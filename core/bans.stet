@@ -37,15 +37,7 @@ pub fn bans_for(plan: Plan, steps: Steps) -> Bans {
   }
 
   var bans = no_bans(steps, plan)
-  for at, rule in plan.rules {
-    invariant bans.size == steps and are_bans(plan, bans)
-    invariant every script: Script {
-      is_banned(script, bans)
-        == any done in plan.rules[..at] { meets_before(script, steps, done.pattern) }
-    }
-
-    ban_pattern(edit bans, rule.pattern, proof_only(plan))
-  }
+  for rule in plan.rules { ban_pattern(edit bans, rule.pattern, proof_only(plan)) }
 
   bans
 }
@@ -61,7 +53,6 @@ fn ban_pattern(edit bans: Bans, pattern: Pattern, plan: ProofOnly<Plan>) {
 
   depth = depth_of(pattern)
   for end in 0..bans.size {
-    invariant bans.size == old bans.size and are_bans(plan, bans)
     invariant every script: Script {
       is_banned(script, bans) == (is_banned(script, old bans) or meets_before(script, end, pattern))
     }
@@ -82,9 +73,6 @@ fn terms_for(pattern: Pattern, end: Size, plan: ProofOnly<Plan>) -> Terms {
     invariant (at == 0 or terms.size > 0)
       and are_terms(plan, terms)
       and every slot, _ in terms { slot.step <= end }
-    invariant every script: Script {
-      all_hold(terms, script) == meets_at(script, end, pattern[..at])
-    }
 
     narrow(edit terms, Slot { step: end - condition.age, point: condition.point }, condition.bins)
   }
@@ -141,12 +129,6 @@ pub fn narrow_all(edit terms: Terms, more: Terms, plan: ProofOnly<Plan>, end: Pr
 
   for slot, bins in more {
     invariant are_terms(plan, terms) and are_before(terms, end)
-    invariant every script: Script {
-      if all_hold(terms, script) {
-        all_hold(old terms, script)
-          and every done, listed in more { _rest.has(done) or is_in(script, done, listed) }
-      }
-    }
 
     narrow(edit terms, slot, bins)
   }
@@ -166,14 +148,6 @@ fn narrow(edit terms: Terms, slot: Slot, bins: [Int]) {
   } else {
     copy bins
   }
-
-  prove every bin: Int {
-    terms[slot].has(bin)
-      == (bins.has(bin)
-        and (if (old terms).get(slot) is some(before) { before.has(bin) } else { true }))
-  }
-
-  prove every other, listed in old terms { other == slot or terms.get(other) == listed }
 }
 
 // Whether a script's earlier slots put a ban in force.

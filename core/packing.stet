@@ -50,9 +50,6 @@ pub fn scripts_for(search: Search, open: [List<Bool>]) -> List<Script> {
   order = List.filled_by(tables.size, at => at).sorted_by(at => -tables[at].grid.size)
   for turn, at in order {
     invariant are_for(wanted, search.plan) and is_progress(wanted, open, scripts, tables)
-    invariant every script in scripts {
-      is_clear(search.plan, script) and script.size <= search.steps
-    }
 
     invariant every done in order[..turn] {
       every is_wanted in wanted[done].cells { not is_wanted }
@@ -60,9 +57,6 @@ pub fn scripts_for(search: Search, open: [List<Bool>]) -> List<Script> {
 
     for cell in 0..tables[at].grid.size {
       invariant are_for(wanted, search.plan) and is_progress(wanted, open, scripts, tables)
-      invariant every script in scripts {
-        is_clear(search.plan, script) and script.size <= search.steps
-      }
 
       invariant every done in order[..turn] {
         every is_wanted in wanted[done].cells { not is_wanted }
@@ -79,7 +73,6 @@ pub fn scripts_for(search: Search, open: [List<Bool>]) -> List<Script> {
     }
   }
 
-  prove every at in 0..tables.size { order.has(at) }
   scripts
 }
 
@@ -196,8 +189,6 @@ fn useful_bins(plan: Plan, wanted: [Wanted], sketch: Sketch, step: Size, point: 
 
     if wanted[index].is_empty() { continue }
     for at, axis in table.axes {
-      invariant every bin, _ in tally { 0 <= bin < plan.points[point].bins.size }
-
       if axis.point != point { continue }
       positions = positions_in(sketch, table, step + axis.age) else continue
       is_last = positions.count(position => position is none) == 1

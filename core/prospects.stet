@@ -22,9 +22,6 @@ pub fn prospects_for(search: Search, table: Table, hits: [Count]) -> List<Prospe
   var prospects = List<Prospect>(), hint = Script()
   for cell, status in statuses_for(search.plan, table, hits) {
     invariant prospects.size == cell and is_script(search.plan, hint)
-    invariant every done, prospect in prospects {
-      prospect == prospect_of(search.plan, table, done, hits[done])
-    }
 
     if status is not :unmet {
       prospects.push(if status is :met { :met } else { :no_goal })

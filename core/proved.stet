@@ -93,14 +93,7 @@ pub fn follow_advice(edit run: Run, limit: Limit?) {
 
   advice = run.suggest(limit)
   for suggestion in advice.suggestions {
-    invariant has_no_new_findings(run.counts, old run.counts) and identical(run.plan, old run.plan)
-
-    for _ in 0..suggestion.times {
-      invariant has_no_new_findings(run.counts, old run.counts)
-        and identical(run.plan, old run.plan)
-
-      submit(edit run, suggestion)
-    }
+    for _ in 0..suggestion.times { submit(edit run, suggestion) }
   }
 }
 
@@ -115,7 +108,6 @@ fn submit(edit run: Run, suggestion: Suggestion) {
 
   var player = run.start_test("suggested")
   for step, observation in suggestion.observations {
-    invariant has_no_new_findings(run.counts, old run.counts) and identical(run.plan, old run.plan)
     invariant player.is_for(run) and player.seen.all.size == step
     invariant every script: Script {
       if suggestion.spells(script, run.plan.points) and is_clear(run.plan, script) {
@@ -140,10 +132,6 @@ fn submit_step(edit run: Run, edit player: Test, observation: Observation) {
     }
   }
 
-  prove every script: Script {
-    if is_next(observation, script, earlier, run.plan) { run.plan.accepts(observation.readings) }
-  }
-
   run.observe(edit player, observation.readings)
   spec places = player.seen.all[earlier.size]
   prove every script: Script {
@@ -153,7 +141,6 @@ fn submit_step(edit run: Run, edit player: Test, observation: Observation) {
     }
   } by {
     if is_next(observation, script, earlier, run.plan) {
-      prove is_seen(places, script[earlier.size])
       is_judged_as_observed(run.plan, script, earlier, places)
     }
   }

@@ -63,18 +63,9 @@ pub fn sketch_for(plan: Plan, table: Table, cell: Int, steps: Steps, end: Int) -
 
   var sketch = blank_sketch(steps, plan)
   for at, axis in table.axes {
-    invariant sketch.size == steps and is_sketch(plan, sketch)
     invariant every done in 0..at {
       sketch[end - table.axes[done].age][table.axes[done].point]
         == table.axes[done].bins.get(position_in(table.grid.lengths, done, cell))
-    }
-
-    invariant every step, row in sketch {
-      every point, chosen in row {
-        chosen is none or any done in 0..at {
-          table.axes[done].point == point and table.axes[done].age == end - step
-        }
-      }
     }
 
     sketch[end - axis.age][axis.point] = bin_on(table, at, cell)
@@ -98,8 +89,7 @@ pub fn cell_hit(table: Table, script: Script, end: Size) -> Int? {
   }
 
   var positions = List<Int>()
-  for at, axis in table.axes {
-    invariant positions.size == at
+  for axis in table.axes {
     invariant every done, position in positions {
       0 <= position < table.axes[done].bins.size
         and bin_at(script, end - table.axes[done].age, table.axes[done].point)
@@ -146,7 +136,6 @@ pub proof fn cut_to_a_hit(plan: Plan, table: Table, cell: Int, steps: Int) {
   } by {
     if is_clear(plan, long) and hits_at(long, end, table, cell) {
       cut_is_clear(plan, long, end + 1 - steps, end + 1)
-      prove hits_at(long[end + 1 - steps..end + 1], steps - 1, table, cell)
     }
   }
 }

@@ -62,7 +62,6 @@ fn Search.unusable_bins(self, point: Size, edit hint: Script) -> List<Int> {
 
   var unusable = List<Int>()
   for bin in 0..@plan.points[point].bins.size {
-    invariant is_script(@plan, hint) and is_rising(unusable)
     invariant every done in unusable { done < bin and is_unusable(@plan, point, done) }
 
     var sketch = blank_sketch(1, @plan)
@@ -75,10 +74,7 @@ fn Search.unusable_bins(self, point: Size, edit hint: Script) -> List<Int> {
           if is_clear(@plan, script) { row[point] != bin }
         }
       } by {
-        if is_clear(@plan, script) {
-          cut_is_clear(@plan, script, step, step + 1)
-          prove not completes(script[step..step + 1], sketch)
-        }
+        if is_clear(@plan, script) { cut_is_clear(@plan, script, step, step + 1) }
       }
 
       unusable.push(bin)
@@ -215,24 +211,7 @@ fn strike_out(
     }
   }
 
-  for at, ban in bans {
-    invariant is_free.size == old is_free.size
-      and are_terms(plan, blame)
-      and are_before(blame, slot)
-    invariant every bin, is_left in is_free {
-      if is_left {
-        (old is_free)[bin] and not is_ruled_out(bin, bans[..at], script)
-      }
-    }
-
-    invariant every other: Script {
-      if all_hold(blame, other) {
-        all_hold(old blame, other) and every bin, is_left in is_free {
-          is_left or not (old is_free)[bin] or is_ruled_out(bin, bans, other)
-        }
-      }
-    }
-
+  for ban in bans {
     if ban.applies_to(script) and ban.bins.any(bin => is_free[bin]) {
       lists.set_all(edit is_free, ban.bins, false)
       narrow_all(edit blame, ban.earlier, plan, slot)
