@@ -154,7 +154,7 @@ Every pair of 20 points with 10 bins took 0.1 s, and 225 suggestions. A million 
 **Tangled rules can make this very slow.** A goal is only called blocked once every way to hit it
 has been ruled out, and the search never gives up. At worst, its time grows exponentially with the
 points and steps that rules tie together. With random rules on pairs of those 20 points, 200 rules
-took 0.3 s, 300 took 35 s, and 500 hadn't finished after a minute.
+took 0.4 s, and 300, which left few ways through, took 40 s.
 
 ## What's proved
 These hold for every plan and every test, in calls that return. core/proved.stet has the rules that
