@@ -1,13 +1,17 @@
 # Notes
 
 ## Open questions
-None.
+- Should a forbidden case that only a discarded test saw still fail the run? The ticket doesn't say,
+  so rule 4 stands, and it does. The report keeps its count, and may name the discarded test.
+- What should a discard do in a run that was merged twice, and so has the test twice? A run keeps no
+  list of its tests, so it takes back one copy, and the other stays as if it were another test.
 
 ## Rules that must always hold
 1. Every combination that missed its goal is in a reported hole.
 2. No reported hole includes a combination that met its goal.
 3. Ignored combinations never affect my score.
-4. A forbidden case always fails my run, even if it's also ignored, and whatever is merged in.
+4. A forbidden case always fails my run, even if it's also ignored, and whatever is merged in or
+   discarded.
 5. A sequence never starts in one test and ends in another.
 6. Merged counts equal the sums of their parts.
 7. A hit is counted once, and only for what a test really observed.
@@ -17,6 +21,9 @@ None.
    never both.
 10. No goal is listed as blocked that a test could hit while giving every point a bin and keeping
     clear of all that's ignored or forbidden.
+11. After I discard a test from a run that holds it, every count of hits is exactly what the other
+    tests alone would have given.
+12. A refused discard changes neither the run nor the test, and no count is ever negative.
 
 ## Other rules that a user would notice
 - Every goal weighs the same in the score, so a large set of combinations outweighs a point. The
@@ -49,6 +56,16 @@ None.
 - Two plans are the same only if they make the same declarations in the same order, groups included.
 - A run that's merged twice counts twice. A merge keeps the receiving run's first example of a
   finding, and refuses a count over 2^62. Loading a saved run refuses one too.
+- A discard takes the test out of the report's numbers of tests, observations and ignored
+  observations. Its strays stay listed, with their counts and first examples.
+- A discarded test is over in every run: observing with it, or discarding it again, is refused. A
+  test of another plan is refused for that reason first.
+- A discard is refused if any of the run's counts is lower than what the test added to it: tests,
+  observations that were ignored, those that weren't, hits, strays, or the times that a rule was met.
+- A discard changes only the run that it's called on, and lasts through that run's merges, saves and
+  loads. Merging in another run that still holds the test adds its hits again.
+- Starting or discarding a test takes no longer for a plan's having more combinations, and a run
+  doesn't grow as tests go on.
 - A plan has no limit on its size, except that one declaration can have at most 2^48 combinations,
   or steps, which is all that a list can hold. Memory runs out well before that, in `Run.new`.
 - A suggestion is one test, no longer than the longest sequence that's declared as a goal, or of one
