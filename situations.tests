@@ -26,6 +26,8 @@ test "each mistake names what's wrong" {
     (:too_many_combinations("s"), `"s" has more combinations than memory could hold`),
     (:no_such_section("s"), `nothing with a goal is named "s"`),
     (:test_of_another_plan, "the test was started by a run of another plan"),
+    (:test_discarded, "the test has been discarded"),
+    (:test_not_in_run, "the run's counts are too low to hold the test"),
     (:no_such_bin("p", "a"), `"p" has no bin "a"`),
     (:wrong_bin_count("s", 2), `a count of "s" is named by 2 bins`),
   )

@@ -80,8 +80,13 @@ pub spec fn hits_fit(hits: [List<Count>], tables: [Table]) -> Bool {
   hits.size == tables.size and every at, table in tables { hits[at].size == table.grid.size }
 }
 
-// Adds one hit to each table that has a cell for this scene.
-pub fn add_hits(edit hits: List<List<Count>>, tables: [Table], scene: Scene) {
+// Adds one hit to each table that has a cell for this scene, and to the test's share.
+pub fn add_hits(
+  edit hits: List<List<Count>>,
+  edit share: Map<(Int, Int), Count>,
+  tables: [Table],
+  scene: Scene,
+) {
   proved require hits_fit(hits, tables)
   proved require every table in tables { scene.remembers(table.axes) }
   claim hits_fit(hits, tables)
@@ -90,12 +95,21 @@ pub fn add_hits(edit hits: List<List<Count>>, tables: [Table], scene: Scene) {
   }
 
   for at, table in tables {
-    if table.cell_for(scene) is some(cell) { hits[at][cell] = one_more(hits[at][cell]) }
+    cell = table.cell_for(scene) else continue
+    hits[at][cell] = one_more(hits[at][cell])
+    edit added = share.get_or_insert((at, cell), 0)
+    added = one_more(added)
   }
 }
 
-// Adds an observation to each of the sightings that it was one of.
-pub fn add_sightings(edit all: List<Sightings>, were_seen: [Bool], test: Str, readings: [Reading]) {
+// Adds an observation to each of the sightings that it was one of, and to the test's share.
+pub fn add_sightings(
+  edit all: List<Sightings>,
+  edit share: Map<Int, Count>,
+  were_seen: [Bool],
+  test: Str,
+  readings: [Reading],
+) {
   proved require all.size == were_seen.size
   claim all.size == were_seen.size
   claim every at, was_seen in were_seen {
@@ -108,6 +122,9 @@ pub fn add_sightings(edit all: List<Sightings>, were_seen: [Bool], test: Str, re
       :seen(times, first) => :seen(one_more(times), first)
       :unseen => :seen(1, Example { test, observation: readings.map(each => "{each}").join(", ") })
     }
+
+    edit added = share.get_or_insert(at, 0)
+    added = one_more(added)
   }
 }
 

@@ -1,4 +1,4 @@
-// What can be wrong with a declaration, an observation or a question about a count.
+// What can be wrong with a declaration, an observation, a discard or a question about a count.
 pub type Mistake =
   | name_taken(Text)
   | no_bins(Text)
@@ -13,6 +13,8 @@ pub type Mistake =
   | no_such_bin(within: Text, bin: Text)
   | wrong_bin_count(section: Text, wanted: Int)
   | test_of_another_plan
+  | test_discarded
+  | test_not_in_run
 
 pub Mistake is Shown {
   fn text(self) -> Text {
@@ -32,6 +34,8 @@ pub Mistake is Shown {
       :wrong_bin_count(section, wanted) =>
         "a count of \"{section}\" is named by {wanted.with_noun("bin")}"
       :test_of_another_plan => "the test was started by a run of another plan"
+      :test_discarded => "the test has been discarded"
+      :test_not_in_run => "the run's counts are too low to hold the test"
     }
   }
 }

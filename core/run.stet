@@ -7,6 +7,7 @@ import ./mistake { Mistake }
 import ./plan { Plan, Reading }
 import ./report { Report, report_for }
 import ./saved { LoadError }
+import ./shares { Share }
 import ./sums { MergeError, are_in_limit, can_add, is_sum }
 
 pub type Run { internal readonly plan: Plan, fingerprint: Text, internal readonly counts: Counts }
@@ -29,6 +30,10 @@ pub unique type Test {
   // Forbidden sequences are looked for in all that the test saw, and goals in what wasn't ignored.
   internal readonly seen: History,
   counted: History,
+
+  // The test keeps this, so that a run doesn't grow as tests go on.
+  internal readonly share: Share = Share {},
+  internal readonly is_discarded: Bool = false,
 }
 
 // The fingerprint is only a hash, so the shapes are what the proofs rely on.
@@ -64,7 +69,8 @@ pub fn Run.start_test(edit self, name: Str) -> Test {
 // case doesn't make this fail: it's recorded, and fails the run's report.
 pub fn Run.observe(edit self, edit test: Test, readings: [Reading]) fails Mistake {
   claim if (old test).is_for(old self) { test.is_for(self) }
-  claim succeeds == ((old test).is_for(old self) and @plan.accepts(readings))
+  claim succeeds
+    == ((old test).is_for(old self) and not old test.is_discarded and @plan.accepts(readings))
   claim if fails { identical(self, old self) and identical(test, old test) }
   claim if succeeds {
     test.seen.all.last() is some(places)
@@ -84,23 +90,39 @@ pub fn Run.observe(edit self, edit test: Test, readings: [Reading]) fails Mistak
   }
 
   if not test.is_for(self) { fail Mistake.test_of_another_plan }
+  if test.is_discarded { fail Mistake.test_discarded }
   places = @plan.places_for(readings)
   @counts.observations = one_more(@counts.observations)
-  add_sightings(edit @counts.strays, places.map(place => place is :stray), test.name, readings)
+  test.share.observations = one_more(test.share.observations)
+  strays = places.map(place => place is :stray)
+  add_sightings(edit @counts.strays, edit test.share.strays, strays, test.name, readings)
 
   // This comes before the test for an ignored observation, which mustn't hide a forbidden one.
   scene = Scene { places, earlier: test.seen }
   matches = @plan.rules.map(rule => scene.meets(rule.pattern))
-  add_sightings(edit @counts.matches, matches, test.name, readings)
+  add_sightings(edit @counts.matches, edit test.share.matches, matches, test.name, readings)
 
   if @plan.ignores(scene) {
     @counts.ignored = one_more(@counts.ignored)
+    test.share.ignored = one_more(test.share.ignored)
   } else {
-    add_hits(edit @counts.hits, @plan.tables, Scene { places, earlier: test.counted })
+    counted = Scene { places, earlier: test.counted }
+    add_hits(edit @counts.hits, edit test.share.hits, @plan.tables, counted)
     test.counted.add(places)
   }
 
   test.seen.add(places)
+}
+
+// Takes back a test's hits, and ends the test. The forbidden cases and strays that it saw stay in
+// the report. The run has to hold all that the test did, but can only tell if its counts are too
+// low.
+pub fn Run.discard(edit self, edit test: Test) fails Mistake {
+  if not test.is_for(self) { fail Mistake.test_of_another_plan }
+  if test.is_discarded { fail Mistake.test_discarded }
+  if not test.share.is_within(@counts) { fail Mistake.test_not_in_run }
+  test.share.take_from(edit @counts)
+  test.is_discarded = true
 }
 
 // Adds another run's counts to this one's. Both plans need the same declarations, in one order.

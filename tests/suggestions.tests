@@ -20,7 +20,7 @@ fn blocked(advice: Advice) -> List<Text> {
 }
 
 // This is the plan at the top of README.md.
-fn shop() -> Plan {
+pub fn shop() -> Plan {
   var plan = Plan.new()
   plan.categories("action", ["pay", "refund"])
   plan.categories("currency", ["USD", "EUR", "JPY"])
@@ -31,7 +31,7 @@ fn shop() -> Plan {
   plan
 }
 
-fn checkouts(currencies: [Text]) -> Run {
+pub fn checkouts(currencies: [Text]) -> Run {
   var run = Run.new(shop())
   for currency in currencies {
     var player = run.start_test("checkout in {currency}")
