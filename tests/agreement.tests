@@ -33,8 +33,9 @@ fn real_bin(bin: NamedBin) -> Bin {
   }
 }
 
-// Expects a run to report what the model makes of the same tests.
-pub fn expect_agreement(run: Run, model: Model, scripts: [Script]) {
+// Expects a run to report what the model makes of the same tests. Those that were discarded
+// leave only their forbidden cases and their strays.
+pub fn expect_agreement(run: Run, model: Model, scripts: [Script], discarded: [Script] = []) {
   report = run.report()
   counted = scripts.map(script => script.filter(observation => not model.ignores(observation)))
   expect report.tests == scripts.size and report.observations == scripts.flatten().size
@@ -47,9 +48,9 @@ pub fn expect_agreement(run: Run, model: Model, scripts: [Script]) {
 
   expect report.score.met == report.sections.sum(section => section.score.met)
   expect report.score.goals == report.sections.sum(section => section.score.goals)
-  expect_violations(report, model, scripts)
+  expect_violations(report, model, scripts + discarded)
 
-  observations = scripts.flatten()
+  observations = (scripts + discarded).flatten()
   strays = model.points.keys()
     .map(point => (point, observations.count(observation => observation.get(point) is some(none))))
   expect report.strays.map(found => (found.name, found.count))

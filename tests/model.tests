@@ -175,6 +175,25 @@ pub fn Model.ignores(self, observation: Observation) -> Bool {
   })
 }
 
+// Whether some tests have as much of everything that's counted as another test has.
+pub fn Model.could_hold(self, all: [Script], script: Script) -> Bool {
+  counted = all.map(each => each.filter(observation => not @ignores(observation)))
+  own = script.filter(observation => not @ignores(observation))
+  cells = @goals.flat_map(goals => goals.shape.cells().map(cell => goals.shape.narrowed_to(cell)))
+  all.size >= 1
+    and counted.flatten().size >= own.size
+    and all.flatten().size - counted.flatten().size >= script.size - own.size
+    and cells.all(cell => counted.sum(each => cell.times_in(each)) >= cell.times_in(own))
+    and @rules.all(
+      rule => all.sum(each => rule.shape.times_in(each)) >= rule.shape.times_in(script)
+    )
+    and @points.keys().all(point => strays_in(all.flatten(), point) >= strays_in(script, point))
+}
+
+fn strays_in(observations: [Observation], point: Text) -> Int {
+  observations.count(observation => observation.get(point) is some(none))
+}
+
 pub fn Model.is_clear(self, script: Script) -> Bool {
   @rules.all(rule => rule.shape.times_in(script) == 0)
 }
