@@ -94,6 +94,8 @@ pub fn add_hits(
     is_one_more(hits[at], (old hits)[at], table, scene.earlier.all, scene.places)
   }
 
+  claim hits_rose_alike(share, old share, hits, old hits)
+
   for at, table in tables {
     cell = table.cell_for(scene) else continue
     hits[at][cell] = one_more(hits[at][cell])
@@ -115,6 +117,8 @@ pub fn add_sightings(
   claim every at, was_seen in were_seen {
     all[at].count() == (old all)[at].count() + if was_seen { 1 } else { 0 }
   }
+
+  claim sightings_rose_alike(share, old share, all, old all)
 
   for at, was_seen in were_seen {
     if not was_seen { continue }
@@ -138,5 +142,38 @@ pub spec fn is_one_more(
 ) -> Bool {
   after.size == before.size and every cell, count in before {
     after[cell] == count + if table.is_hit(cell, earlier, places) { 1 } else { 0 }
+  }
+}
+
+// Whether a test's share of each cell rose by just as much as the cell's count did.
+pub spec fn hits_rose_alike(
+  share: Map<(Int, Int), Count>,
+  old_share: Map<(Int, Int), Count>,
+  hits: [List<Count>],
+  old_hits: [List<Count>],
+) -> Bool {
+  every table: Int, cell: Int {
+    if hits.get(table)?.get(cell) is some(count) {
+      old_hits.get(table)?.get(cell) is some(old_count)
+        and (share.get((table, cell)) else 0) - (old_share.get((table, cell)) else 0)
+          == count - old_count
+    } else {
+      share.get((table, cell)) == old_share.get((table, cell))
+    }
+  }
+}
+
+pub spec fn sightings_rose_alike(
+  share: Map<Int, Count>,
+  old_share: Map<Int, Count>,
+  all: [Sightings],
+  old_all: [Sightings],
+) -> Bool {
+  all.size == old_all.size and every at: Int {
+    if 0 <= at < all.size {
+      (share.get(at) else 0) - (old_share.get(at) else 0) == all[at].count() - old_all[at].count()
+    } else {
+      share.get(at) == old_share.get(at)
+    }
   }
 }

@@ -33,7 +33,11 @@ pub fn forbid_and_observe(
       run.counts.matches[rule].count() > 0
     }
 
+    spec before = player.seen.all
     run.observe(edit player, readings)
+    prove if holds(plan, readings, combination) {
+      is_met(run.plan.rules[rule].pattern, before, player.seen.all[before.size])
+    }
   }
 
   run.report()
@@ -68,6 +72,10 @@ pub fn forbid_sequence_and_observe(
     }
 
     run.observe(edit player, readings)
+    prove recalls(player.seen.all, index, point, values_of(point, script[..at + 1]))
+    prove if ends_with(point, values_of(point, script[..at + 1]), steps) {
+      run.counts.matches[rule].count() > 0
+    }
   }
 
   run.report()
@@ -108,7 +116,7 @@ fn submit(edit run: Run, suggestion: Suggestion) {
 
   var player = run.start_test("suggested")
   for step, observation in suggestion.observations {
-    invariant player.is_for(run) and player.seen.all.size == step
+    invariant player.is_for(run) and not player.is_discarded and player.seen.all.size == step
     invariant every script: Script {
       if suggestion.spells(script, run.plan.points) and is_clear(run.plan, script) {
         are_seen(player.seen.all, script)
@@ -120,9 +128,9 @@ fn submit(edit run: Run, suggestion: Suggestion) {
 }
 
 fn submit_step(edit run: Run, edit player: Test, observation: Observation) {
-  proved require player.is_for(run)
+  proved require player.is_for(run) and not player.is_discarded
   spec earlier = (old player).seen.all
-  claim player.is_for(run) and identical(run.plan, old run.plan)
+  claim player.is_for(run) and not player.is_discarded and identical(run.plan, old run.plan)
   claim every script: Script {
     if is_next(observation, script, earlier, run.plan) {
       succeeds

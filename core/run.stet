@@ -55,6 +55,7 @@ pub fn Run.new(take plan: Plan) -> Run {
 // A test needs no ending, and several can be under way at once.
 pub fn Run.start_test(edit self, name: Str) -> Test {
   claim result.is_for(self) and result.seen.is_blank() and result.counted.is_blank()
+  claim result.share.is_empty() and not result.is_discarded
   claim identical(self, Run {
     ..old self,
     counts: Counts { ..old @counts, tests: old @counts.tests + 1 },
@@ -72,6 +73,10 @@ pub fn Run.observe(edit self, edit test: Test, readings: [Reading]) fails Mistak
   claim succeeds
     == ((old test).is_for(old self) and not old test.is_discarded and @plan.accepts(readings))
   claim if fails { identical(self, old self) and identical(test, old test) }
+  claim if succeeds {
+    test.share.rose_with(old test.share, @counts, old @counts) and not test.is_discarded
+  }
+
   claim if succeeds {
     test.seen.all.last() is some(places)
       and @plan.are_places_of(places, readings)
@@ -118,6 +123,18 @@ pub fn Run.observe(edit self, edit test: Test, readings: [Reading]) fails Mistak
 // the report. The run has to hold all that the test did, but can only tell if its counts are too
 // low.
 pub fn Run.discard(edit self, edit test: Test) fails Mistake {
+  claim succeeds
+    == ((old test).is_for(old self)
+      and not old test.is_discarded
+      and (old test.share).is_within(old @counts))
+  claim if fails { identical(self, old self) and identical(test, old test) }
+  claim if succeeds {
+    test.is_discarded
+      and (old test.share).is_difference(old @counts, @counts)
+      and @counts.matches == old @counts.matches
+      and @counts.strays == old @counts.strays
+  }
+
   if not test.is_for(self) { fail Mistake.test_of_another_plan }
   if test.is_discarded { fail Mistake.test_discarded }
   if not test.share.is_within(@counts) { fail Mistake.test_not_in_run }

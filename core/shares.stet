@@ -1,5 +1,5 @@
 // What one test has added to a run's counts, which is what discarding it takes back.
-import ./counts { Count, Counts, Sightings }
+import ./counts { Count, Counts, Sightings, hits_rose_alike, sightings_rose_alike }
 
 // The maps have only what the test reached, so a short test's share is small in any plan.
 pub data Share {
@@ -35,9 +35,53 @@ fn are_within(added: Map<Int, Count>, all: [Sightings]) -> Bool {
 // Leaves the matches and the strays, so that a forbidden case still fails the run.
 pub fn Share.take_from(self, edit counts: Counts) {
   proved require @is_within(counts)
+  claim @is_difference(old counts, counts)
+  claim counts.matches == old counts.matches and counts.strays == old counts.strays
 
   counts.tests -= 1
   counts.observations -= @observations
   counts.ignored -= @ignored
-  for (table, cell), times in @hits { counts.hits[table][cell] -= times }
+  for (table, cell), times in @hits {
+    invariant counts.hits.size == old counts.hits.size and every at, hits in old counts.hits {
+      counts.hits[at].size == hits.size and every index, count in hits {
+        count
+          == counts.hits[at][index]
+            + if _rest.has((at, index)) { 0 } else { @hits.get((at, index)) else 0 }
+      }
+    }
+
+    counts.hits[table][cell] -= times
+  }
+}
+
+// The claims above are written in terms of these definitions, which are never compiled.
+
+pub spec fn Share.is_empty(self) -> Bool {
+  @observations == 0
+    and @ignored == 0
+    and @hits.size == 0
+    and @matches.size == 0
+    and @strays.size == 0
+}
+
+// Whether this share rose from an earlier one by just what some counts rose by.
+pub spec fn Share.rose_with(self, earlier: Share, after: Counts, before: Counts) -> Bool {
+  @observations - earlier.observations == after.observations - before.observations
+    and @ignored - earlier.ignored == after.ignored - before.ignored
+    and hits_rose_alike(@hits, earlier.hits, after.hits, before.hits)
+    and sightings_rose_alike(@matches, earlier.matches, after.matches, before.matches)
+    and sightings_rose_alike(@strays, earlier.strays, after.strays, before.strays)
+}
+
+// Whether some counts have one more test than others, and more observations and hits by this share.
+pub spec fn Share.is_difference(self, more: Counts, fewer: Counts) -> Bool {
+  more.tests == fewer.tests + 1
+    and more.observations == fewer.observations + @observations
+    and more.ignored == fewer.ignored + @ignored
+    and more.hits.size == fewer.hits.size
+    and every table, hits in more.hits {
+      hits.size == fewer.hits[table].size and every cell, count in hits {
+        count == fewer.hits[table][cell] + (@hits.get((table, cell)) else 0)
+      }
+    }
 }
