@@ -9,6 +9,7 @@ import ./points { Point, Value }
 import ./report { Report }
 import ./run { Run, Test }
 import ./scripts { Script, are_seen, is_clear, is_judged_as_observed, is_seen }
+import ./shares { Share }
 import ./sums { can_add, is_sum }
 
 // A test that observes a forbidden combination is reported, whatever it observes before and after,
@@ -93,6 +94,75 @@ pub fn merge_through_json(edit total: Run, shard: Run) {
   }
 
   total.merge(Run.from_json(total.plan, shard.to_json()))
+}
+
+// One observation, by the test that will be discarded or by the one that's kept.
+pub data Turn { is_kept: Bool, readings: List<Reading> }
+
+// Two tests take turns in a run, and one is discarded. That's never refused, and leaves the counts
+// of a second run, which only the other test was in.
+pub fn discard_one_of_two(start: Run, turns: [Turn]) -> (Run, Run) {
+  claim if is_sound(start.counts) and every turn in turns { start.plan.accepts(turn.readings) } {
+    succeeds
+  }
+
+  claim if succeeds { count_alike(result.0.counts, result.1.counts) }
+
+  var run = copy start, failed = run.start_test("failed"), kept = run.start_test("kept")
+  var alone = copy start, twin = alone.start_test("kept")
+  for turn in turns {
+    invariant identical(run.plan, start.plan) and identical(alone.plan, start.plan)
+    invariant failed.is_for(run) and not failed.is_discarded and are_twins(run, kept, alone, twin)
+    invariant failed.share.is_difference(run.counts, alone.counts)
+    invariant if is_sound(start.counts) {
+      is_sound(alone.counts) and failed.share.is_within(run.counts)
+    }
+
+    if turn.is_kept {
+      observe_in_both(edit run, edit kept, edit alone, edit twin, turn.readings)
+    } else {
+      run.observe(edit failed, turn.readings)
+    }
+  }
+
+  run.discard(edit failed)
+  (run, alone)
+}
+
+// What a test adds to a run doesn't depend on what other tests have added.
+fn observe_in_both(
+  edit run: Run,
+  edit kept: Test,
+  edit alone: Run,
+  edit twin: Test,
+  readings: [Reading],
+) {
+  proved require are_twins(run, kept, alone, twin)
+  claim succeeds == run.plan.accepts(readings)
+  claim if succeeds { are_twins(run, kept, alone, twin) }
+  claim every share: Share {
+    if succeeds and share.is_difference(old run.counts, old alone.counts) {
+      share.is_difference(run.counts, alone.counts)
+    }
+  }
+
+  run.observe(edit kept, readings)
+  alone.observe(edit twin, readings)
+  prove kept.seen.all.last() == twin.seen.all.last()
+}
+
+// A test can be discarded in a run that its own was saved, loaded and merged into.
+pub fn merge_and_discard(edit total: Run, shard: Run, edit failed: Test) {
+  proved require failed.is_for(shard) and not failed.is_discarded
+  proved require failed.share.is_within(shard.counts)
+  claim if total.plan == shard.plan
+      and is_sound(old total.counts)
+      and can_add(old total.counts, shard.counts) {
+    succeeds
+  }
+
+  merge_through_json(edit total, shard)
+  total.discard(edit failed)
 }
 
 // If I submit the suggestions as given, none is refused, and none is ignored, forbidden or a stray.
@@ -192,6 +262,28 @@ spec fn recalls(observations: [List<Place>], index: Int, point: Point, values: [
 // Whether a value is in a bin that one of some names stands for.
 spec fn is_in(point: Point, value: Value, names: [Text]) -> Bool {
   point.bin_for(value) is some(bin) and any name in names { point.goes_by(bin, name) }
+}
+
+// Whether two tests are under way in runs of one plan, and have observed the same.
+spec fn are_twins(run: Run, test: Test, other_run: Run, other: Test) -> Bool {
+  identical(run.plan, other_run.plan)
+    and test.is_for(run)
+    and not test.is_discarded
+    and other.is_for(other_run)
+    and not other.is_discarded
+    and test.seen.all == other.seen.all
+    and test.counted.all == other.counted.all
+}
+
+// Only a saved run that was altered could have ignored more than it observed.
+spec fn is_sound(counts: Counts) -> Bool { counts.ignored <= counts.observations }
+
+// Whether two runs differ at most in the rules that were met and the values that were in no bin.
+spec fn count_alike(a: Counts, b: Counts) -> Bool {
+  a.hits == b.hits
+    and a.tests == b.tests
+    and a.observations == b.observations
+    and a.ignored == b.ignored
 }
 
 // Whether nothing more was ignored, met a rule or was in no bin.

@@ -30,3 +30,20 @@ test "following the advice meets every goal" {
   follow_advice(edit run, none)
   expect run.report().check(min_percent: 100) succeeds
 }
+
+test "a discarded test's turns leave no hit and no sequence behind" {
+  var pairs = shop.plan()
+  pairs.all_sequences("pairs", "action", 2)
+  turns = [(true, "pay"), (false, "cancel"), (false, "pay"), (true, "refund")].list()
+    .map(((is_kept, name)) => Turn { is_kept, readings: [action(name)] })
+  (run, alone) = discard_one_of_two(Run.new(pairs), turns)
+  expect run.report() == alone.report() and run.hits("pairs", ["pay", "refund"]) == 1
+}
+
+test "a test is discarded in the run that its saved run is merged into" {
+  var total = Run.new(shop.plan()), shard = Run.new(shop.plan())
+  var checkout = shard.start_test("checkout")
+  shard.observe(edit checkout, [action("pay")])
+  merge_and_discard(edit total, shard, edit checkout)
+  expect total.report() == Run.new(shop.plan()).report()
+}

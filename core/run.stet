@@ -29,7 +29,7 @@ pub unique type Test {
 
   // Forbidden sequences are looked for in all that the test saw, and goals in what wasn't ignored.
   internal readonly seen: History,
-  counted: History,
+  internal readonly counted: History,
 
   // The test keeps this, so that a run doesn't grow as tests go on.
   internal readonly share: Share = Share {},
