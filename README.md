@@ -87,6 +87,7 @@ plan.forbid("unknown currency", [when("currency", ["unknown"])])
 |-|-|
 | `run.start_test(name)` | Returns a `Test`. Start one for each test, since it remembers that test's sequences. |
 | `run.observe(edit test, readings)` | Counts values that were seen together. Leave out the points that don't apply. |
+| `run.discard(edit test)` | Takes back the hits of a test that failed, as shown below. |
 | `run.hits(name, bins)` | Returns one count, as in `run.hits("payments", ["pay", "EUR"])`. |
 | `run.merge(other)` | Adds the counts of another run of the same plan. Give each thread or process its own run. |
 | `run.to_json()`, `Run.from_json(plan, source)` | Carry a run from one process to another. |
@@ -103,6 +104,37 @@ about a microsecond in a small plan. With hits scattered at random, a report too
 combinations, 0.3 s for 100,000 and 5 s for a million, of points with 10 bins. More points take
 longer: a million combinations of 20 switches took up to 40 s. Declaring a point compares each pair
 of its bins, which took 0.2 s for 10,000 bins and 20 s for 100,000.
+
+## Discarding a test that failed
+A test that fails halfway has shown nothing. Keep its `Test` until you know how it went, and discard
+it if it failed. For a retry, start a new one.
+
+```stet
+var test = run.start_test("checkout in USD")
+run.observe(edit test, [text("action", "pay"), text("currency", "USD"), number("cart", 2)])
+if not has_passed { run.discard(edit test) }
+```
+
+That takes back every hit that it added, so the score, the holes and the suggestions are as if it
+had never run. The report's numbers of tests, observations and ignored observations leave it out.
+Other tests keep their hits, and those that are under way go on. The discarded test is over, so
+observing with it or discarding it again fails with `:test_discarded`.
+
+**A forbidden case still fails the run,** even if only a discarded test saw it. Values that were in
+no bin stay listed too.
+
+**Discard a test in a run that holds all that it did:** the one that it ran in, or one that this was
+loaded or merged into. A run of another plan refuses with `:test_of_another_plan`, and one whose
+counts are too low to hold the test refuses with `:test_not_in_run`. A refusal changes nothing.
+**A run can't tell beyond that,** since it keeps no list of its tests. If it never had the test, but
+its counts are high enough, it loses other tests' hits. If it has the test twice, it keeps one copy.
+
+A discard lasts through saves, loads and merges, but changes only the run that you call it on. An
+earlier save, or another run that has the test, still has its hits, and adds them if it's merged in.
+
+A `Test` keeps one count for each bin, combination and sequence that it has hit, so a discard's time
+depends on those and not on the plan's size. With a million combinations, starting and discarding
+100,000 tests of one observation each took 0.15 s.
 
 ## Suggesting the tests to write next
 `run.suggest()` returns a short list of tests that would meet the remaining goals. For the run at
@@ -162,11 +194,11 @@ span several calls.
 
 - **Declarations.** One that's accepted stores the points, bins, steps and goal that it named, with
   each group standing for its bins. One that's refused changes nothing, and none takes back another.
-- **Observations.** One is accepted if its test is of the run's plan, and it names only declared
-  points, each once. Any other is refused, and changes nothing. Each value goes to the one bin that
-  lists it, or else to the bin for other values, if there is one. An observation that isn't ignored
-  adds one hit to each bin, combination and sequence that it completes, and none to any other.
-  `hits` returns the count that has the names it was given, and fails if there's none.
+- **Observations.** One is accepted if its test is of the run's plan and isn't discarded, and it
+  names only declared points, each once. Any other is refused, and changes nothing. Each value goes
+  to the one bin that lists it, or else to the bin for other values, if there is one. An observation
+  that isn't ignored adds one hit to each bin, combination and sequence that it completes, and none
+  to any other. `hits` returns the count that has the names it was given, and fails if there's none.
 - **Holes.** Their `sides` list every combination that missed its goal, and none that met it. They
   may also list ignored and forbidden ones, which have no goal. A hole's `size` and `untried` count
   exactly the goals that its sides list. The bins and groups that are chosen to describe a side
@@ -176,12 +208,18 @@ span several calls.
   observation changes no hits, nor what its test's later hits depend on.
 - **Forbidden cases.** If you forbid a combination, or a sequence of any length, and a test observes
   it, the report names it and its `check` fails. That holds even if it's also ignored. No later
-  observation or merge takes it back, and merging it into another run carries it over.
+  observation, merge or discard takes it back, and merging it into another run carries it over.
 - **Sequences.** A test starts with no history, and only its own observations are added to that.
   Sequences are matched against that history and nothing else, so none spans two tests. Those that
   are goals skip what was ignored.
 - **Merging.** Merged counts are the sums of their parts. A merge succeeds unless the plans differ
   or a sum would be over 2^62, and one that fails changes nothing.
+- **Discarding.** It takes away one test, and exactly the hits, observations and ignored
+  observations that the test added. It leaves the forbidden cases and the strays, ends the test, and
+  makes no count negative. One that's refused changes neither the run nor the test. However a test
+  takes turns with another, discarding it leaves the hits and the numbers of a run that never had
+  it. It's accepted in the run that it ran in, or one that this was loaded and merged into, unless a
+  saved run was altered to have more ignored observations than observations.
 - **Saving.** What `to_json` writes is read back with the same plan as the same counts, unless one
   is over 2^62, and then it's refused. So sums and forbidden cases survive the trip between
   processes. This relies on the claims of Stet's own JSON library.
@@ -202,8 +240,8 @@ your own code.
 
 ## What's only tested
 tests/ compares whole reports with a slow model, on drawn plans with ranges, other values, groups,
-goals and rules. Its tests take turns, are refused, and go on after merges and saves. That, or an
-example, is all that checks these:
+goals and rules. Its tests take turns, are refused or discarded, and go on after merges and saves.
+That, or an example, is all that checks these:
 
 - That a valid declaration is accepted, and which `Mistake` a bad call gets.
 - The one-line helpers `when`, `number`, `text`, `Bin.exactly`, `at_least`, `at_most` and
@@ -214,10 +252,13 @@ example, is all that checks these:
   printing a report. The tests read each description back, and compare it with the sides.
 - That no two holes could be one, and that they come broadest first and list no bin needlessly.
 - Which test and observation a finding gives as its first example.
+- Several discards in one run, among many tests, merges and saves. Each call's part is proved.
+- That a run that never had a test refuses to discard it just if one of its counts is too low, and
+  that discarding is quick in a large plan.
 - That `from_json` refuses text that's cut short, or whose counts don't fit the plan. It has no
   checksum, so it accepts a count that was changed to another.
-- That `from_json` refuses a run of another plan, as `observe` does a test of one. Both tell plans
-  apart by a SHA-256 hash of their declarations.
+- That `from_json` refuses a run of another plan, as `observe` and `discard` do a test of one. They
+  tell plans apart by a SHA-256 hash of their declarations.
 
 On drawn plans, tests/ also submits each suggestion to the run, and on small ones with tangled rules
 it tries every test that could hit a blocked goal. That, or an example, is all that checks these:
