@@ -61,11 +61,11 @@
 - A discarded test is over in every run: observing with it, or discarding it again, is refused. A
   test of another plan is refused for that reason first.
 - A discard is refused if any of the run's counts is lower than what the test added to it: tests,
-  observations that were ignored, those that weren't, hits, strays, or the times that a rule was met.
+  observations that were ignored, those that weren't, hits, strays, or the times a rule was met.
 - A discard changes only the run that it's called on, and lasts through that run's merges, saves and
   loads. Merging in another run that still holds the test adds its hits again.
-- Starting or discarding a test takes no longer for a plan's having more combinations, and a run
-  doesn't grow as tests go on.
+- Starting and discarding a short test stay cheap in a large plan, and a run doesn't grow as tests
+  go on.
 - A plan has no limit on its size, except that one declaration can have at most 2^48 combinations,
   or steps, which is all that a list can hold. Memory runs out well before that, in `Run.new`.
 - A suggestion is one test, no longer than the longest sequence that's declared as a goal, or of one

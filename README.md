@@ -217,9 +217,9 @@ span several calls.
 - **Discarding.** It takes away one test, and exactly the hits, observations and ignored
   observations that the test added. It leaves the forbidden cases and the strays, ends the test, and
   makes no count negative. One that's refused changes neither the run nor the test. However a test
-  takes turns with another, discarding it leaves the hits and the numbers of a run that never had
-  it. It's accepted in the run that it ran in, or one that this was loaded and merged into, unless a
-  saved run was altered to have more ignored observations than observations.
+  takes turns with another in one run, discarding it there leaves the hits and the numbers of a run
+  that never had it. That discard is accepted, and so is one in a run that this was loaded and
+  merged into, unless a saved run was altered to have more ignored observations than observations.
 - **Saving.** What `to_json` writes is read back with the same plan as the same counts, unless one
   is over 2^62, and then it's refused. So sums and forbidden cases survive the trip between
   processes. This relies on the claims of Stet's own JSON library.
