@@ -59,7 +59,7 @@ fn Shard.scripts_where(self, is_discarded: Bool) -> List<Script> {
   indexes(@scripts.size).filter(at => @discarded.has(at) == is_discarded).map(at => @scripts[at])
 }
 
-test "it agrees when tests take turns, are refused or discarded, and go on after a merge or a save" (
+test "it agrees when tests take turns, are refused or discarded, and go on after merges and saves" (
   seed: u64,
 ) {
   var rng = random.new(seed)
