@@ -67,8 +67,9 @@ has goals takes `goal: n`, the hits that each of them needs, which is 1 if you l
 A misspelled name or an overlap fails at once with a `Mistake`. Finish a plan before `Run.new`,
 since a run doesn't see later declarations.
 
-**An ignored observation doesn't break a sequence.** With "cancel" ignored, a test that does pay,
-cancel, refund counts as "pay, then refund", though it didn't try them back to back.
+**An ignored observation doesn't break a sequence that's a goal, but does break a forbidden one.**
+With "cancel" ignored, a test that does pay, cancel, refund meets the goal "pay, then refund",
+though it didn't try them back to back. If that sequence is forbidden instead, the run doesn't fail.
 
 **A value that's in no bin doesn't fail a run,** so "jpy" gets past a rule that forbids "JPY". To
 make it fail, give the point a bin for other values, and forbid that bin:
@@ -189,8 +190,8 @@ points and steps that rules tie together. With random rules on pairs of those 20
 took 0.4 s, and 300, which left few ways through, took 40 s.
 
 ## What's proved
-These hold for every plan and every test, in calls that return. core/proved.stet has the rules that
-span several calls.
+These hold for every plan and every test, in calls that return. Nothing is proved about how long a
+call takes. core/proved.stet has the rules that span several calls.
 
 - **Declarations.** One that's accepted stores the points, bins, steps and goal that it named, with
   each group standing for its bins. One that's refused changes nothing, and none takes back another.
@@ -204,32 +205,37 @@ span several calls.
   exactly the goals that its sides list. The bins and groups that are chosen to describe a side
   stand for exactly that side's bins.
 - **The score** counts exactly the goals, and those that were met. Its percentage is their ratio,
-  rounded down. A bin or a combination that's ignored or forbidden has no goal. An ignored
-  observation changes no hits, nor what its test's later hits depend on.
+  rounded down. A bin or a combination that's ignored or forbidden has no goal, but a rule on two
+  points leaves each of their bins its own goal. An ignored observation adds no hits, and makes no
+  difference to later ones.
 - **Forbidden cases.** If you forbid a combination, or a sequence of any length, and a test observes
   it, the report names it and its `check` fails. That holds even if it's also ignored. No later
   observation, merge or discard takes it back, and merging it into another run carries it over.
+  A refused observation doesn't count. A sequence counts only if its point had no other value
+  between its steps, not even one that was ignored or in no bin.
 - **Sequences.** A test starts with no history, and only its own observations are added to that.
   Sequences are matched against that history and nothing else, so none spans two tests. Those that
   are goals skip what was ignored.
 - **Merging.** Merged counts are the sums of their parts. A merge succeeds unless the plans differ
   or a sum would be over 2^62, and one that fails changes nothing.
-- **Discarding.** It takes away one test, and exactly the hits, observations and ignored
-  observations that the test added. It leaves the forbidden cases and the strays, ends the test, and
-  makes no count negative. One that's refused changes neither the run nor the test. However a test
-  takes turns with another in one run, discarding it there leaves the hits and the numbers of a run
-  that never had it. That discard is accepted, and so is one in a run that this was loaded and
-  merged into, unless a saved run was altered to have more ignored observations than observations.
+- **Discarding.** A discard ends the test, and subtracts exactly what it added to the hits and to
+  the numbers of tests, observations and ignored observations. Forbidden cases and strays stay, and
+  no count goes negative. A refused discard changes neither the run nor the test. It's up to you to
+  pick a run that holds the test.
+- **Other tests keep their hits.** If two tests take turns in a run, in any order, you can discard
+  one, and the hits and those numbers are as if it had never run. You can also discard it in a run
+  that its own was saved, loaded and merged into. Both assume that no saved run was edited, and that
+  nothing else was discarded since the test began. Several discards together are only tested.
 - **Saving.** What `to_json` writes is read back with the same plan as the same counts, unless one
   is over 2^62, and then it's refused. So sums and forbidden cases survive the trip between
   processes. This relies on the claims of Stet's own JSON library.
 - **Suggestions.** Each observation names a bin for every point, in declared order, and has a value
-  in that bin. A suggestion has one observation, or else no more than a sequence that's a goal, and
-  holds nothing that's ignored or forbidden. If you submit them as given, nothing is refused,
-  ignored, forbidden or a stray. Without a limit, each unmet goal that isn't blocked is hit by one.
+  in that bin. No suggestion is longer than the longest sequence that's declared as a goal, or than
+  one observation if there's none. If you submit them as given, nothing is refused, ignored,
+  forbidden or a stray. Without a limit, each unmet goal that isn't blocked is hit by a suggestion.
   That it's hit often enough, and the promised score, are only tested.
-- **Blocked goals.** With any limit, an unmet goal is listed just if no test of any length could hit
-  it, while giving every point a bin and keeping clear of every rule. No other goal is listed.
+- **Blocked goals.** They're exactly the unmet goals that no test of any length could hit, while
+  giving every point a bin and keeping clear of every rule. A limit doesn't change them.
 - **Panics.** No call can fail an index, a contract or an arithmetic check in this package's code.
 
 Three things are still checked at run time, and panic: that a count stays under 2^63, which would
