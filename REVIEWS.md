@@ -71,3 +71,59 @@ Each of these is as README.md or NOTES.md says, but could hurt a user. I saw eac
    a forbidden case loads and passes.
 7. **Rules that look plain can be "tangled".** A point of 100 bins that may only rise, with all its
    pairs as goals, and a goal of 20 steps on another point, had no suggestions after 100 s.
+
+## 2027-01-07, second review, at ba677f6
+
+I found no wrong answer, lost count or panic either. I found two more kinds of plan that take
+minutes where seconds would do. The code hasn't changed, so the three bugs above are still open.
+
+### What I tried
+- 3,000 runs built from a known answer: all was hit but 2 to 4 chosen holes, with up to 10 `ignore`
+  rules. Six reports had one hole more than I'd chosen, and the rest had no more.
+- Runs saved by builds of 48564eb and 7eff861, from before discards. Both loaded and gave the same
+  report. A save also loaded with its keys sorted and CR LF line ends, with a byte order mark, with
+  NUL and emoji in a stray, and with 100 million combinations.
+- The package in another project's `stet test`, with a report on a million combinations. Eight tasks
+  with a run each, and discards, merged to the same counts and suggestions as the runs made in turn.
+- About 80 large plans, for time, many with hits in a pattern and not at random. They had sequences
+  of up to 1,000 steps, 50,000 bins, 89,000 rules, and rules that chain 20 points.
+
+### Bugs
+Times are from `stet build`. Switches are `categories` of off and on, and every goal is 1.
+
+**1. `report` takes minutes if tests stay near the defaults, even with no rules.**
+- Input: 20 switches, all in one `combinations`. One test for each setting that has at most 3
+  switches on, which is 1,351 tests of one observation. Call `report()`.
+- Right: about 24 s, which it takes for as many tests with random settings. README.md gives up to
+  40 s for this plan with hits at random, and doesn't say that hits in a pattern are slower. Real
+  tests are seldom random, and `check` needs a report, so every run of the tests pays this.
+- Seen: 371 s, and 354 s in another try. With at most 2 on, which is 211 tests, it took 144 s
+  against 21 s. With at most 5 on, it had no answer when I stopped it, after 7 minutes.
+- Points of 10 bins do it too. With six combined, and a hit on each combination whose bins'
+  positions, from 0, add up to under 20, it took 153 s. README.md gives 5 s for that plan.
+
+**2. Declaring every pair of many points takes minutes, before any test has run.**
+- Input: 1,000 switches p0 to p999, and a `combinations` for each pair, named as in "p3 p7". That's
+  499,500 calls and 2 million goals, and there's no other way to ask for every pair.
+- Right: a few seconds. For 700 switches, `Run.new` and `report` together take 0.5 s. README.md
+  warns only that a point with many bins is slow to declare. Each process that makes or loads a run
+  has to declare the plan.
+- Seen: the calls hadn't finished when I stopped them, after 9 minutes. 300 switches took 1.4 s,
+  500 took 13 s and 700 took 86 s. Every triple of 100 switches took 23 s.
+
+### For the owner to decide
+Each of these is as README.md or NOTES.md says, but could hurt a user. I saw each one.
+
+1. **A point that tests should leave out blocks goals that are easy to meet.** Declare action (pay,
+   refund) and error (timeout, crash), and forbid both errors. `suggest` gives no suggestions, and
+   calls pay and refund blocked, yet a test that observes just those two scores 100%. Likewise,
+   forbidding cash with every card brand blocks every goal that has cash. README.md tells tests to
+   leave out points that don't apply. Should a suggestion be allowed to?
+2. **A rule can take away all of a declaration's goals, with no warning.** Declare the sequence
+   "pay, cancel, refund", and ignore cancel. Its section says "0 of 0 goals met (100%)", a test of
+   pay and refund gives the run 100%, and nothing is listed as blocked.
+3. **A `forbid` that comes after `Run.new` is accepted, and does nothing for that run.** Forbid
+   refund just after making the run, and observe a refund. The report has no violation.
+4. **An observation that's ignored for one point's sake drops the other points' steps too.** Ignore
+   mode = trial. Then pay (live), refund (trial), pay (live) meets "pay, then pay", though no rule
+   names an action. README.md's warning shows only a step whose own bin is ignored.
