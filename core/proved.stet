@@ -82,6 +82,17 @@ pub fn forbid_sequence_and_observe(
   run.report()
 }
 
+// An observation that adds a hit to anything that I forbade fails the run, whatever its test
+// observed before.
+pub fn observe_and_report(edit run: Run, edit player: Test, readings: [Reading]) -> Report {
+  claim if succeeds and has_forbidden_hit(run.plan, run.counts, old run.counts) {
+    result.check() fails :forbidden(_)
+  }
+
+  run.observe(edit player, readings)
+  run.report()
+}
+
 // Saving a run, loading it and merging it in is as good as merging the run itself.
 pub fn merge_through_json(edit total: Run, shard: Run) {
   claim if total.plan == shard.plan and can_add(old total.counts, shard.counts) {
@@ -262,6 +273,17 @@ spec fn recalls(observations: [List<Place>], index: Int, point: Point, values: [
 // Whether a value is in a bin that one of some names stands for.
 spec fn is_in(point: Point, value: Value, names: [Text]) -> Bool {
   point.bin_for(value) is some(bin) and any name in names { point.goes_by(bin, name) }
+}
+
+// Whether a count rose for a cell that is a forbidden case, or ends with one.
+spec fn has_forbidden_hit(plan: Plan, after: Counts, before: Counts) -> Bool {
+  after.fit(plan) and before.fit(plan) and any at, table in plan.tables {
+    any cell, count in after.hits[at] {
+      count > before.hits[at][cell] and any rule in plan.rules {
+        rule.effect is :forbid(_) and table.lies_within(cell, rule.pattern, 0)
+      }
+    }
+  }
 }
 
 // Whether two tests are under way in runs of one plan, and have observed the same.

@@ -16,6 +16,13 @@ test "a forbidden sequence of 300 steps is reported, and one step short of it is
   expect found.size == length - 299
 }
 
+test "a hit on a forbidden bin is reported" {
+  var strict = shop.plan()
+  strict.forbid("refund", [when("action", ["refund"])])
+  var run = Run.new(strict), checkout = run.start_test("checkout")
+  expect observe_and_report(edit run, edit checkout, [action("refund")]).violations.size == 1
+}
+
 test "a forbidden case in a saved run fails the run that it's merged into" {
   var strict = shop.plan()
   strict.forbid("refund", [when("action", ["refund"])])

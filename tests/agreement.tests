@@ -129,7 +129,7 @@ fn line_for(hole: Hole, goal: Int) -> Text {
 fn expect_violations(report: Report, model: Model, scripts: [Script]) {
   var expected = List<(Text, Int)>()
   for rule in model.rules {
-    times = scripts.sum(script => rule.shape.times_in(script))
+    times = scripts.sum(script => model.times_met(rule, script))
     if times > 0 and rule.forbidden_as is some(name) { expected.push((name, times)) }
   }
 

@@ -127,7 +127,7 @@ fn is_within(observation: Observation, side: Selection) -> Bool {
   observation.get(side.point) is some(some(bin)) and side.bins.has(bin)
 }
 
-pub fn Shape.times_in(self, script: Script) -> Int {
+pub fn Shape.times_in(self, script: [Observation]) -> Int {
   if not @is_sequence {
     return script.count(observation => @sides.all(side => is_within(observation, side)))
   }
@@ -175,6 +175,26 @@ pub fn Model.ignores(self, observation: Observation) -> Bool {
   })
 }
 
+// Counts the observations that complete a rule among all that their test observed. One that forbids
+// is also completed among just those that weren't ignored.
+pub fn Model.times_met(self, rule: Rule, script: Script) -> Int {
+  if rule.forbidden_as is none { return rule.shape.times_in(script) }
+
+  var counted = Script(), times = 0
+  for at, observation in script {
+    counts = not @ignores(observation)
+    if counts { counted.push(observation) }
+    if rule.shape.ends(script[..at + 1]) or (counts and rule.shape.ends(counted)) { times += 1 }
+  }
+
+  times
+}
+
+// Whether the last of some observations completes a shape.
+fn Shape.ends(self, script: [Observation]) -> Bool {
+  @times_in(script) > @times_in(script[..script.size - 1])
+}
+
 // Whether some tests have as much of everything that's counted as another test has.
 pub fn Model.could_hold(self, all: [Script], script: Script) -> Bool {
   counted = all.map(each => each.filter(observation => not @ignores(observation)))
@@ -184,9 +204,7 @@ pub fn Model.could_hold(self, all: [Script], script: Script) -> Bool {
     and counted.flatten().size >= own.size
     and all.flatten().size - counted.flatten().size >= script.size - own.size
     and cells.all(cell => counted.sum(each => cell.times_in(each)) >= cell.times_in(own))
-    and @rules.all(
-      rule => all.sum(each => rule.shape.times_in(each)) >= rule.shape.times_in(script)
-    )
+    and @rules.all(rule => all.sum(each => @times_met(rule, each)) >= @times_met(rule, script))
     and @points.keys().all(point => strays_in(all.flatten(), point) >= strays_in(script, point))
 }
 
