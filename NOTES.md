@@ -1,17 +1,11 @@
 # Notes
 
-## Open questions
-- Should a forbidden case that only a discarded test saw still fail the run? The ticket doesn't say,
-  so rule 4 stands, and it does. The report keeps its count, and may name the discarded test.
-- What should a discard do in a run that was merged twice, and so has the test twice? A run keeps no
-  list of its tests, so it takes back one copy, and the other stays as if it were another test.
-
 ## Rules that must always hold
 1. Every combination that missed its goal is in a reported hole.
 2. No reported hole includes a combination that met its goal.
 3. Ignored combinations never affect my score.
 4. A forbidden case always fails my run, even if it's also ignored, and whatever is merged in or
-   discarded.
+   discarded. So does any observation that adds a hit to a sequence that I forbade.
 5. A sequence never starts in one test and ends in another.
 6. Merged counts equal the sums of their parts.
 7. A hit is counted once, and only for what a test really observed.
@@ -40,7 +34,8 @@
   of it is counted, not even a forbidden case.
 - A sequence is of one point's successive values, so it goes on past observations that leave that
   point out. Its matches may overlap.
-- Forbidden sequences are looked for in all that a test observed, including what's ignored.
+- A loaded run has the counts that were saved. Its forbidden cases aren't worked out again from its
+  hits.
 - Ignoring a sequence takes away the goal of every sequence that contains it. The observations that
   make it up still count toward their own bins and combinations.
 - A rule applies to the whole plan, wherever it comes among the declarations. It takes away a goal
@@ -57,7 +52,7 @@
 - A run that's merged twice counts twice. A merge keeps the receiving run's first example of a
   finding, and refuses a count over 2^62. Loading a saved run refuses one too.
 - A discard takes the test out of the report's numbers of tests, observations and ignored
-  observations. Its strays stay listed, with their counts and first examples.
+  observations. Its forbidden cases and strays stay listed, with their counts and first examples.
 - A discarded test is over in every run: observing with it, or discarding it again, is refused. A
   test of another plan is refused for that reason first.
 - A discard is refused if any of the run's counts is lower than what the test added to it: tests,

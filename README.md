@@ -67,9 +67,14 @@ has goals takes `goal: n`, the hits that each of them needs, which is 1 if you l
 A misspelled name or an overlap fails at once with a `Mistake`. Finish a plan before `Run.new`,
 since a run doesn't see later declarations.
 
-**An ignored observation doesn't break a sequence that's a goal, but does break a forbidden one.**
-With "cancel" ignored, a test that does pay, cancel, refund meets the goal "pay, then refund",
-though it didn't try them back to back. If that sequence is forbidden instead, the run doesn't fail.
+**An ignored observation doesn't break a sequence.** With "cancel" ignored, a test that does pay,
+cancel, refund meets the goal "pay, then refund", though it didn't try them back to back. If that
+sequence is forbidden instead, the run fails.
+
+**A forbidden sequence is checked in only two ways:** among all that a test observed, and among just
+those observations that weren't ignored. An observation that completes it both ways counts once. A
+match that would use one ignored observation and skip another isn't found. So with trial mode
+ignored, refund (trial), pay (trial), refund (live) gets past a rule on "refund, then refund".
 
 **A value that's in no bin doesn't fail a run,** so "jpy" gets past a rule that forbids "JPY". To
 make it fail, give the point a bin for other values, and forbid that bin:
@@ -211,8 +216,9 @@ call takes. core/proved.stet has the rules that span several calls.
 - **Forbidden cases.** If you forbid a combination, or a sequence of any length, and a test observes
   it, the report names it and its `check` fails. That holds even if it's also ignored. No later
   observation, merge or discard takes it back, and merging it into another run carries it over.
-  A refused observation doesn't count. A sequence counts only if its point had no other value
-  between its steps, not even one that was ignored or in no bin.
+  A refused observation doesn't count. A sequence counts once for each observation that completes
+  it, among all that its test observed or among those that weren't ignored. An observation that adds
+  a hit to a forbidden bin, combination or sequence always fails the run.
 - **Sequences.** A test starts with no history, and only its own observations are added to that.
   Sequences are matched against that history and nothing else, so none spans two tests. Those that
   are goals skip what was ignored.

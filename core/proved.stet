@@ -90,6 +90,22 @@ pub fn observe_and_report(edit run: Run, edit player: Test, readings: [Reading])
   }
 
   run.observe(edit player, readings)
+  spec earlier = (old player).counted.all
+  spec places = player.seen.all[player.seen.all.size - 1]
+  prove every table in run.plan.tables {
+    every cell in 0..table.grid.size {
+      every rule in run.plan.rules {
+        if table.is_hit(cell, earlier, places) and table.lies_within(cell, rule.pattern, 0) {
+          is_met(rule.pattern, earlier, places)
+        }
+      }
+    }
+  }
+
+  prove if has_forbidden_hit(run.plan, run.counts, old run.counts) {
+    run.counts.has_forbidden(run.plan)
+  }
+
   run.report()
 }
 
@@ -157,6 +173,10 @@ fn observe_in_both(
     }
   }
 
+  claim every share: Share {
+    if succeeds and share.is_within(old run.counts) { share.is_within(run.counts) }
+  }
+
   run.observe(edit kept, readings)
   alone.observe(edit twin, readings)
   prove kept.seen.all.last() == twin.seen.all.last()
@@ -198,6 +218,7 @@ fn submit(edit run: Run, suggestion: Suggestion) {
   var player = run.start_test("suggested")
   for step, observation in suggestion.observations {
     invariant player.is_for(run) and not player.is_discarded and player.seen.all.size == step
+    invariant player.counted.all == player.seen.all
     invariant every script: Script {
       if suggestion.spells(script, run.plan.points) and is_clear(run.plan, script) {
         are_seen(player.seen.all, script)
@@ -210,6 +231,7 @@ fn submit(edit run: Run, suggestion: Suggestion) {
 
 fn submit_step(edit run: Run, edit player: Test, observation: Observation) {
   proved require player.is_for(run) and not player.is_discarded
+  proved require player.counted.all == player.seen.all
   spec earlier = (old player).seen.all
   claim player.is_for(run) and not player.is_discarded and identical(run.plan, old run.plan)
   claim every script: Script {
@@ -218,6 +240,7 @@ fn submit_step(edit run: Run, edit player: Test, observation: Observation) {
         and has_no_new_findings(run.counts, old run.counts)
         and player.seen.all.size == earlier.size + 1
         and are_seen(player.seen.all, script)
+        and player.counted.all == player.seen.all
     }
   }
 

@@ -27,7 +27,8 @@ pub unique type Test {
   pub readonly name: Text,
   fingerprint: Text,
 
-  // Forbidden sequences are looked for in all that the test saw, and goals in what wasn't ignored.
+  // Goals are looked for in what wasn't ignored. Forbidden sequences are too, and also in all that
+  // the test saw.
   internal readonly seen: History,
   internal readonly counted: History,
 
@@ -81,7 +82,7 @@ pub fn Run.observe(edit self, edit test: Test, readings: [Reading]) fails Mistak
     test.seen.all.last() is some(places)
       and @plan.are_places_of(places, readings)
       and test.seen.follows(old test.seen, places)
-      and has_matched(@plan, places, old test.seen.all, old @counts, @counts)
+      and has_matched(@plan, places, old test.seen.all, old test.counted.all, old @counts, @counts)
       and has_tallied(places, old @counts, @counts)
       and if is_ignored(@plan, places, old test.seen.all) {
         @counts.ignored == old @counts.ignored + 1
@@ -102,16 +103,21 @@ pub fn Run.observe(edit self, edit test: Test, readings: [Reading]) fails Mistak
   strays = places.map(place => place is :stray)
   add_sightings(edit @counts.strays, edit test.share.strays, strays, test.name, readings)
 
-  // This comes before the test for an ignored observation, which mustn't hide a forbidden one.
-  scene = Scene { places, earlier: test.seen }
-  matches = @plan.rules.map(rule => scene.meets(rule.pattern))
+  // An ignored observation mustn't hide a forbidden case, whether it's a step or comes between two.
+  seen = Scene { places, earlier: test.seen }
+  counted = Scene { places, earlier: test.counted }
+  ignored = @plan.ignores(seen)
+  matches = @plan.rules.map(rule => {
+    seen.meets(rule.pattern)
+      or (rule.effect is :forbid(_) and not ignored and counted.meets(rule.pattern))
+  })
+
   add_sightings(edit @counts.matches, edit test.share.matches, matches, test.name, readings)
 
-  if @plan.ignores(scene) {
+  if ignored {
     @counts.ignored = one_more(@counts.ignored)
     test.share.ignored = one_more(test.share.ignored)
   } else {
-    counted = Scene { places, earlier: test.counted }
     add_hits(edit @counts.hits, edit test.share.hits, @plan.tables, counted)
     test.counted.add(places)
   }
@@ -245,17 +251,23 @@ spec fn has_tallied(places: [Place], before: Counts, after: Counts) -> Bool {
     }
 }
 
-// Whether each rule that an observation met was counted once more, and no other was.
+// Whether each rule that an observation met was counted once more, and no other was. It meets a
+// rule after all that its test saw, or one that forbids after just what wasn't ignored.
 spec fn has_matched(
   plan: Plan,
   places: [Place],
-  earlier: [List<Place>],
+  seen: [List<Place>],
+  counted: [List<Place>],
   before: Counts,
   after: Counts,
 ) -> Bool {
   before.fit(plan) and after.fit(plan) and every at, rule in plan.rules {
-    after.matches[at].count()
-      == before.matches[at].count() + if is_met(rule.pattern, earlier, places) { 1 } else { 0 }
+    is_match = is_met(rule.pattern, seen, places)
+      or (rule.effect is :forbid(_)
+        and not is_ignored(plan, places, seen)
+        and is_met(rule.pattern, counted, places))
+
+    after.matches[at].count() == before.matches[at].count() + if is_match { 1 } else { 0 }
   }
 }
 

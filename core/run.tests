@@ -89,11 +89,11 @@ test "an ignored observation is no part of a goal, but can be part of a forbidde
   var run = Run.new(plan_with_pairs())
   run.play([[action("refund")], [action("pay"), currency("JPY")], [action("refund")]])
   expect run.hits("pairs", ["refund", "pay"]) == 0 and run.hits("pairs", ["pay", "refund"]) == 0
-  expect run.report().check() succeeds
+  expect run.report().check() fails :forbidden([report.Finding { count: 1, .. }])
 
   run.play([[action("refund"), currency("JPY")], [action("refund"), currency("JPY")]])
   expect run.report().check() fails :forbidden([
-    report.Finding { name: "double refund", count: 1, .. },
+    report.Finding { name: "double refund", count: 2, .. },
   ])
 }
 
