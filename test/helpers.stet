@@ -1,0 +1,31 @@
+// What the scripts that time large plans share.
+import situations { Plan, Run, text }
+
+data TooSlow { what: Text, took: Duration }
+data Wrong { what: Text }
+
+pub fn names(count: Size) -> List<Text> { List.filled_by(count, at => "{at}") }
+
+// Its points and bins are named by their indexes.
+pub fn plan_of(point_count: Size, bin_count: Size) -> Plan {
+  var plan = Plan.new()
+  for point in names(point_count) { plan.categories(point, names(bin_count)) }
+
+  plan
+}
+
+// Adds a test that observes one bin of each point.
+pub fn hit(edit run: Run, bins: [Int]) {
+  var player = run.start_test("hit")
+  run.observe(edit player, List.filled_by(bins.size, at => text("{at}", "{bins[at]}")))
+}
+
+pub fn check_time(what: Str, start: MonotonicTime, limit: Duration) {
+  took = Clock.monotonic() - start
+  if took > limit { fail TooSlow { what, took } }
+  Console.print("{what}: {took}")
+}
+
+pub fn check_answer(what: Str, is_right: Bool) {
+  if not is_right { fail Wrong { what } }
+}

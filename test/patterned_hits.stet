@@ -1,0 +1,46 @@
+// Times a real build's reports on hits that follow a pattern, and so leave many broad holes.
+import situations { Report, Run, Score }
+import ./helpers { check_answer, check_time, hit, names, plan_of }
+
+// Combines all of some points, and hits each combination that passes a test.
+fn timed_report(what: Str, points: Size, bins: Size, is_hit: fn([Int]) -> Bool) -> Report {
+  var plan = plan_of(points, bins)
+  plan.combinations("all", names(points))
+  var run = Run.new(plan)
+  for cell in 0..bins.pow(points) {
+    setting = List.filled_by(points, at => cell / bins.pow(at) % bins)
+    if is_hit(setting) { hit(edit run, setting) }
+  }
+
+  start = Clock.monotonic()
+  report = run.report()
+  check_time(what, start, 15s)
+  report
+}
+
+fn at_most_three_on(switches: Size, score: Score, hole_count: Int) {
+  what = "{switches} switches"
+  report = timed_report(what, switches, 2, setting => setting.sum() <= 3)
+  holes = report.sections[switches].holes
+  is_right = report.score == score
+    and holes.size == hole_count
+    and Set.of(holes.map(hole => hole.description)).size == hole_count
+    and holes.all(hole => hole.size == 1 << (switches - 4))
+    and holes.all(hole => hole.sides.count(side => side.bins == ["1"]) == 4)
+
+  check_answer(what, is_right)
+}
+
+fn sums_under_twenty() {
+  report = timed_report("six points", 6, 10, setting => setting.sum() < 20)
+  is_right = report.score == Score { met: 147_130, goals: 1_000_060 }
+    and report.sections[6].holes.size <= 35_127
+
+  check_answer("six points", is_right)
+}
+
+fn main() {
+  at_most_three_on(16, Score { met: 729, goals: 65_568 }, 1820)
+  at_most_three_on(20, Score { met: 1391, goals: 1_048_616 }, 4845)
+  sums_under_twenty()
+}
