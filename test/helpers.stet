@@ -1,5 +1,5 @@
 // What the scripts that time large plans share.
-import situations { Plan, Run, text }
+import situations { Plan, Run, Section, text }
 
 data TooSlow { what: Text, took: Duration }
 data Wrong { what: Text }
@@ -18,6 +18,11 @@ pub fn plan_of(point_count: Size, bin_count: Size) -> Plan {
 pub fn hit(edit run: Run, bins: [Int]) {
   var player = run.start_test("hit")
   run.observe(edit player, List.filled_by(bins.size, at => text("{at}", "{bins[at]}")))
+}
+
+pub fn is_in_a_hole(section: Section, bins: [Int]) -> Bool {
+  named = List.filled_by(bins.size, at => (at, "{bins[at]}"))
+  section.holes.any(hole => named.all(((at, name)) => hole.sides[at].bins.has(name)))
 }
 
 pub fn check_time(what: Str, start: MonotonicTime, limit: Duration) {

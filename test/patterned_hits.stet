@@ -1,6 +1,7 @@
 // Times a real build's reports on hits that follow a pattern, and so leave many broad holes.
+import random { Rng }
 import situations { Report, Run, Score }
-import ./helpers { check_answer, check_time, hit, names, plan_of }
+import ./helpers { check_answer, check_time, hit, is_in_a_hole, names, plan_of }
 
 // Combines all of some points, and hits each combination that passes a test.
 fn timed_report(what: Str, points: Size, bins: Size, is_hit: fn([Int]) -> Bool) -> Report {
@@ -39,7 +40,32 @@ fn sums_under_twenty() {
   check_answer("six points", is_right)
 }
 
+// Puts each point's bins at drawn distances from its default, and hits each setting that's no
+// further in all than the nearest of a few drawn ones.
+fn near_drawn_defaults(edit rng: Rng, points: Size, bins: Size) {
+  distances = List.filled_by(points, _ => rng.sample(List.filled_by(bins, bin => bin), bins))
+  samples = List.filled_by(200, _ => List.filled_by(points, _ => rng.below(bins)))
+  few = samples[..rng.between(2, 40)].map(setting => distance(distances, setting))
+  radius = few.min() else panic("there are at least two")
+
+  what = "{points} points of {bins} bins, within {radius} of their defaults"
+  report = timed_report(what, points, bins, setting => distance(distances, setting) <= radius)
+  for setting in samples {
+    is_listed = is_in_a_hole(report.sections[points], setting)
+    check_answer(what, is_listed == (distance(distances, setting) > radius))
+  }
+}
+
+fn distance(distances: [List<Int>], setting: [Int]) -> Int {
+  List.filled_by(setting.size, at => distances[at][setting[at]]).sum()
+}
+
 fn main() {
+  var rng = random.new(1)
+  for (points, bins) in [(18, 2), (11, 3), (9, 4), (6, 8), (3, 64), (2, 512)] {
+    for _ in 0..2 { near_drawn_defaults(edit rng, points, bins) }
+  }
+
   at_most_three_on(16, Score { met: 729, goals: 65_568 }, 1820)
   at_most_three_on(20, Score { met: 1391, goals: 1_048_616 }, 4845)
   sums_under_twenty()
