@@ -123,7 +123,7 @@ fn Grid.used_positions(self, axis: Int, side: [Int], cells: [Int]) -> List<Int> 
 }
 
 // Follows each cell with each of some positions on one more axis.
-fn extended(cells: [Int], length: Length, positions: [Int]) -> List<Int> {
+pub fn extended(cells: [Int], length: Length, positions: [Int]) -> List<Int> {
   proved require every cell in cells { cell >= 0 and (cell + 1) * length <= 1 << 48 }
   proved require every position in positions { 0 <= position < length }
   proved require is_rising(cells) and is_rising(positions)
@@ -155,6 +155,18 @@ pub proof fn same_positions(lengths: [Length], a: Int, b: Int) {
     earlier = lengths[..lengths.size - 1]
 
     same_positions(earlier, a / length, b / length)
+  }
+}
+
+// On one more axis, a region has each of the cells that it had, with each position of that side.
+pub proof fn lies_in_parts(lengths: [Length], region: Region, axis: Int) {
+  require 0 <= axis < lengths.size <= region.size
+  claim product(lengths[..axis + 1]) == product(lengths[..axis]) * lengths[axis]
+  claim every cell: Int {
+    lies_in(lengths[..axis + 1], region, cell)
+      == (cell >= 0
+        and lies_in(lengths[..axis], region, cell / lengths[axis])
+        and region[axis].has(cell % lengths[axis]))
   }
 }
 
@@ -200,7 +212,7 @@ spec fn is_extension(longer: Int, cells: [Int], length: Length, positions: [Int]
   longer >= 0 and cells.has(longer / length) and positions.has(longer % length)
 }
 
-proof fn product_grows(lengths: [Length], count: Int) {
+pub proof fn product_grows(lengths: [Length], count: Int) {
   require 0 <= count <= lengths.size
   claim product(lengths[..count]) <= product(lengths)
 
