@@ -97,31 +97,6 @@ pub fn Grid.stretched_to(self, region: Region, cell: Int) -> Region {
   List.filled_by(region.size, axis => lists.with_member(region[axis], @position(axis, cell)))
 }
 
-// Returns the smallest part of a region that still holds some of its cells.
-pub fn Grid.trimmed(self, region: Region, cells: [Int]) -> Region {
-  proved require @fits(region) and every cell in cells { @holds(region, cell) }
-  claim @fits(result)
-  claim every cell in cells { @holds(result, cell) }
-  claim every cell in 0..@size {
-    if @holds(result, cell) { @holds(region, cell) }
-  }
-
-  List.filled_by(region.size, axis => @used_positions(axis, region[axis], cells))
-}
-
-fn Grid.used_positions(self, axis: Int, side: [Int], cells: [Int]) -> List<Int> {
-  proved require 0 <= axis < @lengths.size and every cell in cells { cell >= 0 }
-  proved require is_rising(side)
-  claim is_rising(result)
-  claim every position in result { side.has(position) }
-  claim every cell in cells {
-    if side.has(position_in(@lengths, axis, cell)) { result.has(position_in(@lengths, axis, cell)) }
-  }
-
-  used = Set.of(cells.map(cell => @position(axis, cell)))
-  side.filter(position => used.has(position))
-}
-
 // Follows each cell with each of some positions on one more axis.
 pub fn extended(cells: [Int], length: Length, positions: [Int]) -> List<Int> {
   proved require every cell in cells { cell >= 0 and (cell + 1) * length <= 1 << 48 }

@@ -3,11 +3,21 @@
 // Finding the very fewest is NP-hard, so this works as a logic minimizer does. It grows a region
 // around each unmet cell that isn't covered yet, and then drops those that the others make
 // needless.
+import ./cell_set { CellSet, Layer }
 import ./grid { Grid, Region, position_in }
-import ./lists
+import ./lists { has_rising, is_rising }
 
 // An excluded cell is ignored or forbidden. It has no goal, so a region may reach across it.
 pub type Status = met | unmet | excluded
+
+// A grid's statuses, with the met and the unmet cells ready to be searched.
+type Board { grid: read Grid, statuses: [Status], met: CellSet, unmet: CellSet }
+  claim @statuses.size == @grid.size
+    and identical(@met.grid, @grid)
+    and identical(@unmet.grid, @grid)
+  claim every cell, status in @statuses {
+    @met.has(cell) == (status is :met) and @unmet.has(cell) == (status is :unmet)
+  }
 
 // Returns regions that hold every unmet cell and no met one. None is without an unmet cell.
 pub fn find(grid: Grid, statuses: [Status]) -> List<Region> {
@@ -16,7 +26,10 @@ pub fn find(grid: Grid, statuses: [Status]) -> List<Region> {
   claim every region in result { has_gap(grid, statuses, region) }
   claim covers_unmet(grid, statuses, result)
 
-  without_needless(grid, statuses, grow_all(grid, statuses))
+  met = CellSet.new(grid, statuses.map(status => status is :met))
+  unmet = CellSet.new(grid, statuses.map(status => status is :unmet))
+  board = Board { grid, statuses, met, unmet }
+  board.without_needless(board.grow_all())
 }
 
 pub fn unmet_cells(grid: Grid, statuses: [Status], region: Region) -> List<Int> {
@@ -34,20 +47,24 @@ pub fn unmet_cells(grid: Grid, statuses: [Status], region: Region) -> List<Int> 
   unmet
 }
 
-fn grow_all(grid: Grid, statuses: [Status]) -> List<Region> {
-  proved require statuses.size == grid.size
-  claim every region in result { is_clear(grid, statuses, region) }
-  claim covers_unmet(grid, statuses, result)
+fn Board.grow_all(self) -> List<Region> {
+  claim every region in result { is_clear(@grid, @statuses, region) }
+  claim covers_unmet(@grid, @statuses, result)
 
-  var regions = List<Region>(), covered = List.filled(statuses.size, false)
-  for seed, status in statuses {
-    invariant every cell, is_covered in covered {
-      if is_covered { covers(grid, regions, cell) }
+  var regions = List<Region>(), uncovered = copy @unmet
+  for seed in 0..@grid.size {
+    invariant identical(uncovered.grid, @grid)
+    invariant every cell, status in @statuses {
+      if uncovered.has(cell) {
+        status is :unmet and cell >= seed
+      } else {
+        status is not :unmet or covers(@grid, regions, cell)
+      }
     }
 
-    if status is not :unmet or covered[seed] { continue }
-    region = region_around(grid, statuses, covered, seed)
-    lists.set_all(edit covered, grid.cells(region), true)
+    if not uncovered.has(seed) { continue }
+    region = @region_around(uncovered, seed)
+    _ = uncovered.remove(region)
     regions.push(region)
   }
 
@@ -55,43 +72,41 @@ fn grow_all(grid: Grid, statuses: [Status]) -> List<Region> {
 }
 
 // Returns a region that holds the seed, and can't be stretched to any other unmet cell.
-fn region_around(grid: Grid, statuses: [Status], covered: [Bool], seed: Int) -> Region {
-  proved require covered.size == grid.size
-  proved require statuses.size == grid.size and 0 <= seed < grid.size and statuses[seed] is :unmet
-  claim is_clear(grid, statuses, result) and grid.holds(result, seed)
+fn Board.region_around(self, uncovered: CellSet, seed: Int) -> Region {
+  proved require identical(uncovered.grid, @grid)
+  proved require 0 <= seed < @grid.size and @statuses[seed] is :unmet
+  claim is_clear(@grid, @statuses, result) and @grid.holds(result, seed)
   claim terminates
 
   // Growing can be stopped short by a position that it took for its excluded cells, and that's then
   // trimmed away. So it starts again for as long as another unmet cell is within reach.
-  var start = grid.region_at(seed)
+  var start = @grid.region_at(seed)
   loop {
-    decreases unmet_outside(grid, statuses, start, grid.size)
+    decreases unmet_outside(@grid, @statuses, start, @grid.size)
 
-    region = best_around(grid, statuses, covered, start)
-    wider = with_another_unmet(grid, statuses, region) else return region
-    proof fewer_outside(grid, statuses, start, wider, grid.size)
+    // This leaves out the positions that only have excluded cells, which would mislead a reader.
+    region = @unmet.trimmed(@best_around(uncovered, start))
+    wider = @with_another_unmet(region) else return region
+    proof fewer_outside(@grid, @statuses, start, wider, @grid.size)
     start = wider
   }
 }
 
 // The axis that's widened first limits the others, so this tries starting from each, and keeps the
 // region that covers the most unmet cells that weren't covered yet.
-fn best_around(grid: Grid, statuses: [Status], covered: [Bool], start: Region) -> Region {
-  proved require covered.size == grid.size
-  proved require statuses.size == grid.size and is_clear(grid, statuses, start)
-  claim is_clear(grid, statuses, result)
-  claim every cell, status in statuses {
-    if status is :unmet and grid.holds(start, cell) { grid.holds(result, cell) }
-  }
+fn Board.best_around(self, uncovered: CellSet, start: Region) -> Region {
+  proved require identical(uncovered.grid, @grid) and is_clear(@grid, @statuses, start)
+  claim is_clear(@grid, @statuses, result) and @grid.encloses(result, start)
 
+  reach = @reach_of(start)
   var best = copy start, best_gain = 0
-  for first_axis in 0..grid.lengths.size {
-    region = grown(grid, statuses, start, first_axis)
-    unmet = unmet_cells(grid, statuses, region)
-    gain = unmet.count(cell => not covered[cell])
+  for first_axis in 0..@grid.lengths.size {
+    region = @grown(start, reach, first_axis)
+    if region == reach { return region }  // No axis limited another.
+    if region == best { continue }
+    gain = uncovered.count_within(region)
     if gain > best_gain {
-      // This leaves out the positions that only have excluded cells, which would mislead a reader.
-      best = grid.trimmed(region, unmet)
+      best = region
       best_gain = gain
     }
   }
@@ -99,101 +114,131 @@ fn best_around(grid: Grid, statuses: [Status], covered: [Bool], start: Region) -
   best
 }
 
-// Widens a region until no position can be added. The first round only takes whole axes, since
-// those make a hole easiest to describe.
-fn grown(grid: Grid, statuses: [Status], start: Region, first_axis: Int) -> Region {
-  proved require statuses.size == grid.size and is_clear(grid, statuses, start)
-  require 0 <= first_axis < grid.lengths.size
-  claim is_clear(grid, statuses, result) and grid.encloses(result, start)
+// Widens a region until no position of its reach can be added. The first round only takes whole
+// axes, since those make a hole easiest to describe.
+fn Board.grown(self, start: Region, reach: Region, first_axis: Int) -> Region {
+  proved require is_clear(@grid, @statuses, start)
+    and @grid.fits(reach)
+    and has_sides_of(reach, start)
+  require 0 <= first_axis < @grid.lengths.size
+  claim is_clear(@grid, @statuses, result) and @grid.encloses(result, start)
 
-  axis_count = grid.lengths.size
+  axis_count = @grid.lengths.size
   var region = copy start
   for turn in 0..2 * axis_count {
     // However the axes are chosen, no widening lets in a met cell.
-    invariant is_clear(grid, statuses, region) and grid.encloses(region, start)
+    invariant is_clear(@grid, @statuses, region) and @grid.encloses(region, start)
+    invariant has_sides_of(reach, region)
 
     axis = (first_axis + turn) % axis_count
-    if region[axis].size == grid.lengths[axis] { continue }
-    side = widest_side(grid, statuses, region, axis)
-    if turn >= axis_count or side.size == grid.lengths[axis] { region[axis] = side }
+    least = if turn < axis_count { @grid.lengths[axis] } else { region[axis].size + 1 }
+    if reach[axis].size < least { continue }
+    side = @widest_side(region, axis, reach[axis])
+    if side.size >= least { region[axis] = side }
   }
 
   region
 }
 
 // Stretches a region to one more unmet cell, if there's one that it can reach without a met one.
-fn with_another_unmet(grid: Grid, statuses: [Status], region: Region) -> Region? {
-  proved require statuses.size == grid.size and is_clear(grid, statuses, region)
+fn Board.with_another_unmet(self, region: Region) -> Region? {
+  proved require is_clear(@grid, @statuses, region)
   claim if result is some(wider) {
-    is_clear(grid, statuses, wider) and grid.encloses(wider, region) and any cell in 0..grid.size {
-      is_gap(grid, statuses, wider, cell) and not grid.holds(region, cell)
-    }
+    is_clear(@grid, @statuses, wider)
+      and @grid.encloses(wider, region)
+      and any cell in 0..@grid.size {
+        is_gap(@grid, @statuses, wider, cell) and not @grid.holds(region, cell)
+      }
   }
 
   // Each of that cell's positions is one that its side could take alone.
-  reach: Region = List.filled_by(region.size, axis => widest_side(grid, statuses, region, axis))
+  reach = @reach_of(region)
   if reach == region { return none }
 
   // Many cells call for the same stretch, which is only tried once.
-  inside = Set.of(grid.cells(region))
+  inside = Set.of(@grid.cells(region))
   var tried = Set<Region>()
-  for cell in unmet_cells(grid, statuses, reach) {
+  for cell in @unmet.within(reach) {
     if inside.has(cell) { continue }
-    wider = grid.stretched_to(region, cell)
+    wider = @grid.stretched_to(region, cell)
     if tried.has(wider) { continue }
-    if grid.cells(wider).all(each => statuses[each] is not :met) { return wider }
+    if @grid.cells(wider).all(each => @statuses[each] is not :met) { return wider }
     tried.add(wider)
   }
 
   none
 }
 
-// Returns every position that one of a region's sides could have without taking in a met cell.
-fn widest_side(grid: Grid, statuses: [Status], region: Region, axis: Int) -> List<Int> {
-  proved require statuses.size == grid.size and is_clear(grid, statuses, region)
-  proved require 0 <= axis < region.size
-  claim is_clear(grid, statuses, region.with_item_at(axis, result))
+// Gives each of a region's sides every position that it could take alone. However the region grows,
+// it stays within those.
+fn Board.reach_of(self, region: Region) -> Region {
+  proved require is_clear(@grid, @statuses, region)
+  claim @grid.fits(result) and has_sides_of(result, region)
+
+  List.filled_by(region.size, axis => {
+    whole_axis = List.filled_by(@grid.lengths[axis], position => position)
+    prove every position in region[axis] { whole_axis[position] == position }
+    @widest_side(region, axis, whole_axis)
+  })
+}
+
+// Returns those of some positions that a region's side could have without taking in a met cell.
+fn Board.widest_side(self, region: Region, axis: Int, positions: [Int]) -> List<Int> {
+  proved require is_clear(@grid, @statuses, region) and 0 <= axis < region.size
+  proved require is_rising(positions)
+    and every position in positions { 0 <= position < @grid.lengths[axis] }
+  proved require every position in region[axis] { positions.has(position) }
+  claim is_clear(@grid, @statuses, region.with_item_at(axis, result))
+  claim every position in result { positions.has(position) }
   claim every position in region[axis] { result.has(position) }
 
-  whole_axis = List.filled_by(grid.lengths[axis], position => position)
-  var stretched = copy region
-  stretched[axis] = whole_axis
-  met = grid.cells(stretched).into_filtered(cell => statuses[cell] is :met)
+  var side = List<Int>()
+  for at, position in positions {
+    invariant is_rising(side) and every taken in side { positions[..at].has(taken) }
+    invariant every done in positions[..at] {
+      if region[axis].has(done) { side.has(done) }
+    }
 
-  var is_free = List.filled(whole_axis.size, true)
-  lists.set_all(edit is_free, met.map(cell => grid.position(axis, cell)), false)
-  prove every cell in met { not region[axis].has(position_in(grid.lengths, axis, cell)) } by {
-    prove grid.holds(stretched, cell) and not grid.holds(region, cell)
+    invariant every cell, status in @statuses {
+      every taken in side {
+        if status is :met {
+          not (Layer { region, axis, position: taken }).holds(@grid.lengths, cell)
+        }
+      }
+    }
+
+    if has_rising(region[axis], position) or not @met.has_any_in(Layer { region, axis, position }) {
+      side.push(position)
+    }
   }
 
-  prove every position in region[axis] { is_free[position] and whole_axis[position] == position }
-  whole_axis.filter(position => is_free[position])
+  side
 }
 
 // Keeps a region only if it has an unmet cell that's in no region that was kept or is still to
 // come.
-fn without_needless(grid: Grid, statuses: [Status], regions: [Region]) -> List<Region> {
-  proved require statuses.size == grid.size and covers_unmet(grid, statuses, regions)
-  proved require every region in regions { is_clear(grid, statuses, region) }
-  claim every region in result { is_clear(grid, statuses, region) }
-  claim every region in result { has_gap(grid, statuses, region) }
-  claim covers_unmet(grid, statuses, result)
+fn Board.without_needless(self, regions: [Region]) -> List<Region> {
+  proved require covers_unmet(@grid, @statuses, regions)
+  proved require every region in regions { is_clear(@grid, @statuses, region) }
+  claim every region in result { is_clear(@grid, @statuses, region) }
+  claim every region in result { has_gap(@grid, @statuses, region) }
+  claim covers_unmet(@grid, @statuses, result)
 
-  last_holder = last_holders(grid, regions)
-  var kept = List<Region>(), covered = List.filled(statuses.size, false)
+  last_held = @last_held(regions)
+  var kept = List<Region>(), uncovered = copy @unmet
   for at, region in regions {
-    invariant every cell, is_covered in covered {
-      if is_covered { covers(grid, kept, cell) }
+    invariant identical(uncovered.grid, @grid)
+    invariant every cell, status in @statuses {
+      if status is :unmet and not uncovered.has(cell) { covers(@grid, kept, cell) }
     }
 
     // Dropping a region never loses a cell: each is covered, or its last holder is still to come.
-    invariant every cell, status in statuses {
-      if status is :unmet { covered[cell] or last_holder[cell] >= at }
+    invariant every cells in last_held[..at] {
+      every cell in cells { not uncovered.has(cell) }
     }
 
-    unmet = unmet_cells(grid, statuses, region)
-    if unmet.any(cell => not covered[cell] and last_holder[cell] == at) {
-      lists.set_all(edit covered, unmet, true)
+    if last_held[at].any(cell => uncovered.has(cell)) {
+      _ = uncovered.remove(region)
       kept.push(region)
     }
   }
@@ -201,20 +246,38 @@ fn without_needless(grid: Grid, statuses: [Status], regions: [Region]) -> List<R
   kept
 }
 
-// For each cell, returns the index of the last region that holds it, or -1 if none does.
-fn last_holders(grid: Grid, regions: [Region]) -> List<Int> {
-  proved require every region in regions { grid.fits(region) }
-  claim result.size == grid.size
-  claim every cell, holder in result {
-    if covers(grid, regions, cell) {
-      0 <= holder < regions.size and grid.holds(regions[holder], cell)
+// For each region, lists the unmet cells that it's the last to hold.
+fn Board.last_held(self, regions: [Region]) -> List<List<Int>> {
+  proved require every region in regions { @grid.fits(region) }
+  claim result.size == regions.size and every at, cells in result {
+    every cell in cells { is_gap(@grid, @statuses, regions[at], cell) }
+  }
+
+  claim every cell, status in @statuses {
+    if status is :unmet and covers(@grid, regions, cell) {
+      any cells in result { cells.has(cell) }
     }
   }
 
-  var holders = List.filled(grid.size, -1)
-  for at, region in regions { lists.set_all(edit holders, grid.cells(region), at) }
+  var held = List.filled(regions.size, List<Int>()), left = copy @unmet
+  for at, region in reverse regions {
+    invariant identical(left.grid, @grid) and held.size == regions.size
+    invariant every index, cells in held {
+      every cell in cells { is_gap(@grid, @statuses, regions[index], cell) }
+    }
 
-  holders
+    invariant every cell, status in @statuses {
+      if left.has(cell) {
+        status is :unmet and every done in at..regions.size { not @grid.holds(regions[done], cell) }
+      } else {
+        status is not :unmet or any done in at..regions.size { held[done].has(cell) }
+      }
+    }
+
+    held[at] = left.remove(region)
+  }
+
+  held
 }
 
 // A region that keeps another's unmet cells, and has one more, leaves fewer outside.
@@ -258,6 +321,13 @@ pub spec fn covers_unmet(grid: Grid, statuses: [Status], regions: [Region]) -> B
 
 pub spec fn covers(grid: Grid, regions: [Region], cell: Int) -> Bool {
   any region in regions { grid.holds(region, cell) }
+}
+
+// Whether each side of one region has all the positions that another's has.
+spec fn has_sides_of(outer: Region, inner: Region) -> Bool {
+  outer.size == inner.size and every axis, side in inner {
+    every position in side { outer[axis].has(position) }
+  }
 }
 
 // Counts the unmet cells, of those before `end`, that a region doesn't hold.
