@@ -76,6 +76,24 @@ pub fn Grid.cells(self, region: Region) -> List<Int> {
   cells
 }
 
+// Counts a region's cells, without listing them.
+pub fn Grid.size_of(self, region: Region) -> Size {
+  proved require @fits(region)
+  claim result == range_list(0, @size).count(cell => @holds(region, cell))
+
+  var size: Size = 1
+  for axis, side in region {
+    invariant size == count_before(@lengths[..axis], region, product(@lengths[..axis]))
+
+    proof product_grows(@lengths, axis + 1)
+    proof count_by_parts(@lengths, region, axis, product(@lengths[..axis]), 0)
+    proof lists.count_members(side, @lengths[axis])
+    size *= side.size
+  }
+
+  size
+}
+
 // Returns the region that holds just one cell.
 pub fn Grid.region_at(self, cell: Int) -> Region {
   proved require 0 <= cell < @size
@@ -145,6 +163,33 @@ pub proof fn lies_in_parts(lengths: [Length], region: Region, axis: Int) {
   }
 }
 
+proof fn count_by_parts(lengths: [Length], region: Region, axis: Int, cell: Int, position: Int) {
+  require 0 <= axis < lengths.size <= region.size, cell >= 0, 0 <= position <= lengths[axis]
+  require cell * lengths[axis] + position <= 1 << 48
+  decreases (cell, position)
+  claim count_before(lengths[..axis + 1], region, cell * lengths[axis] + position)
+    == count_before(lengths[..axis], region, cell) * lists.members_before(
+      region[axis],
+      lengths[axis],
+    )
+      + if lies_in(lengths[..axis], region, cell) {
+        lists.members_before(region[axis], position)
+      } else {
+        0
+      }
+
+  if position > 0 {
+    last = cell * lengths[axis] + position - 1
+    prove last / lengths[axis] == cell and last % lengths[axis] == position - 1
+    lies_in_parts(lengths, region, axis)
+    prove lies_in(lengths[..axis + 1], region, last)
+      == (lies_in(lengths[..axis], region, cell) and region[axis].has(position - 1))
+    count_by_parts(lengths, region, axis, cell, position - 1)
+  } else if cell > 0 {
+    count_by_parts(lengths, region, axis, cell - 1, lengths[axis])
+  }
+}
+
 // The claims above are written in terms of these definitions, which are never compiled.
 
 // Whether a region has a side for each axis, and only positions that exist, each once and in order.
@@ -181,6 +226,10 @@ pub spec fn product(lengths: [Length]) -> Int {
 
   length = lengths.last() else return 1
   product(lengths[..lengths.size - 1]) * length
+}
+
+spec fn count_before(lengths: [Length], region: Region, end: Int) -> Int {
+  range_list(0, end).count(cell => lies_in(lengths, region, cell))
 }
 
 spec fn is_extension(longer: Int, cells: [Int], length: Length, positions: [Int]) -> Bool {

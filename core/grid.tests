@@ -9,6 +9,7 @@ test "a region holds every cell that can be made from its sides" {
   grid = try Grid.of([2, 3, 4])
   expect grid.cells([[1], [0, 2], [0, 3]]) == [12, 15, 20, 23]
   expect grid.cells([[0, 1], [], [0]]).is_empty()
+  expect grid.size_of([[1], [0, 2], [0, 3]]) == 4 and grid.size_of([[0, 1], [], [0]]) == 0
 }
 
 test "a grid that no list could hold is refused" {

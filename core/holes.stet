@@ -32,21 +32,6 @@ pub fn find(grid: Grid, statuses: [Status]) -> List<Region> {
   board.without_needless(board.grow_all())
 }
 
-pub fn unmet_cells(grid: Grid, statuses: [Status], region: Region) -> List<Int> {
-  proved require statuses.size == grid.size and grid.fits(region)
-  claim result == range_list(0, grid.size).filter(cell => is_gap(grid, statuses, region, cell))
-  claim every cell in result { grid.holds(region, cell) and statuses[cell] is :unmet }
-  claim every cell, status in statuses {
-    if status is :unmet and grid.holds(region, cell) { result.has(cell) }
-  }
-
-  unmet = grid.cells(region).into_filtered(cell => statuses[cell] is :unmet)
-  spec gaps = range_list(0, grid.size).filter(cell => is_gap(grid, statuses, region, cell))
-  prove every cell in unmet { range_list(0, grid.size)[cell] == cell and gaps.has(cell) }
-  proof lists.same_members(unmet, gaps)
-  unmet
-}
-
 fn Board.grow_all(self) -> List<Region> {
   claim every region in result { is_clear(@grid, @statuses, region) }
   claim covers_unmet(@grid, @statuses, result)

@@ -95,3 +95,16 @@ pub proof fn has_all_when_full(indexes: [Int], count: Int) {
     same_members(indexes, range_list(0, count))
   }
 }
+
+pub spec fn members_before(numbers: [Int], end: Int) -> Int {
+  range_list(0, end).count(number => numbers.has(number))
+}
+
+pub proof fn count_members(numbers: [Int], end: Int) {
+  require is_rising(numbers), every number in numbers { 0 <= number < end }
+  claim members_before(numbers, end) == numbers.size
+
+  members = range_list(0, end).filter(number => numbers.has(number))
+  prove every number in numbers { range_list(0, end)[number] == number and members.has(number) }
+  same_members(numbers, members)
+}

@@ -8,6 +8,7 @@ import ./names { name_at }
 import ./plan { Plan, Rule, Selection, fits }
 import ./points { Point }
 import ./tables { Table }
+import ./tally { Tally }
 import ./words
 
 // How many bins, combinations and sequences have a goal, and how many of those met it.
@@ -80,7 +81,8 @@ pub fn section_for(plan: Plan, table: Table, hits: [Count]) -> Section {
   score = Score { met, goals: statuses.count(status => status is not :excluded) }
 
   regions = holes.find(table.grid, statuses)
-  found = regions.map(region => hole_for(plan.points, table, hits, statuses, region))
+  tally = Tally.new(table.grid, hits, statuses)
+  found = regions.map(region => hole_for(plan.points, table, tally, region))
   Section { name: table.name, goal: table.goal, score, holes: found.sorted_by(hole => -hole.size) }
 }
 
@@ -100,16 +102,11 @@ pub fn statuses_for(plan: Plan, table: Table, hits: [Count]) -> List<Status> {
   statuses
 }
 
-fn hole_for(
-  points: [Point],
-  table: Table,
-  hits: [Count],
-  statuses: [Status],
-  region: Region,
-) -> Hole {
-  proved require hits.size == statuses.size == table.grid.size and fits(table.axes, points)
-  proved require is_clear(table.grid, statuses, region) and has_gap(table.grid, statuses, region)
-  claim result.is_true_to(points, table, hits, statuses)
+fn hole_for(points: [Point], table: Table, tally: Tally, region: Region) -> Hole {
+  proved require identical(tally.grid, table.grid) and fits(table.axes, points)
+  proved require is_clear(table.grid, tally.statuses, region)
+    and has_gap(table.grid, tally.statuses, region)
+  claim result.is_true_to(points, table, tally.hits, tally.statuses)
   claim result.description == words.describe(points, table.narrowed(region))
   claim every cell in 0..table.grid.size {
     are_listed(result.sides, points, table, cell) == table.grid.holds(region, cell)
@@ -120,13 +117,28 @@ fn hole_for(
   sides = pattern.map(side => selection_for(points[side.point], side.bins))
   proof names_match_region(points, table, region, pattern, sides)
 
-  unmet = holes.unmet_cells(table.grid, statuses, region)
-  Hole {
-    sides,
-    description: words.describe(points, pattern),
-    size: unmet.size,
-    untried: unmet.count(cell => hits[cell] == 0),
+  (size, untried) = tally.goals_in(region)
+  spec goals = range_list(0, table.grid.size).filter(cell => {
+    are_listed(sides, points, table, cell) and tally.statuses.get(cell) is not some(:excluded)
+  })
+
+  prove every cell in 0..table.grid.size {
+    is_gap(table.grid, tally.statuses, region, cell)
+      == (are_listed(sides, points, table, cell)
+        and tally.statuses.get(cell) is not some(:excluded))
   }
+
+  prove goals == range_list(0, table.grid.size)
+    .filter(cell => is_gap(table.grid, tally.statuses, region, cell))
+  prove every cell in 0..table.grid.size {
+    if is_gap(table.grid, tally.statuses, region, cell) {
+      range_list(0, table.grid.size)[cell] == cell and goals.has(cell)
+    }
+  }
+
+  prove size == goals.size and size > 0
+  prove untried == goals.count(cell => tally.hits.get(cell) == 0)
+  Hole { sides, description: words.describe(points, pattern), size, untried }
 }
 
 fn selection_for(point: Point, bins: [Int]) -> Selection {
