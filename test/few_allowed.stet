@@ -1,6 +1,7 @@
 // Times a real build's reports on plans whose rules allow few of many pairs.
+import random { Rng }
 import situations { Plan, Report, Run, Score, text, when }
-import ./helpers { check_answer, check_time, hit, names, plan_of }
+import ./helpers { check_answer, check_time, hit, is_in_a_hole, names, plan_of }
 
 // A path is one test's values of a single point, or else one observation of several.
 type Form = sequence | combination
@@ -56,7 +57,35 @@ fn thousand_states(form: Form, score: Score) {
   check_answer(what, report.score == score and report.sections.sum(each => each.holes.size) <= 63)
 }
 
+// Draws each bin's successors, and tries some share of the paths that they allow.
+fn drawn_states(edit rng: Rng, form: Form, length: Size, states: Size, share: F64) {
+  bins = List.filled_by(states, bin => bin)
+  most = rng.between(2, states / 10 + 2)
+  successors = bins.map(_ => rng.sample(bins, rng.between(1, most)))
+  var paths = bins.map(bin => [bin].list())
+  for at in 1..length {
+    paths = paths.flat_map(path => successors[path[at - 1]].map(next => path + [next]))
+  }
+
+  tried = Set.of(paths.filter(_ => rng.chance(share)))
+  what = "{tried.size} of {paths.size} paths through {states} states, as a {form}"
+  report = timed_report(what, form, plan_for(form, length, successors), tried.keys())
+  section = report.sections[report.sections.size - 1]
+  check_answer(what, section.score == Score { met: tried.size, goals: paths.size })
+  for _ in 0..200 {
+    path = paths[rng.below(paths.size)]
+    check_answer(what, is_in_a_hole(section, path) != tried.has(path))
+  }
+}
+
 fn main() {
+  var rng = random.new(1)
+  for (length, states) in [(2, 700), (3, 80), (4, 25)] {
+    for share in [0.02, 0.3, 0.9] {
+      for form in Form.all { drawn_states(edit rng, form, length, states, share) }
+    }
+  }
+
   thousand_states(:sequence, Score { met: 2998, goals: 4882 })
   thousand_states(:combination, Score { met: 3998, goals: 5882 })
 }
