@@ -107,14 +107,6 @@ pub fn Grid.region_at(self, cell: Int) -> Region {
   List.filled_by(@lengths.size, axis => [@position(axis, cell)])
 }
 
-// Returns the smallest region that holds all of another, and one more cell.
-pub fn Grid.stretched_to(self, region: Region, cell: Int) -> Region {
-  proved require @fits(region) and 0 <= cell < @size
-  claim @fits(result) and @encloses(result, region) and @holds(result, cell)
-
-  List.filled_by(region.size, axis => lists.with_member(region[axis], @position(axis, cell)))
-}
-
 // Follows each cell with each of some positions on one more axis.
 pub fn extended(cells: [Int], length: Length, positions: [Int]) -> List<Int> {
   proved require every cell in cells { cell >= 0 and (cell + 1) * length <= 1 << 48 }

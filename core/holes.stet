@@ -19,6 +19,9 @@ type Board { grid: read Grid, statuses: [Status], met: CellSet, unmet: CellSet }
     @met.has(cell) == (status is :met) and @unmet.has(cell) == (status is :unmet)
   }
 
+// The axes on which a region lacks a cell's position, each with that position.
+type Stretch = List<(Int, Int)>
+
 // Returns regions that hold every unmet cell and no met one. None is without an unmet cell.
 pub fn find(grid: Grid, statuses: [Status]) -> List<Region> {
   require statuses.size == grid.size
@@ -63,18 +66,27 @@ fn Board.region_around(self, uncovered: CellSet, seed: Int) -> Region {
   claim is_clear(@grid, @statuses, result) and @grid.holds(result, seed)
   claim terminates
 
-  // Growing can be stopped short by a position that it took for its excluded cells, and that's then
-  // trimmed away. So it starts again for as long as another unmet cell is within reach.
-  var start = @grid.region_at(seed)
-  loop {
-    decreases unmet_outside(@grid, @statuses, start, @grid.size)
+  // This leaves out the positions that only have excluded cells, which would mislead a reader.
+  var region = @unmet.trimmed(@best_around(uncovered, @grid.region_at(seed)))
 
-    // This leaves out the positions that only have excluded cells, which would mislead a reader.
-    region = @unmet.trimmed(@best_around(uncovered, start))
-    wider = @with_another_unmet(region) else return region
-    proof fewer_outside(@grid, @statuses, start, wider, @grid.size)
-    start = wider
+  // One of those may have stopped it short of another unmet cell.
+  reach = @unmet.trimmed(@reach_of(region))
+  if reach == region { return region }
+
+  // A cell that's out of reach stays so as the region grows, so one pass is enough. Those that no
+  // region has yet go first, which makes for far fewer regions.
+  var tried = Set<Stretch>()
+  for cell in uncovered.within(reach) + @unmet.within(reach) {
+    invariant is_clear(@grid, @statuses, region) and @grid.holds(region, seed)
+
+    // Many cells call for the same stretch, which is only tried once.
+    stretch = stretch_to(@grid, region, cell)
+    if tried.has(stretch) { continue }
+    if @stretched(region, stretch) is some(wider) { region = wider }
+    tried.add(stretch)
   }
+
+  region
 }
 
 // The axis that's widened first limits the others, so this tries starting from each, and keeps the
@@ -125,33 +137,35 @@ fn Board.grown(self, start: Region, reach: Region, first_axis: Int) -> Region {
   region
 }
 
-// Stretches a region to one more unmet cell, if there's one that it can reach without a met one.
-fn Board.with_another_unmet(self, region: Region) -> Region? {
-  proved require is_clear(@grid, @statuses, region)
+fn stretch_to(grid: Grid, region: Region, cell: Int) -> Stretch {
+  proved require grid.fits(region) and 0 <= cell < grid.size
+  claim is_stretch(grid, result)
+
+  var stretch = Stretch()
+  for axis, side in region {
+    position = grid.position(axis, cell)
+    if not has_rising(side, position) { stretch.push((axis, position)) }
+  }
+
+  stretch
+}
+
+// Returns none if the region would then hold a met cell.
+fn Board.stretched(self, region: Region, stretch: Stretch) -> Region? {
+  proved require is_clear(@grid, @statuses, region) and is_stretch(@grid, stretch)
   claim if result is some(wider) {
-    is_clear(@grid, @statuses, wider)
-      and @grid.encloses(wider, region)
-      and any cell in 0..@grid.size {
-        is_gap(@grid, @statuses, wider, cell) and not @grid.holds(region, cell)
-      }
+    is_clear(@grid, @statuses, wider) and @grid.encloses(wider, region)
   }
 
-  // Each of that cell's positions is one that its side could take alone.
-  reach = @reach_of(region)
-  if reach == region { return none }
+  var wider = copy region
+  for (axis, position) in stretch {
+    invariant is_clear(@grid, @statuses, wider) and @grid.encloses(wider, region)
 
-  // Many cells call for the same stretch, which is only tried once.
-  inside = Set.of(@grid.cells(region))
-  var tried = Set<Region>()
-  for cell in @unmet.within(reach) {
-    if inside.has(cell) { continue }
-    wider = @grid.stretched_to(region, cell)
-    if tried.has(wider) { continue }
-    if @grid.cells(wider).all(each => @statuses[each] is not :met) { return wider }
-    tried.add(wider)
+    if @met.has_any_in(Layer { region: wider, axis, position }) { return none }
+    wider[axis] = lists.with_member(wider[axis], position)
   }
 
-  none
+  wider
 }
 
 // Gives each of a region's sides every position that it could take alone. However the region grows,
@@ -265,22 +279,6 @@ fn Board.last_held(self, regions: [Region]) -> List<List<Int>> {
   held
 }
 
-// A region that keeps another's unmet cells, and has one more, leaves fewer outside.
-proof fn fewer_outside(grid: Grid, statuses: [Status], before: Region, after: Region, end: Int) {
-  require every cell in 0..end {
-    if is_gap(grid, statuses, before, cell) { grid.holds(after, cell) }
-  }
-
-  claim unmet_outside(grid, statuses, after, end) <= unmet_outside(grid, statuses, before, end)
-  claim if any cell in 0..end {
-    is_gap(grid, statuses, after, cell) and not grid.holds(before, cell)
-  } {
-    unmet_outside(grid, statuses, after, end) < unmet_outside(grid, statuses, before, end)
-  }
-
-  if end > 0 { fewer_outside(grid, statuses, before, after, end - 1) }
-}
-
 // The claims above are written in terms of these definitions, which are never compiled.
 
 // Whether a region is part of the grid, and holds no cell that met its goal.
@@ -315,11 +313,8 @@ spec fn has_sides_of(outer: Region, inner: Region) -> Bool {
   }
 }
 
-// Counts the unmet cells, of those before `end`, that a region doesn't hold.
-spec fn unmet_outside(grid: Grid, statuses: [Status], region: Region, end: Int) -> Int {
-  claim result >= 0
-
-  if end <= 0 { return 0 }
-  is_outside = statuses.get(end - 1) is some(:unmet) and not grid.holds(region, end - 1)
-  unmet_outside(grid, statuses, region, end - 1) + Int(is_outside)
+spec fn is_stretch(grid: Grid, stretch: Stretch) -> Bool {
+  every (axis, position) in stretch {
+    grid.lengths.get(axis) is some(length) and 0 <= position < length
+  }
 }

@@ -1,3 +1,5 @@
+import random
+
 // Reads a picture, in which # is met, . is unmet and x is excluded. Spaces are only for the eye.
 fn holes_in(lengths: [grid.Length], picture: Str) -> List<Region> {
   statuses = picture.replace(" ", "").bytes.map(mark => match mark {
@@ -60,6 +62,27 @@ test "no two holes could be one, whatever is excluded" (statuses: [Status; 36]) 
     for earlier in regions[..at] {
       both: Region = List.filled_by(3, axis => earlier[axis] + region[axis])
       expect met.any(cell => is_inside(both, cell))
+    }
+  }
+}
+
+test "no hole could take in another unmet cell, where most cells are excluded" (seed: u64) {
+  var rng = random.new(seed)
+  statuses = List.filled_by(144, _ => if rng.chance(0.8) {
+    Status.excluded
+  } else if rng.chance(0.5) {
+    :met
+  } else {
+    :unmet
+  })
+
+  cells = List.filled_by(144, cell => cell)
+  for region in find(try Grid.of([12, 12]), statuses) {
+    for cell in cells.filter(each => statuses[each] is :unmet) {
+      (rows, columns) = (region[0] + [cell / 12], region[1] + [cell % 12])
+      is_stopped =
+        cells.any(each => statuses[each] is :met and rows.has(each / 12) and columns.has(each % 12))
+      expect is_stopped != (region[0].has(cell / 12) and region[1].has(cell % 12))
     }
   }
 }
