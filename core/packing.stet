@@ -136,7 +136,7 @@ fn filled_in(
       invariant script[..step] == earlier
 
       if sketch[step][point] is not none { continue }
-      bins = useful_bins(search.plan, wanted, sketch, step, point)
+      bins = useful_bins(search.plan, edit wanted, sketch, step, point)
       choose_first(search, edit sketch, edit script, step, point, bins)
     }
 
@@ -179,16 +179,26 @@ fn choose_first(
 }
 
 // Returns the bins that would serve a wanted goal at one point and step of a sketch, best first.
-fn useful_bins(plan: Plan, wanted: [Wanted], sketch: Sketch, step: Size, point: Size) -> List<Int> {
+fn useful_bins(
+  plan: Plan,
+  edit wanted: List<Wanted>,
+  sketch: Sketch,
+  step: Size,
+  point: Size,
+) -> List<Int> {
   proved require are_for(wanted, plan) and point < plan.points.size
   claim every bin in result { 0 <= bin < plan.points[point].bins.size }
+  claim have_same_cells(wanted, old wanted)
 
   var tally = Map<Int, Votes>()
   for index, table in plan.tables {
+    invariant have_same_cells(wanted, old wanted)
     invariant every bin, _ in tally { 0 <= bin < plan.points[point].bins.size }
 
     if wanted[index].is_empty() { continue }
     for at, axis in table.axes {
+      invariant have_same_cells(wanted, old wanted)
+
       if axis.point != point { continue }
       positions = positions_in(sketch, table, step + axis.age) else continue
       is_last = positions.count(position => position is none) == 1
@@ -237,6 +247,10 @@ spec fn is_start(search: Search, sketch: Sketch, script: Script) -> Bool {
 spec fn are_for(wanted: [Wanted], plan: Plan) -> Bool {
   wanted.size == plan.tables.size
     and every at, table in plan.tables { wanted[at].cells.size == table.grid.size }
+}
+
+spec fn have_same_cells(wanted: [Wanted], before: [Wanted]) -> Bool {
+  wanted.size == before.size and every at, each in wanted { each.cells == before[at].cells }
 }
 
 // Whether a sketch has every bin that an earlier one had chosen.

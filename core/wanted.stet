@@ -4,14 +4,18 @@ import ./grid { Grid, Length, product }
 pub type Wanted {
   pub readonly cells: List<Bool>,
 
-  // No earlier cell is wanted, which saves looking through them again for each script.
+  // No earlier cell is wanted.
   first: Size = 0,
+
+  // By the positions that were asked for. What's crossed off stays so, so a scan can go on from
+  // where it stopped, and needn't pass over the same cells for each script.
+  scans: Map<List<Int?>, Scan> = Map(),
 }
   claim @first <= @cells.size
+  claim every _, scan in @scans { scan.is_of(@cells) }
 
-// Asks for the cells that have one position on an axis, whose positions are `stride` cells apart.
-data Pin { position: Int, length: Length, stride: Length }
-  where 0 <= position < length and stride <= (1 << 48) / length
+// How many of the cells that have some positions were looked at, and which of those were wanted.
+data Scan { looked_at: Size = 0, found: List<Size> = [] }
 
 pub fn Wanted.new(take cells: List<Bool>) -> Wanted {
   claim result.cells == cells
@@ -30,51 +34,64 @@ pub fn Wanted.cross_off(edit self, cell: Int) {
 }
 
 // Returns the first few wanted cells that have some positions. An axis with none can have any.
-pub fn Wanted.matching(self, grid: Grid, positions: [Int?], most: Size) -> List<Int> {
-  proved require are_positions(positions, grid)
-  claim every cell in result { cell >= 0 }
+pub fn Wanted.matching(edit self, grid: Grid, positions: [Int?], most: Size) -> List<Size> {
+  proved require are_positions(positions, grid) and @cells.size == grid.size
+  claim @cells == old @cells
 
-  pins = pins_for(grid, positions)
-  var found = List<Int>(), cell: Int = @first
-  while cell < @cells.size and found.size < most {
-    decreases @cells.size - cell
-
-    if pins.first_where(pin => pin.next_from(cell) != cell) is some(pin) {
-      cell = pin.next_from(cell)
-    } else {
-      if @cells[cell] { found.push(cell) }
-      cell += 1
-    }
+  if edit @scans.get(positions) is some(scan) {
+    scan.go_on(@cells, grid, positions, most)
+    return copy scan.found.first_items(most)
   }
 
-  found
+  // Most scans are short, and keeping those would cost more than doing them again.
+  var scan = Scan {}
+  scan.go_on(@cells, grid, positions, most)
+  if scan.looked_at >= most { @scans[positions] = scan }
+  scan.found
 }
 
-fn pins_for(grid: Grid, positions: [Int?]) -> List<Pin> {
-  proved require are_positions(positions, grid)
+// Drops the cells that have been crossed off, and looks for others to take their place.
+fn Scan.go_on(edit self, cells: [Bool], grid: Grid, positions: [Int?], most: Size) {
+  proved require are_positions(positions, grid) and cells.size == grid.size and @is_of(cells)
+  claim @is_of(cells)
 
-  var pins = List<Pin>(), stride: Length = 1
+  @found.retain(cell => cells[cell])
+  while @found.size < most {
+    cell = nth_matching(grid, positions, @looked_at) else return
+    if cells[cell] { @found.push(cell) }
+    @looked_at += 1
+  }
+}
+
+// Returns one of the cells that have some positions, counting from 0, or none if there are too few.
+fn nth_matching(grid: Grid, positions: [Int?], index: Size) -> Size? {
+  proved require are_positions(positions, grid)
+  claim if result is some(cell) { cell < grid.size and index < grid.size }
+
+  var cell = 0, stride = 1, rest = index
   for axis, length in reverse grid.lengths {
     invariant stride * product(grid.lengths[..axis]) == grid.size
+    invariant 0 <= cell < stride and index < (rest + 1) * stride
 
-    if positions[axis] is some(position) { pins.push(Pin { position, length, stride }) }
+    prove stride * length <= grid.size
+    if positions[axis] is some(position) {
+      cell += stride * position
+    } else {
+      cell += stride * (rest % length)
+      rest /= length
+    }
+
     stride *= length
   }
 
-  pins
+  if rest == 0 { cell } else { none }
 }
 
-// Returns the first cell, from this one on, that has the pin's position.
-fn Pin.next_from(self, cell: Int) -> Int {
-  proved require 0 <= cell <= 1 << 48
-  claim result >= cell
+// The claims above are written in terms of these definitions, which are never compiled.
 
-  block = cell / @stride
-  ahead = (@position - block).floor_mod(@length)
-  if ahead == 0 { cell } else { (block + ahead) * @stride }
+spec fn Scan.is_of(self, cells: [Bool]) -> Bool {
+  every cell in @found { cell < cells.size }
 }
-
-// The claims above are written in terms of this definition, which is never compiled.
 
 pub spec fn are_positions(positions: [Int?], grid: Grid) -> Bool {
   positions.size == grid.lengths.size and every axis, chosen in positions {
