@@ -38,6 +38,11 @@ pub type Plan {
 
   // How many of a point's earlier values the longest sequence looks at.
   internal readonly depth: Size = 0,
+
+  // These keep a declaration from looking through all of the earlier ones.
+  point_indexes: Map<Text, Int> = Map(),
+  table_indexes: Map<Text, Int> = Map(),
+  forbidden_names: Set<Text> = Set(),
 }
   claim every table in @tables { fits(table.axes, @points) and is_within(table.axes, @depth) }
   claim every rule in @rules {
@@ -50,6 +55,15 @@ pub type Plan {
   claim @points.all_distinct(point => point.name) and @tables.all_distinct(table => table.name)
   claim every point in @points {
     any table in @tables { table.name == point.name }
+  }
+
+  // Looking a name up finds just what looking through the list would.
+  claim every at, point in @points { @point_indexes.get(point.name) == at }
+  claim every name, at in @point_indexes { @points.get(at)?.name == name }
+  claim every at, table in @tables { @table_indexes.get(table.name) == at }
+  claim every name, at in @table_indexes { @tables.get(at)?.name == name }
+  claim every name: Text {
+    @forbidden_names.has(name) == any rule in @rules { rule.effect == :forbid(name) }
   }
 
   // No declaration takes back an earlier one, or changes what it means.
@@ -74,7 +88,10 @@ pub fn Plan.point(edit self, name: Str, bins: [Bin], goal: Goal = 1) fails Mista
   }
 
   point = Point.new(name, bins)
-  @tables.push(@new_table(name, goal, [any_bin(@points.size, point)]))
+  table = @new_table(name, goal, [any_bin(@points.size, point)])
+  @table_indexes[name] = @tables.size
+  @tables.push(table)
+  @point_indexes[name] = @points.size
   @points.push(point)
 }
 
@@ -184,8 +201,9 @@ pub fn Plan.forbid_sequence(edit self, name: Str, point: Str, steps: [List<Text>
 fn Plan.add_rule(edit self, take effect: Effect, take pattern: Pattern) {
   proved require fits(pattern, @points) and is_proper(pattern)
 
-  if effect is :forbid(name) and @rules.any(rule => rule.effect == effect) {
-    fail Mistake.name_taken(name)
+  if effect is :forbid(name) {
+    if @forbidden_names.has(name) { fail Mistake.name_taken(name) }
+    @forbidden_names.add(name)
   }
 
   @depth = max(@depth, depth_of(pattern))
@@ -221,13 +239,14 @@ fn Plan.add_table(edit self, name: Str, goal: Goal, take axes: List<Condition>) 
 
   table = @new_table(name, goal, axes)
   @depth = max(@depth, depth_of(table.axes))
+  @table_indexes[name] = @tables.size
   @tables.push(table)
 }
 
 fn Plan.new_table(self, name: Str, goal: Goal, take axes: List<Condition>) -> Table {
   proved require every axis in axes { axis.bins.size > 0 and is_rising(axis.bins) }
 
-  if @tables.any(each => each.name == name) { fail Mistake.name_taken(name) }
+  if @table_indexes.has(name) { fail Mistake.name_taken(name) }
   Table.new(name, goal, axes)
 }
 
@@ -236,7 +255,13 @@ fn any_bin(index: Int, point: Point) -> Condition {
 }
 
 fn Plan.index_of(self, name: Str) -> Int {
-  @points.find_where(point => point.name == name) else fail Mistake.no_such_point(name)
+  claim if succeeds {
+    @points.get(result)?.name == name
+  } else {
+    every point in @points { point.name != name }
+  }
+
+  @point_indexes.get(name) else fail Mistake.no_such_point(name)
 }
 
 fn Plan.indexes_of(self, names: [Text]) -> List<Int> {
@@ -318,7 +343,7 @@ internal fn Plan.locate(self, name: Str, bins: [Text]) -> (Int, Int) {
     }
   }
 
-  index = @tables.find_where(each => each.name == name) else fail Mistake.no_such_section(name)
+  index = @table_indexes.get(name) else fail Mistake.no_such_section(name)
   (index, cell_named(@points, @tables[index], bins))
 }
 
