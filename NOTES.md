@@ -61,6 +61,7 @@
   loads. Merging in another run that still holds the test adds its hits again.
 - Starting and discarding a short test stay cheap in a large plan, and a run doesn't grow as tests
   go on.
+- A declaration doesn't get slower with the number of points, goals or rules that came before it.
 - A plan has no limit on its size, except that one declaration can have at most 2^48 combinations,
   or steps, which is all that a list can hold. Memory runs out well before that, in `Run.new`.
 - A suggestion is one test, no longer than the longest sequence that's declared as a goal, or of one

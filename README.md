@@ -106,10 +106,7 @@ A hole has a `description`, and `sides` that list its bins. Holes may overlap. N
 be one, though they aren't always the fewest possible.
 
 A run keeps 8 bytes for each combination, and doesn't grow as tests go on. An observation takes
-about a microsecond in a small plan. With hits scattered at random, a report took 0.02 s for 10,000
-combinations, 0.3 s for 100,000 and 5 s for a million, of points with 10 bins. More points take
-longer: a million combinations of 20 switches took up to 40 s. Declaring a point compares each pair
-of its bins, which took 0.2 s for 10,000 bins and 20 s for 100,000.
+about a microsecond in a small plan. See [How long it takes](#how-long-it-takes) for large ones.
 
 ## Discarding a test that failed
 A test that fails halfway has shown nothing. Keep its `Test` until you know how it went, and discard
@@ -186,13 +183,40 @@ A range's value is its number nearest to zero, and a list of texts gives its fir
 other values gives a free number if the point's other bins are all ranges and leave one, and else a
 free text. Asking changes nothing in the run, and the same plan and hits always get the same answer.
 
-Every pair of 20 points with 10 bins took 0.1 s, and 225 suggestions. A million combinations took
-4 s, or 12 s for 20 switches. A limit doesn't make it quicker.
+## How long it takes
+These times are from `stet build`. A switch is a point with two bins.
 
-**Tangled rules can make this very slow.** A goal is only called blocked once every way to hit it
-has been ruled out, and the search never gives up. At worst, its time grows exponentially with the
-points and steps that rules tie together. With random rules on pairs of those 20 points, 200 rules
-took 0.4 s, and 300, which left few ways through, took 40 s.
+| Call | Plan | Time |
+|-|-|-|
+| Declaring | Every pair of 700 switches, or every triple of 100 | 0.1 s |
+| | 1,000 states, each with a rule that leaves it 4 successors | 0.4 s |
+| `report` | Any of those | Under 1 s |
+| | 10,000, 100,000 or a million combinations of points with 10 bins, hit at random | 0.01, 0.2 or 3 s |
+| | That million, hit near the defaults | 2 to 6 s |
+| | A million combinations of 20 switches, hit at random | Up to 11 s |
+| | Those switches, hit wherever at most 3 are on | 0.3 s |
+| `suggest` | Every pair of 20 points with 10 bins, which takes 225 suggestions | 0.04 s |
+| | A million combinations, of points with 10 bins or of switches | 2 or 5 s |
+| | Two sets of 17 switches | 4 s |
+| | Two sets of a million combinations, of points with 10 bins | 6 to 8 s |
+
+A limit doesn't make `suggest` quicker. These kinds of plan are known to be slow:
+
+- **Tangled rules can make `suggest` very slow.** A goal is only called blocked once every way to
+  hit it has been ruled out, and the search never gives up. At worst, its time grows exponentially
+  with the points and steps that rules tie together. With random rules on pairs of 20 points with 10
+  bins, 200 rules took 0.4 s, and 300, which left few ways through, took 40 s. Plain rules can do it
+  too: a point of 100 bins that may only rise, with all its pairs as goals, beside a goal of 20 steps
+  on another point, had no answer after 100 s.
+- **`suggest`, with a great many bins to choose.** Two sets of 20 switches took 44 s, every pair of
+  700 switches 31 s, every triple of 100 took 18 s, and 20,000 separate switches 19 s. A million
+  combinations beside a goal of 30 steps took 13 s.
+- **`report`, with over 100,000 broad holes.** 20 switches, hit wherever at most 9 are off, took 26 s.
+- **Declaring thousands of bins for one point.** Each pair of its bins is compared, which took 0.2 s
+  for 10,000 bins and 20 s for 100,000. Each name in a rule, a step or a group is also looked for
+  among all of the point's bins and groups, so the rules for 3,000 states took 9 s.
+- **Observing in a plan with a great many declarations.** Each observation goes through them all,
+  which took 13 ms with every pair of 700 switches.
 
 ## What's proved
 These hold for every plan and every test, in calls that return. Nothing is proved about how long a
@@ -281,3 +305,5 @@ it tries every test that could hit a blocked goal. That, or an example, is all t
 - Which of a bin's values is suggested, and the order of the blocked goals.
 - That the same plan and hits get the same answer after a merge, a save or a load.
 - That the search for a test comes to an end, and how the answer is printed.
+
+The scripts in test/ time a real build on large plans, both fixed and drawn.
