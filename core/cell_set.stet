@@ -3,7 +3,7 @@
 // The cells that share their positions on the first few axes make a *block*, which is numbered as a
 // cell of just those axes would be. Its *parts* are the blocks that the next axis splits it into. A
 // search passes over each block that has no member.
-import ./grid { Grid, Length, Region, extended, lies_in, position_in, product, product_grows }
+import ./grid { Grid, Length, Region, extended, lies_in, position_in, product }
 import ./lists { is_rising }
 
 pub type CellSet {
@@ -20,11 +20,9 @@ pub fn CellSet.new(grid: Grid, take members: List<Bool>) -> CellSet {
   claim identical(result.grid, grid)
   claim every cell, is_member in old members { result.has(cell) == is_member }
 
-  spec given = members
   var levels = List.filled(grid.lengths.size, List<Bool>())
   levels.push(members)
   for axis, length in reverse grid.lengths {
-    invariant levels.size == grid.lengths.size + 1 and levels[grid.lengths.size] == given
     invariant every done in axis..levels.size { levels[done].size == product(grid.lengths[..done]) }
     invariant every done in axis..grid.lengths.size {
       are_marked(levels[done], levels[done + 1], grid.lengths[done])
@@ -74,7 +72,6 @@ pub fn CellSet.within(self, region: Region) -> List<Int> {
       if is_marked and lies_in(@grid.lengths[..axis], region, block) { blocks.has(block) }
     }
 
-    proof product_grows(@grid.lengths, axis + 1)
     proof grid.lies_in_parts(@grid.lengths, region, axis)
     marks = @levels[axis + 1]
     parts = extended(blocks, length, region[axis])
@@ -84,10 +81,6 @@ pub fn CellSet.within(self, region: Region) -> List<Int> {
           and region[axis].has(part % length)
           and parts.has(part / length * length + part % length)
       }
-    }
-
-    prove every part, is_marked in marks {
-      if is_marked and lies_in(@grid.lengths[..axis + 1], region, part) { parts.has(part) }
     }
 
     blocks = parts.into_filtered(part => marks[part])
@@ -123,11 +116,11 @@ pub fn CellSet.remove(edit self, region: Region) -> List<Int> {
   var emptied = copy removed
   for axis, length in reverse @grid.lengths {
     invariant are_levels(@levels, @grid.lengths) and @levels[@grid.lengths.size] == left
+
+    // A block only loses its mark once all of its parts have, so no member is ever passed over.
     invariant every each in 0..@grid.lengths.size {
       are_marked(@levels[each], @levels[each + 1], @grid.lengths[each])
     }
-
-    invariant every part in emptied { 0 <= part < @levels[axis].size }
 
     emptied = empty_blocks(@levels[axis + 1], length, emptied)
     lists.set_all(edit @levels[axis], emptied, false)
@@ -217,13 +210,10 @@ fn CellSet.has_any_under(self, layer: Layer, level: Size, start: Int) -> Bool {
 
   var block = start
   for axis in level..@grid.lengths.size {
-    invariant 0 <= block < @levels[axis].size
     invariant @leads_to_member(layer, axis, block) == @leads_to_member(layer, level, start)
 
     if not @levels[axis][block] { return false }
     marks = @levels[axis + 1]
-    prove marks.size == @levels[axis].size * @grid.lengths[axis]
-    prove (block + 1) * @grid.lengths[axis] <= marks.size
     first = block * @grid.lengths[axis]
     if axis == layer.axis {
       block = first + layer.position
@@ -241,11 +231,6 @@ fn CellSet.has_any_under(self, layer: Layer, level: Size, start: Int) -> Bool {
         if marks[part] and @has_any_under(layer, axis + 1, part) { return true }
       }
 
-      prove layer.side(axis) == layer.region[axis]
-      prove not @leads_to_member(layer, axis, block) by {
-        unfold @leads_to_member(layer, axis, block) 1
-      }
-
       return false
     }
   }
@@ -253,6 +238,7 @@ fn CellSet.has_any_under(self, layer: Layer, level: Size, start: Int) -> Bool {
   @has(block)
 }
 
+// Each block above a marked one is marked too, so a search from the top gets to it.
 proof fn leads_from_the_top(cells: CellSet, layer: Layer, level: Int, block: Int) {
   require layer.fits(cells.grid), 0 <= level <= cells.grid.lengths.size
   require layer.holds(cells.grid.lengths[..level], block),
@@ -261,13 +247,6 @@ proof fn leads_from_the_top(cells: CellSet, layer: Layer, level: Int, block: Int
 
   if level > 0 {
     length = cells.grid.lengths[level - 1]
-    prove position_in(cells.grid.lengths[..level], level - 1, block) == block % length
-    prove layer.side(level - 1).has(block % length)
-    prove block / length * length + block % length == block
-    prove every axis in 0..level - 1 {
-      position_in(cells.grid.lengths[..level], axis, block)
-        == position_in(cells.grid.lengths[..level - 1], axis, block / length)
-    }
 
     leads_from_the_top(cells, layer, level - 1, block / length)
   }

@@ -155,6 +155,7 @@ pub proof fn lies_in_parts(lengths: [Length], region: Region, axis: Int) {
   }
 }
 
+// So each cell that it had counts once for each of those positions.
 proof fn count_by_parts(lengths: [Length], region: Region, axis: Int, cell: Int, position: Int) {
   require 0 <= axis < lengths.size <= region.size, cell >= 0, 0 <= position <= lengths[axis]
   require cell * lengths[axis] + position <= 1 << 48
@@ -174,8 +175,6 @@ proof fn count_by_parts(lengths: [Length], region: Region, axis: Int, cell: Int,
     last = cell * lengths[axis] + position - 1
     prove last / lengths[axis] == cell and last % lengths[axis] == position - 1
     lies_in_parts(lengths, region, axis)
-    prove lies_in(lengths[..axis + 1], region, last)
-      == (lies_in(lengths[..axis], region, cell) and region[axis].has(position - 1))
     count_by_parts(lengths, region, axis, cell, position - 1)
   } else if cell > 0 {
     count_by_parts(lengths, region, axis, cell - 1, lengths[axis])
@@ -228,7 +227,7 @@ spec fn is_extension(longer: Int, cells: [Int], length: Length, positions: [Int]
   longer >= 0 and cells.has(longer / length) and positions.has(longer % length)
 }
 
-pub proof fn product_grows(lengths: [Length], count: Int) {
+proof fn product_grows(lengths: [Length], count: Int) {
   require 0 <= count <= lengths.size
   claim product(lengths[..count]) <= product(lengths)
 

@@ -4,7 +4,7 @@
 // around each unmet cell that isn't covered yet, and then drops those that the others make
 // needless.
 import ./cell_set { CellSet, Layer }
-import ./grid { Grid, Region, position_in }
+import ./grid { Grid, Region }
 import ./lists { has_rising, is_rising }
 
 // An excluded cell is ignored or forbidden. It has no goal, so a region may reach across it.
@@ -41,7 +41,6 @@ fn Board.grow_all(self) -> List<Region> {
 
   var regions = List<Region>(), uncovered = copy @unmet
   for seed in 0..@grid.size {
-    invariant identical(uncovered.grid, @grid)
     invariant every cell, status in @statuses {
       if uncovered.has(cell) {
         status is :unmet and cell >= seed
@@ -226,7 +225,6 @@ fn Board.without_needless(self, regions: [Region]) -> List<Region> {
   last_held = @last_held(regions)
   var kept = List<Region>(), uncovered = copy @unmet
   for at, region in regions {
-    invariant identical(uncovered.grid, @grid)
     invariant every cell, status in @statuses {
       if status is :unmet and not uncovered.has(cell) { covers(@grid, kept, cell) }
     }
@@ -260,11 +258,6 @@ fn Board.last_held(self, regions: [Region]) -> List<List<Int>> {
 
   var held = List.filled(regions.size, List<Int>()), left = copy @unmet
   for at, region in reverse regions {
-    invariant identical(left.grid, @grid) and held.size == regions.size
-    invariant every index, cells in held {
-      every cell in cells { is_gap(@grid, @statuses, regions[index], cell) }
-    }
-
     invariant every cell, status in @statuses {
       if left.has(cell) {
         status is :unmet and every done in at..regions.size { not @grid.holds(regions[done], cell) }

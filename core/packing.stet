@@ -203,8 +203,6 @@ fn useful_bins(
       positions = positions_in(sketch, table, step + axis.age) else continue
       is_last = positions.count(position => position is none) == 1
       for cell in wanted[index].matching(table.grid, positions, voters_per_table) {
-        invariant every bin, _ in tally { 0 <= bin < plan.points[point].bins.size }
-
         edit votes = tally.get_or_insert(bin_on(table, at, cell), Votes {})
         if is_last {
           votes.completed = one_more(votes.completed)

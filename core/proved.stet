@@ -218,7 +218,6 @@ fn submit(edit run: Run, suggestion: Suggestion) {
   var player = run.start_test("suggested")
   for step, observation in suggestion.observations {
     invariant player.is_for(run) and not player.is_discarded and player.seen.all.size == step
-    invariant player.counted.all == player.seen.all
     invariant every script: Script {
       if suggestion.spells(script, run.plan.points) and is_clear(run.plan, script) {
         are_seen(player.seen.all, script)

@@ -41,14 +41,8 @@ pub fn Search.new(plan: Plan, steps: Steps) -> Search {
   // not again in every search that tries the bin.
   var hint = Script()
   for point in 0..plan.points.size {
-    invariant identical(search.plan, plan) and search.steps == steps and is_script(plan, hint)
-
     unusable = search.unusable_bins(point, edit hint)
-    for step in 0..steps {
-      invariant identical(search.plan, plan) and search.steps == steps
-
-      search.ban_outright(Slot { step, point }, unusable)
-    }
+    for step in 0..steps { search.ban_outright(Slot { step, point }, unusable) }
   }
 
   search

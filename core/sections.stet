@@ -137,7 +137,6 @@ fn hole_for(points: [Point], table: Table, tally: Tally, region: Region) -> Hole
   }
 
   prove size == goals.size and size > 0
-  prove untried == goals.count(cell => tally.hits.get(cell) == 0)
   Hole { sides, description: words.describe(points, pattern), size, untried }
 }
 

@@ -73,7 +73,6 @@ fn nth_matching(grid: Grid, positions: [Int?], index: Size) -> Size? {
     invariant stride * product(grid.lengths[..axis]) == grid.size
     invariant 0 <= cell < stride and index < (rest + 1) * stride
 
-    prove stride * length <= grid.size
     if positions[axis] is some(position) {
       cell += stride * position
     } else {
