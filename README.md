@@ -206,12 +206,13 @@ A limit doesn't make `suggest` quicker. These kinds of plan are known to be slow
   hit it has been ruled out, and the search never gives up. At worst, its time grows exponentially
   with the points and steps that rules tie together. With random rules on pairs of 20 points with 10
   bins, 200 rules took 0.4 s, and 300, which left few ways through, took 40 s. Plain rules can do it
-  too: a point of 100 bins that may only rise, with all its pairs as goals, beside a goal of 20 steps
-  on another point, had no answer after 100 s.
-- **`suggest`, with a great many bins to choose.** Two sets of 20 switches took 44 s, every pair of
-  700 switches 31 s, every triple of 100 took 18 s, and 20,000 separate switches 19 s. A million
+  too: a point of 100 bins that may only rise, with all its pairs as goals, beside a goal of 20
+  steps on another point, had no answer after 100 s.
+- **`suggest`, with a great many bins to choose.** Two sets of 20 switches took 50 s, every pair of
+  700 switches 8 s, every triple of 100 took 9 s, and 20,000 separate switches 16 s. A million
   combinations beside a goal of 30 steps took 13 s.
-- **`report`, with over 100,000 broad holes.** 20 switches, hit wherever at most 9 are off, took 26 s.
+- **`report`, with over 100,000 broad holes.** 20 switches, hit wherever at most 9 are off, took
+  26 s.
 - **Declaring thousands of bins for one point.** Each pair of its bins is compared, which took 0.2 s
   for 10,000 bins and 20 s for 100,000. Each name in a rule, a step or a group is also looked for
   among all of the point's bins and groups, so the rules for 3,000 states took 9 s.

@@ -44,6 +44,7 @@ pub fn scripts_for(search: Search, open: [List<Bool>]) -> List<Script> {
   }
 
   tables = search.plan.tables
+  tables_at = tables_by_point(search.plan)
   var wanted = open.map(cells => Wanted.new(cells)), scripts = List<Script>()
 
   // The largest table needs the most scripts, and the goals of smaller ones can ride along.
@@ -69,11 +70,25 @@ pub fn scripts_for(search: Search, open: [List<Bool>]) -> List<Script> {
 
       // The sketch already has this goal, so none of its other steps should be spent on it.
       wanted[at].cross_off(cell)
-      scripts.push(filled_in(search, edit wanted, sketch, script))
+      scripts.push(filled_in(search, tables_at, edit wanted, sketch, script))
     }
   }
 
   scripts
+}
+
+// For each point, lists the indexes of the tables that have an axis on it.
+fn tables_by_point(plan: Plan) -> List<List<Size>> {
+  claim are_tables_of(result, plan)
+
+  var tables_at = List.filled(plan.points.size, List<Size>())
+  for index, table in plan.tables {
+    for axis in table.axes {
+      if tables_at[axis.point].last() != index { tables_at[axis.point].push(index) }
+    }
+  }
+
+  tables_at
 }
 
 // Returns a sketch that hits a cell, with as much room for other goals as the rules allow, and one
@@ -104,10 +119,12 @@ fn longest_start(search: Search, table: Table, cell: Size) -> (Sketch, Script) {
 // while, the script is one way to complete the sketch, so no choice leads to a dead end.
 fn filled_in(
   search: Search,
+  tables_at: [List<Size>],
   edit wanted: List<Wanted>,
   take start: Sketch,
   take found: Script,
 ) -> Script {
+  proved require are_tables_of(tables_at, search.plan)
   proved require are_for(wanted, search.plan) and is_start(search, start, found)
   claim is_clear(search.plan, result) and result.size <= search.steps and completes(result, start)
   claim are_for(wanted, search.plan)
@@ -136,7 +153,7 @@ fn filled_in(
       invariant script[..step] == earlier
 
       if sketch[step][point] is not none { continue }
-      bins = useful_bins(search.plan, edit wanted, sketch, step, point)
+      bins = useful_bins(search.plan, tables_at[point], edit wanted, sketch, step, point)
       choose_first(search, edit sketch, edit script, step, point, bins)
     }
 
@@ -181,21 +198,24 @@ fn choose_first(
 // Returns the bins that would serve a wanted goal at one point and step of a sketch, best first.
 fn useful_bins(
   plan: Plan,
+  tables: [Size],
   edit wanted: List<Wanted>,
   sketch: Sketch,
   step: Size,
   point: Size,
 ) -> List<Int> {
   proved require are_for(wanted, plan) and point < plan.points.size
+  proved require every index in tables { index < plan.tables.size }
   claim every bin in result { 0 <= bin < plan.points[point].bins.size }
   claim have_same_cells(wanted, old wanted)
 
   var tally = Map<Int, Votes>()
-  for index, table in plan.tables {
+  for index in tables {
     invariant have_same_cells(wanted, old wanted)
     invariant every bin, _ in tally { 0 <= bin < plan.points[point].bins.size }
 
     if wanted[index].is_empty() { continue }
+    table = plan.tables[index]
     for at, axis in table.axes {
       invariant have_same_cells(wanted, old wanted)
 
@@ -245,6 +265,12 @@ spec fn is_start(search: Search, sketch: Sketch, script: Script) -> Bool {
 spec fn are_for(wanted: [Wanted], plan: Plan) -> Bool {
   wanted.size == plan.tables.size
     and every at, table in plan.tables { wanted[at].cells.size == table.grid.size }
+}
+
+spec fn are_tables_of(tables_at: [List<Size>], plan: Plan) -> Bool {
+  tables_at.size == plan.points.size and every tables in tables_at {
+    every index in tables { index < plan.tables.size }
+  }
 }
 
 spec fn have_same_cells(wanted: [Wanted], before: [Wanted]) -> Bool {
