@@ -273,7 +273,7 @@ Three things are still checked at run time, and panic: that a count stays under 
 take 2^62 calls to break; that a run has under 2^63 goals, which memory couldn't hold; and that
 the percentage of a `Score` that you build yourself fits in an Int. A plan that's too large can also
 run out of memory. A goal under 1, or a minimum that isn't a percentage, is stopped by its type in
-your own code.
+your own code. A report recurses at most 49 calls deep, though that bound isn't proved.
 
 ## What's only tested
 tests/ compares whole reports with a slow model, on drawn plans with ranges, other values, groups,
