@@ -1,7 +1,6 @@
+import situations { when }
 import ./scripts { most_steps }
-import ./shop { when }
-
-fn names(count: Size) -> List<Text> { List.filled_by(count, at => "{at}") }
+import /fixtures/plans { names, plan_of }
 
 // Packs all of a plan's goals, none of which may be blocked, and expects each to be hit.
 fn packed(plan: Plan) -> List<Script> {
@@ -21,13 +20,6 @@ fn packed(plan: Plan) -> List<Script> {
   }
 
   scripts
-}
-
-fn plan_of(point_count: Size, bin_count: Size) -> Plan {
-  var plan = Plan.new()
-  for point in names(point_count) { plan.categories(point, names(bin_count)) }
-
-  plan
 }
 
 test "declarations that share no point share their scripts" {

@@ -1,4 +1,5 @@
-import ./shop { when }
+import situations { when }
+import /fixtures/shop
 
 test "points and combinations share one set of names" {
   var plan = shop.plan()

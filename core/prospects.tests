@@ -1,6 +1,6 @@
+import situations { when }
 import ./plan { Plan }
 import ./scripts { most_steps }
-import ./shop { when }
 
 fn prospects(plan: Plan, table: Int, hits: [Count]) -> List<Prospect> {
   prospects_for(Search.new(plan, most_steps(plan)), plan.tables[table], hits)

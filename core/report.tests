@@ -1,6 +1,7 @@
+import situations { when }
 import ./run { Run }
 import ./plan { Reading, Selection }
-import ./shop { action, currency, items, when }
+import /fixtures/shop { action, currency, items }
 
 test "the untried refunds in two currencies make one hole" {
   var run = Run.new(shop.plan()), checkout = run.start_test("checkout")

@@ -1,4 +1,5 @@
-import ./shop { action, currency, items, when }
+import situations { when }
+import /fixtures/shop { action, currency, items }
 import ./points
 
 test "an observation hits its bins and their combination" {

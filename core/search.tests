@@ -1,15 +1,6 @@
 import random { Rng }
-import ./shop { when }
-
-fn names(count: Size) -> List<Text> { List.filled_by(count, at => "{at}") }
-
-// Its points, and the bins of each, are named by their indexes.
-fn plan_of(point_count: Size, bin_count: Size) -> Plan {
-  var plan = Plan.new()
-  for point in names(point_count) { plan.categories(point, names(bin_count)) }
-
-  plan
-}
+import situations { when }
+import /fixtures/plans { names, plan_of }
 
 // Ignores any two of these points being in the same bin.
 fn keep_apart(edit plan: Plan, points: [Text], bin_count: Size) {

@@ -1,7 +1,8 @@
 // Times a real build's reports on plans whose rules allow few of many pairs.
 import random { Rng }
 import situations { Plan, Report, Run, Score, text, when }
-import ./helpers { check_answer, check_time, hit, is_in_a_hole, names, plan_of }
+import /fixtures/plans { names, plan_of }
+import ./helpers { check_answer, check_time, hit, is_in_a_hole }
 
 // A path is one test's values of a single point, or else one observation of several.
 type Form = sequence | combination

@@ -1,18 +1,8 @@
 // What the scripts that time large plans share.
-import situations { Plan, Run, Section, text }
+import situations { Run, Section, text }
 
 data TooSlow { what: Text, took: Duration }
 data Wrong { what: Text }
-
-pub fn names(count: Size) -> List<Text> { List.filled_by(count, at => "{at}") }
-
-// Its points and bins are named by their indexes.
-pub fn plan_of(point_count: Size, bin_count: Size) -> Plan {
-  var plan = Plan.new()
-  for point in names(point_count) { plan.categories(point, names(bin_count)) }
-
-  plan
-}
 
 // Adds a test that observes one bin of each point.
 pub fn hit(edit run: Run, bins: [Int]) {

@@ -1,5 +1,6 @@
 // Asks a real build what to test next in two large plans, and then does as it says.
-import situations { Plan, Run, Score, when }
+import situations { Plan, Run, Score }
+import /fixtures/plans { pairs_of_twenty }
 
 const digits: List<Text> = ["0", "1", "2", "3", "4", "5", "6", "7", "8", "9"]
 
@@ -38,21 +39,6 @@ fn follow_advice(plan: Plan, most: Int, expected: Score) -> Duration {
 
   Console.print("{advice.score}, by {advice.suggestions.size} suggestions, in {took}")
   took
-}
-
-fn pairs_of_twenty() -> Plan {
-  var plan = Plan.new()
-  for later in 1..=20 {
-    plan.categories("p{later}", digits)
-    for earlier in 1..later {
-      plan.combinations("p{earlier} p{later}", ["p{earlier}", "p{later}"])
-    }
-  }
-
-  plan.ignore([when("p1", ["0"]), when("p19", digits[1..])])
-  plan.ignore([when("p1", ["0"]), when("p20", digits[1..])])
-  plan.forbid("two zeros", [when("p19", ["0"]), when("p20", ["0"])])
-  plan
 }
 
 fn all_of_five() -> Plan {

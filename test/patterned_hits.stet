@@ -1,7 +1,8 @@
 // Times a real build's reports on hits that follow a pattern, and so leave many broad holes.
 import random { Rng }
 import situations { Report, Run, Score }
-import ./helpers { check_answer, check_time, hit, is_in_a_hole, names, plan_of }
+import /fixtures/plans { names, plan_of }
+import ./helpers { check_answer, check_time, hit, is_in_a_hole }
 
 // Combines all of some points, and hits each combination that passes a test.
 fn timed_report(what: Str, points: Size, bins: Size, is_hit: fn([Int]) -> Bool) -> Report {

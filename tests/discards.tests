@@ -1,6 +1,6 @@
 // Examples of discarding a test.
 import situations { Plan, Run, Test, number, text, when }
-import ./suggestions { checkouts, shop }
+import /fixtures/shop { readme_plan, readme_run }
 
 // Starts a test that observes each of some values of one point.
 fn play(edit run: Run, point: Str, values: [Text]) -> Test {
@@ -19,12 +19,12 @@ fn coin() -> Plan {
 }
 
 test "the shop's run is as if the discarded checkout had never run" {
-  var run = Run.new(shop()), failed = run.start_test("checkout in USD")
+  var run = Run.new(readme_plan()), failed = run.start_test("checkout in USD")
   for action in ["pay", "refund"] {
     run.observe(edit failed, [text("action", action), text("currency", "USD"), number("cart", 2)])
   }
 
-  others = checkouts(["EUR", "JPY"])
+  others = readme_run(["EUR", "JPY"])
   run.merge(others)
   expect summary(run) == "10 of 13 goals met (76%), by 4 observations in 3 tests"
   expect run.report().check(min_percent: 50) succeeds
@@ -82,7 +82,7 @@ test "a discard takes back ignored observations, and the sequences that skipped 
 
 test "a test is discarded in a run that its own was loaded and merged into" {
   var home = Run.new(coin()), first = play(edit home, "side", ["heads", "heads"])
-  var empty = Run.new(coin()), foreign = checkouts(["USD"])
+  var empty = Run.new(coin()), foreign = readme_run(["USD"])
   expect empty.discard(edit first) fails :test_not_in_run
   expect foreign.discard(edit first) fails :test_of_another_plan
 

@@ -1,5 +1,7 @@
 // Examples of what a run suggests.
 import situations { Advice, Bin, Plan, Run, Score, Suggestion, Value, number, text, when }
+import /fixtures/plans { all_pairs, pairs_of_twenty }
+import /fixtures/shop { readme_plan, readme_run }
 
 fn submit(edit run: Run, suggestions: [Suggestion]) {
   for suggestion in suggestions {
@@ -19,37 +21,8 @@ fn blocked(advice: Advice) -> List<Text> {
   advice.blocked.map(goal => "{goal.declaration}: {goal.bins.join(" ")}")
 }
 
-// This is the plan at the top of README.md.
-pub fn shop() -> Plan {
-  var plan = Plan.new()
-  plan.categories("action", ["pay", "refund"])
-  plan.categories("currency", ["USD", "EUR", "JPY"])
-  plan.group("foreign", "currency", ["EUR", "JPY"])
-  plan.point("cart", [Bin.exactly("empty", 0), Bin.at_least("filled", 1)])
-  plan.combinations("payments", ["action", "currency"])
-  plan.forbid("refund of nothing", [when("action", ["refund"]), when("cart", ["empty"])])
-  plan
-}
-
-pub fn checkouts(currencies: [Text]) -> Run {
-  var run = Run.new(shop())
-  for currency in currencies {
-    var player = run.start_test("checkout in {currency}")
-    for action in ["pay", "refund"] {
-      if action == "refund" and currency != "USD" { continue }
-      run.observe(edit player, [
-        text("action", action),
-        text("currency", currency),
-        number("cart", 2),
-      ])
-    }
-  }
-
-  run
-}
-
 test "three tests finish the shop, and a limit takes the first of them" {
-  var run = checkouts(["USD", "EUR", "JPY"])
+  var run = readme_run(["USD", "EUR", "JPY"])
   advice = run.suggest()
   expect outline(advice) == ["refund EUR filled", "refund JPY filled", "pay USD empty"]
   expect advice.suggestions.all(each => each.times == 1 and each.meets == 1)
@@ -67,9 +40,9 @@ test "three tests finish the shop, and a limit takes the first of them" {
 }
 
 test "saving and merging change no answer, and a forbidden case doesn't stop one" {
-  var run = checkouts(["JPY"])
-  run.merge(Run.from_json(shop(), checkouts(["USD", "EUR"]).to_json()))
-  expect run.suggest() == checkouts(["USD", "EUR", "JPY"]).suggest()
+  var run = readme_run(["JPY"])
+  run.merge(Run.from_json(readme_plan(), readme_run(["USD", "EUR"]).to_json()))
+  expect run.suggest() == readme_run(["USD", "EUR", "JPY"]).suggest()
 
   var player = run.start_test("mistake")
   run.observe(edit player, [text("action", "refund"), text("currency", "USD"), number("cart", 0)])
@@ -145,19 +118,6 @@ test "a plan with no points has nothing to suggest" {
     and advice.score.percent() == 100
 }
 
-// Its points are p1, p2 and so on, their bins are numbered from 0, and each pair is combined.
-fn all_pairs(bin_counts: [Size]) -> Plan {
-  var plan = Plan.new()
-  for at, count in bin_counts {
-    plan.categories("p{at + 1}", List.filled_by(count, bin => "{bin}"))
-    for earlier in 1..=at {
-      plan.combinations("p{earlier} p{at + 1}", ["p{earlier}", "p{at + 1}"])
-    }
-  }
-
-  plan
-}
-
 test "every pair of six points takes few tests" {
   var run = Run.new(all_pairs([3, 5, 3, 4, 3, 3]))
   advice = run.suggest()
@@ -167,13 +127,7 @@ test "every pair of six points takes few tests" {
 }
 
 test "every pair of twenty points takes few tests, though one bin is blocked from far away" {
-  var plan = all_pairs(List.filled(20, Size(10)))
-  not_zero = List.filled_by(9, bin => "{bin + 1}")
-  plan.ignore([when("p1", ["0"]), when("p19", not_zero)])
-  plan.ignore([when("p1", ["0"]), when("p20", not_zero)])
-  plan.forbid("two zeros", [when("p19", ["0"]), when("p20", ["0"])])
-
-  var run = Run.new(plan)
+  var run = Run.new(pairs_of_twenty())
   advice = run.suggest()
   expect advice.suggestions.size <= 280 and advice.score == Score { met: 19_008, goals: 19_181 }
   expect advice.blocked.size == 173 and blocked(advice)[0] == "p1: 0"
@@ -186,7 +140,7 @@ test "every pair of twenty points takes few tests, though one bin is blocked fro
 }
 
 test "printed advice has the promise first, and then each test" {
-  expect "{checkouts(["USD", "EUR", "JPY"]).suggest()}" == """
+  expect "{readme_run(["USD", "EUR", "JPY"]).suggest()}" == """
     13 of 13 goals met (100%), after 3 suggestions
 
     Run 1 time, to meet 1 goal:
