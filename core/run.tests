@@ -1,4 +1,5 @@
 import situations { when }
+import /fixtures/runs { play, steps }
 import /fixtures/shop { action, currency, items }
 import ./points
 
@@ -49,16 +50,11 @@ fn plan_with_pairs() -> Plan {
   plan
 }
 
-fn Run.play(edit self, observations: [List<Reading>]) {
-  var player = @start_test("play")
-  for readings in observations { @observe(edit player, readings) }
-}
-
 test "sequences overlap, and are counted in order" {
   var plan = shop.plan()
   plan.sequences("retries", "action", [["pay"], ["cancel", "refund"], ["pay"]])
   var run = Run.new(plan)
-  run.play(["pay", "cancel", "pay", "cancel", "pay", "pay", "refund"].map(name => [action(name)]))
+  _ = play(edit run, steps("action", ["pay", "cancel", "pay", "cancel", "pay", "pay", "refund"]))
   expect run.hits("retries", ["pay", "cancel", "pay"]) == 2
   expect run.hits("retries", ["pay", "refund", "pay"]) == 0
   expect run.report().sections[4].score.goals == 2
@@ -66,7 +62,7 @@ test "sequences overlap, and are counted in order" {
 
 test "no sequence spans two tests, even if they have one name" {
   var run = Run.new(plan_with_pairs())
-  for name in ["pay", "refund", "refund"] { run.play([[action(name)]]) }
+  for name in ["pay", "refund", "refund"] { _ = play(edit run, [[action(name)]]) }
   expect run.report().sections[4].score.met == 0
   expect run.report().check() succeeds
 }
@@ -81,18 +77,24 @@ test "tests that take turns each keep their own sequence" {
 
 test "a sequence goes on past an observation of other points, but not past a stray value" {
   var run = Run.new(plan_with_pairs())
-  run.play([[action("pay")], [items(1)], [action("refund")], [action("wait")], [action("refund")]])
+  _ = play(edit run, [
+    [action("pay")],
+    [items(1)],
+    [action("refund")],
+    [action("wait")],
+    [action("refund")],
+  ])
   expect run.hits("pairs", ["pay", "refund"]) == 1 and run.report().sections[4].score.met == 1
   expect run.report().check() succeeds
 }
 
 test "an ignored observation is no part of a goal, but can be part of a forbidden sequence" {
   var run = Run.new(plan_with_pairs())
-  run.play([[action("refund")], [action("pay"), currency("JPY")], [action("refund")]])
+  _ = play(edit run, [[action("refund")], [action("pay"), currency("JPY")], [action("refund")]])
   expect run.hits("pairs", ["refund", "pay"]) == 0 and run.hits("pairs", ["pay", "refund"]) == 0
   expect run.report().check() fails :forbidden([report.Finding { count: 1, .. }])
 
-  run.play([[action("refund"), currency("JPY")], [action("refund"), currency("JPY")]])
+  _ = play(edit run, [[action("refund"), currency("JPY")], [action("refund"), currency("JPY")]])
   expect run.report().check() fails :forbidden([
     report.Finding { name: "double refund", count: 2, .. },
   ])
@@ -102,9 +104,9 @@ test "a forbidden sequence is noticed even if it's longer than any that's a goal
   var plan = plan_with_pairs()
   plan.forbid_sequence("dithering", "action", [["pay"], ["cancel"], ["pay"], ["cancel", "refund"]])
   var run = Run.new(plan)
-  run.play(["cancel", "cancel", "pay", "cancel", "pay"].map(name => [action(name)]))
+  _ = play(edit run, steps("action", ["cancel", "cancel", "pay", "cancel", "pay"]))
   expect run.report().check() succeeds
-  run.play(["cancel", "pay", "cancel", "pay", "refund"].map(name => [action(name)]))
+  _ = play(edit run, steps("action", ["cancel", "pay", "cancel", "pay", "refund"]))
   expect run.report().check() fails :forbidden([report.Finding { name: "dithering", count: 1, .. }])
 }
 
@@ -126,8 +128,13 @@ test "a test can't be carried over to a run of another plan" {
 
 test "merging adds up hits, and makes no sequence of one run's end and another's start" {
   var first = Run.new(plan_with_pairs()), second = Run.new(plan_with_pairs())
-  first.play([[action("pay")], [action("refund")]])
-  second.play([[action("refund")], [action("pay")], [action("refund")], [currency("JPY")]])
+  _ = play(edit first, [[action("pay")], [action("refund")]])
+  _ = play(edit second, [
+    [action("refund")],
+    [action("pay")],
+    [action("refund")],
+    [currency("JPY")],
+  ])
   first.merge(second)
   expect first.hits("action", ["refund"]) == 3 and first.hits("pairs", ["pay", "refund"]) == 2
   expect first.hits("pairs", ["refund", "refund"]) == 0
@@ -138,7 +145,7 @@ test "merging adds up hits, and makes no sequence of one run's end and another's
 
 test "a forbidden case in either run fails the merged one" {
   var clean = Run.new(plan_with_pairs()), spoiled = Run.new(plan_with_pairs())
-  spoiled.play([[action("refund")], [action("refund")]])
+  _ = play(edit spoiled, [[action("refund")], [action("refund")]])
   var (first, second) = each((clean, spoiled), (spoiled, clean))
   first.merge(second)
   expect first.report().check() fails :forbidden([report.Finding { count: 1, test: "play", .. }])
@@ -154,7 +161,7 @@ test "runs aren't merged if their counts have the same shape but mean different 
 
 test "a merge that would take a count too far changes nothing" {
   var run = Run.new(shop.plan())
-  run.play([[action("pay")], [action("pay")]])
+  _ = play(edit run, [[action("pay")], [action("pay")]])
   for _ in 0..61 { run.merge(run) }
   expect run.merge(run) fails :count_too_large
   expect run.report().tests == 1 << 61 and run.hits("action", ["pay"]) == 1 << 62

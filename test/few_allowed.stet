@@ -1,8 +1,9 @@
 // Times a real build's reports on plans whose rules allow few of many pairs.
 import random { Rng }
-import situations { Plan, Report, Run, Score, text, when }
+import situations { Plan, Report, Run, Score, when }
 import /fixtures/plans { names, plan_of }
-import ./helpers { check_answer, check_time, hit, is_in_a_hole }
+import /fixtures/runs { play, readings_of, steps }
+import ./helpers { check_answer, check_time, is_in_a_hole }
 
 // A path is one test's values of a single point, or else one observation of several.
 type Form = sequence | combination
@@ -32,13 +33,12 @@ fn plan_for(form: Form, length: Size, successors: [List<Int>]) -> Plan {
 fn timed_report(what: Str, form: Form, plan: Plan, paths: [List<Int>]) -> Report {
   var run = Run.new(plan)
   for path in paths {
-    match form {
-      :sequence => {
-        var player = run.start_test("path")
-        for bin in path { run.observe(edit player, [text("0", "{bin}")]) }
-      }
-      :combination => hit(edit run, path)
+    observations = match form {
+      :sequence => steps("0", path.map(bin => "{bin}"))
+      :combination => [readings_of(path)]
     }
+
+    _ = play(edit run, observations)
   }
 
   start = Clock.monotonic()

@@ -1,14 +1,8 @@
-// What the scripts that time large plans share.
-import situations { Run, Section, text }
+// How the scripts check a time or an answer.
+import situations { Section }
 
 data TooSlow { what: Text, took: Duration }
 data Wrong { what: Text }
-
-// Adds a test that observes one bin of each point.
-pub fn hit(edit run: Run, bins: [Int]) {
-  var player = run.start_test("hit")
-  run.observe(edit player, List.filled_by(bins.size, at => text("{at}", "{bins[at]}")))
-}
 
 pub fn is_in_a_hole(section: Section, bins: [Int]) -> Bool {
   named = List.filled_by(bins.size, at => (at, "{bins[at]}"))

@@ -1,6 +1,7 @@
 // Asks a real build what to test next in two large plans, and then does as it says.
 import situations { Plan, Run, Score }
 import /fixtures/plans { pairs_of_twenty }
+import /fixtures/runs { submit }
 
 const digits: List<Text> = ["0", "1", "2", "3", "4", "5", "6", "7", "8", "9"]
 
@@ -13,14 +14,7 @@ fn follow_advice(plan: Plan, most: Int, expected: Score) -> Duration {
   start = Clock.monotonic()
   advice = run.suggest()
   took = Clock.monotonic() - start
-  for suggestion in advice.suggestions {
-    for _ in 0..suggestion.times {
-      var suggested = run.start_test("suggested")
-      for observation in suggestion.observations {
-        run.observe(edit suggested, observation.readings)
-      }
-    }
-  }
+  submit(edit run, advice.suggestions)
 
   report = run.report()
   report.check()

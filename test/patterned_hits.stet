@@ -2,7 +2,8 @@
 import random { Rng }
 import situations { Report, Run, Score }
 import /fixtures/plans { names, plan_of }
-import ./helpers { check_answer, check_time, hit, is_in_a_hole }
+import /fixtures/runs { play, readings_of }
+import ./helpers { check_answer, check_time, is_in_a_hole }
 
 // Combines all of some points, and hits each combination that passes a test.
 fn timed_report(what: Str, points: Size, bins: Size, is_hit: fn([Int]) -> Bool) -> Report {
@@ -11,7 +12,7 @@ fn timed_report(what: Str, points: Size, bins: Size, is_hit: fn([Int]) -> Bool) 
   var run = Run.new(plan)
   for cell in 0..bins.pow(points) {
     setting = List.filled_by(points, at => cell / bins.pow(at) % bins)
-    if is_hit(setting) { hit(edit run, setting) }
+    if is_hit(setting) { _ = play(edit run, [readings_of(setting)]) }
   }
 
   start = Clock.monotonic()

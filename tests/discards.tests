@@ -1,14 +1,7 @@
 // Examples of discarding a test.
-import situations { Plan, Run, Test, number, text, when }
+import situations { Plan, Run, number, text, when }
+import /fixtures/runs { play, steps }
 import /fixtures/shop { readme_plan, readme_run }
-
-// Starts a test that observes each of some values of one point.
-fn play(edit run: Run, point: Str, values: [Text]) -> Test {
-  var player = run.start_test("player")
-  for value in values { run.observe(edit player, [text(point, value)]) }
-
-  player
-}
 
 fn summary(run: Run) -> Text { "{run.report()}".cut('\n').0 }
 
@@ -37,7 +30,8 @@ test "the shop's run is as if the discarded checkout had never run" {
 }
 
 test "discarded tries don't meet a goal, even after a save or a merge" {
-  var run = Run.new(coin()), tries = List.filled_by(3, _ => play(edit run, "side", ["heads"]))
+  var run = Run.new(coin())
+  var tries = List.filled_by(3, _ => play(edit run, steps("side", ["heads"])))
   expect summary(run) == "1 of 2 goals met (50%), by 3 observations in 3 tests"
   for at in 0..2 { run.discard(edit tries[at]) }
 
@@ -54,8 +48,8 @@ test "a test that's under way goes on after another is discarded" {
   var plan = Plan.new()
   plan.categories("action", ["pay", "refund"])
   plan.all_sequences("pairs", "action", 2)
-  var run = Run.new(plan), a = play(edit run, "action", ["pay"])
-  var b = play(edit run, "action", ["pay"])
+  var run = Run.new(plan), a = play(edit run, steps("action", ["pay"]))
+  var b = play(edit run, steps("action", ["pay"]))
   for _ in 0..2 { run.observe(edit a, [text("action", "pay")]) }
   expect run.hits("pairs", ["pay", "pay"]) == 2
 
@@ -72,7 +66,7 @@ test "a discard takes back ignored observations, and the sequences that skipped 
   plan.ignore([when("action", ["cancel"])])
   plan.sequences("regret", "action", [["pay"], ["refund"]])
   var run = Run.new(plan)
-  var both = List.filled_by(2, _ => play(edit run, "action", ["pay", "cancel", "refund"]))
+  var both = List.filled_by(2, _ => play(edit run, steps("action", ["pay", "cancel", "refund"])))
 
   run.discard(edit both[each(0, 1)])
   expect run.hits("action", ["pay"]) == 1 and run.hits("action", ["refund"]) == 1
@@ -81,13 +75,13 @@ test "a discard takes back ignored observations, and the sequences that skipped 
 }
 
 test "a test is discarded in a run that its own was loaded and merged into" {
-  var home = Run.new(coin()), first = play(edit home, "side", ["heads", "heads"])
+  var home = Run.new(coin()), first = play(edit home, steps("side", ["heads", "heads"]))
   var empty = Run.new(coin()), foreign = readme_run(["USD"])
   expect empty.discard(edit first) fails :test_not_in_run
   expect foreign.discard(edit first) fails :test_of_another_plan
 
   var total = Run.new(coin())
-  _ = play(edit total, "side", ["heads"])
+  _ = play(edit total, steps("side", ["heads"]))
   total.merge(Run.from_json(coin(), home.to_json()))
   total.discard(edit first)
   expect total.hits("side", ["heads"]) == 1 and home.hits("side", ["heads"]) == 2
@@ -97,8 +91,8 @@ test "a test is discarded in a run that its own was loaded and merged into" {
 
 test "a discarded test is over, and its strays stay listed" {
   var run = Run.new(coin())
-  _ = play(edit run, "side", ["heads"])
-  var second = play(edit run, "side", []), third = play(edit run, "side", ["edge"])
+  _ = play(edit run, steps("side", ["heads"]))
+  var second = play(edit run, steps("side", [])), third = play(edit run, steps("side", ["edge"]))
   run.discard(edit second)
   run.discard(edit third)
 
@@ -121,7 +115,7 @@ fn strict_plan() -> Plan {
 
 test "a forbidden case fails the run even if its test is discarded" {
   actions: List<Text> = each(["steal"], ["refund", "refund"])
-  var run = Run.new(strict_plan()), failed = play(edit run, "action", actions)
+  var run = Run.new(strict_plan()), failed = play(edit run, steps("action", actions))
   before = run.report().violations
   run.discard(edit failed)
   expect run.report().violations == before and run.report().score.met == 0
@@ -136,9 +130,9 @@ test "a discard is refused if any one count is too low, and then changes nothing
     (["refund", "refund"], ["refund", "pay", "refund"]),
   )
 
-  var home = Run.new(strict_plan()), failed = play(edit home, "action", mine)
+  var home = Run.new(strict_plan()), failed = play(edit home, steps("action", mine))
   var other = Run.new(strict_plan())
-  _ = play(edit other, "action", theirs)
+  _ = play(edit other, steps("action", theirs))
   before = other.to_json()
   expect other.discard(edit failed) fails :test_not_in_run
   expect other.to_json() == before
@@ -154,12 +148,12 @@ test "a test that has no hits still needs room among the tests and the observati
 
   // The one observation that the other run has is an ignored one, so it can't be this.
   home.observe(edit idle, [])
-  _ = play(edit other, "action", ["cancel"])
+  _ = play(edit other, steps("action", ["cancel"]))
   expect other.discard(edit idle) fails :test_not_in_run
 }
 
 test "a run that has a test twice keeps one copy of it" {
-  var run = Run.new(coin()), failed = play(edit run, "side", ["heads"])
+  var run = Run.new(coin()), failed = play(edit run, steps("side", ["heads"]))
   run.merge(run)
   run.discard(edit failed)
   expect run.hits("side", ["heads"]) == 1 and run.report().tests == 1

@@ -1,6 +1,7 @@
 // Follows a run's suggestions on drawn plans, and judges them by the model and by real reports.
 import random { Rng }
-import situations { Advice, Observation, Run, Score, Suggestion, Value }
+import situations { Advice, Reading, Run, Suggestion, Value }
+import /fixtures/runs { observations_of, play, submit }
 import ./agreement { expect_agreement, real_plan }
 import ./draws
 import ./model { Declaration, Model, NamedBin, Script }
@@ -11,16 +12,14 @@ type Trial { model: Model, run: Run, scripts: List<Script> = [] }
 fn drawn_trial(edit rng: Rng, declarations: [Declaration]) -> Trial {
   var trial = Trial { model: Model.of(declarations), run: Run.new(real_plan(declarations)) }
   for _ in 0..rng.below(3) {
-    trial.play(List.filled_by(rng.below(12), _ => draws.readings(edit rng, trial.model)))
+    trial.add_test(List.filled_by(rng.below(12), _ => draws.readings(edit rng, trial.model)))
   }
 
   trial
 }
 
-fn Trial.play(edit self, observations: [List<situations.Reading>]) {
-  var player = @run.start_test("script")
-  for readings in observations { @run.observe(edit player, readings) }
-
+fn Trial.add_test(edit self, observations: [List<Reading>]) {
+  _ = play(edit @run, observations)
   @scripts.push(observations.map(readings => @model.sorted_into_bins(readings)))
 }
 
@@ -47,7 +46,7 @@ fn Trial.follow(edit self, advice: Advice) {
     for _ in 0..suggestion.times {
       // Even before the last time, there's more for it to meet.
       expect left_before - unmet.size < suggestion.meets
-      @play(suggestion.observations.map(observation => observation.readings))
+      @add_test(observations_of(suggestion))
       unmet.retain(((at, bins)) => @run.hits(@model.goals[at].name, bins) < @model.goals[at].goal)
     }
 
@@ -108,12 +107,7 @@ test "a limit takes the front of the list, and changes only the promise" (seed: 
   limit = rng.between(1, full.suggestions.size + 2)
   front = trial.run.suggest(limit)
   expect front.suggestions == full.suggestions.first_items(limit) and front.blocked == full.blocked
-  for suggestion in front.suggestions {
-    for _ in 0..suggestion.times {
-      trial.play(suggestion.observations.map(each => each.readings))
-    }
-  }
-
+  submit(edit trial.run, front.suggestions)
   expect trial.run.report().score == front.score
 }
 

@@ -1,12 +1,6 @@
 // Examples of forbidden sequences that have ignored observations among their steps.
-import situations { Plan, Reading, Run, Test, text, when }
-
-fn play(edit run: Run, observations: [List<Reading>]) -> Test {
-  var player = run.start_test("player")
-  for readings in observations { run.observe(edit player, readings) }
-
-  player
-}
+import situations { Plan, Reading, Run, text, when }
+import /fixtures/runs { play }
 
 fn actions(names: Str) -> List<List<Reading>> { names.words().map(name => [text("action", name)]) }
 

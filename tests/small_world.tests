@@ -2,6 +2,7 @@
 // world is small, so that rules, goals and observations often meet, and a failure shrinks well.
 import random
 import situations { Plan, Reading, Run, Selection, text, when }
+import /fixtures/runs { play }
 import ./agreement { expect_agreement, real_plan }
 import ./model { Declaration, Model }
 
@@ -66,10 +67,7 @@ fn readings(observation: Observation) -> List<Reading> {
 
 fn real_run(plan: Plan, scripts: [Script]) -> Run {
   var run = Run.new(plan)
-  for script in scripts {
-    var player = run.start_test("script")
-    for observation in script { run.observe(edit player, readings(observation)) }
-  }
+  for script in scripts { _ = play(edit run, script.map(readings)) }
 
   run
 }

@@ -1,16 +1,8 @@
 // Examples of what a run suggests.
-import situations { Advice, Bin, Plan, Run, Score, Suggestion, Value, number, text, when }
+import situations { Advice, Bin, Plan, Run, Score, Value, number, text, when }
 import /fixtures/plans { all_pairs, pairs_of_twenty }
+import /fixtures/runs { submit }
 import /fixtures/shop { readme_plan, readme_run }
-
-fn submit(edit run: Run, suggestions: [Suggestion]) {
-  for suggestion in suggestions {
-    for _ in 0..suggestion.times {
-      var player = run.start_test("suggested")
-      for observation in suggestion.observations { run.observe(edit player, observation.readings) }
-    }
-  }
-}
 
 // Returns the bins of each suggestion, as in "pay live, refund trial".
 fn outline(advice: Advice) -> List<Text> {
