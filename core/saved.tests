@@ -33,6 +33,20 @@ test "a saved run reads back with all that it saw" {
   expect Run.from_json(small_plan(), sample_json).report() == sample_run().report()
 }
 
+test "a plan with every kind of declaration has the fingerprint that users have saved" {
+  var all = shop.plan()
+  all.point("card", [Bin.one_of("usual", ["visa", "amex"]), Bin.otherwise("rare")], goal: 2)
+  all.group("foreign", "currency", ["EUR", "JPY"])
+  all.sequences("undoing", "action", [["pay"], ["refund", "cancel"]], goal: 3)
+  all.all_sequences("pairs", "card", 2)
+  all.ignore([when("currency", ["foreign"]), when("card", ["rare"])])
+  all.forbid("empty refund", [when("action", ["refund"]), when("items", ["empty"])])
+  all.ignore_sequence("card", [["rare"], ["rare"]])
+  all.forbid_sequence("double refund", "action", [["refund"], ["refund"]])
+  expect Run.new(all).to_json().cut(',').0
+    == `{"plan":"645e872b5612a12904f5a631c286340be89d39d48107bf28a593071db3367416"`
+}
+
 test "a run isn't read with a plan that has changed" {
   changed = each(small_plan(most_items: 8), small_plan(forbidden: "pay"), shop.plan())
   expect Run.from_json(changed, sample_json) fails :different_plan

@@ -1,9 +1,7 @@
 // Examples of discarding a test.
 import situations { Plan, Run, number, text, when }
-import /fixtures/runs { play, steps }
+import /fixtures/runs { play, steps, summary }
 import /fixtures/shop { readme_plan, readme_run }
-
-fn summary(run: Run) -> Text { "{run.report()}".cut('\n').0 }
 
 fn coin() -> Plan {
   var plan = Plan.new()

@@ -1,6 +1,6 @@
 // Examples of forbidden sequences that have ignored observations among their steps.
 import situations { Plan, Reading, Run, text, when }
-import /fixtures/runs { play }
+import /fixtures/runs { play, summary }
 
 fn actions(names: Str) -> List<List<Reading>> { names.words().map(name => [text("action", name)]) }
 
@@ -25,8 +25,7 @@ fn without_cancel() -> Plan {
 
 test "an ignored step doesn't hide a forbidden sequence, and nor does a discard or a save" {
   var run = Run.new(without_cancel()), player = play(edit run, actions("refund cancel refund"))
-  expect "{run.report()}".cut('\n').0
-    == "1 of 5 goals met (20%), by 3 observations in 1 test (1 ignored)"
+  expect summary(run) == "1 of 5 goals met (20%), by 3 observations in 1 test (1 ignored)"
   expect run.hits("pairs", ["refund", "refund"]) == 1
   expect_double_refunds(run, 1)
 
