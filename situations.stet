@@ -10,6 +10,7 @@ import ./core/advice
 import ./core/mistake
 import ./core/plan
 import ./core/points
+import ./core/readings
 import ./core/report
 import ./core/run
 import ./core/saved
@@ -27,7 +28,7 @@ pub type Mistake = mistake.Mistake
 // Counting what happens.
 pub type Run = run.Run
 pub type Test = run.Test
-pub type Reading = plan.Reading
+pub type Reading = readings.Reading
 pub type Value = points.Value
 pub type MergeError = sums.MergeError
 pub type LoadError = saved.LoadError

@@ -2,10 +2,11 @@
 import json
 import ./counts { Counts }
 import ./names { has_names }
-import ./plan { Plan, Reading }
+import ./plan { Plan }
 import ./points { Point, Value }
 import ./prospects { Prospect, prospect_of, prospects_for }
 import ./ranking { Pick, ranked }
+import ./readings { Reading }
 import ./report { total }
 import ./scripts { Script, bin_on, hits, is_clear, is_script, is_table, most_steps }
 import ./search { Search }

@@ -2,7 +2,8 @@
 import json { Json }
 import ./conditions { Scene }
 import ./history { Place }
-import ./plan { Plan, Reading }
+import ./plan { Plan }
+import ./readings { Reading }
 import ./tables { Table }
 
 pub type Count = Int where it >= 0

@@ -1,35 +1,15 @@
 // The declarations of what matters. Names are checked and turned into indexes here, so that a typo
 // is refused at once, and a declaration that's refused changes nothing.
-import codec
-import json { Json }
-import sha256
-import ./conditions { Condition, Pattern, Scene, depth_of, is_proper, is_within }
-import ./history { History, Place }
+import ./conditions { Condition, Pattern, depth_of, is_proper, is_within }
 import ./lists { are_indexes, is_rising }
 import ./mistake { Mistake }
 import ./names { cell_named, has_names }
-import ./points { Bin, Point, Value }
+import ./points { Bin, Point }
+import ./rules { Effect, Rule }
 import ./tables { Goal, Table }
-
-// One of the values that make up an observation.
-pub data Reading { point: Text, value: Value }
-
-pub Reading is Shown {
-  fn text(self) -> Text {
-    match @value {
-      :number(number) => "{@point} = {number}"
-      :text(text) => "{@point} = {json.quote(text)}"
-    }
-  }
-}
 
 // Some of a point's bins, by name.
 pub data Selection { point: Text, bins: List<Text> }
-
-// A pattern that has no goal.
-pub data Rule is Json { pattern: Pattern, effect: Effect }
-
-pub type Effect = ignore | ignore_sequence | forbid(name: Text)
 
 pub type Plan {
   internal readonly points: List<Point> = [],
@@ -254,7 +234,7 @@ fn any_bin(index: Int, point: Point) -> Condition {
   Condition { point: index, bins: List.filled_by(point.bins.size, bin => bin) }
 }
 
-fn Plan.index_of(self, name: Str) -> Int {
+internal fn Plan.index_of(self, name: Str) -> Int {
   claim if succeeds {
     @points.get(result)?.name == name
   } else {
@@ -276,62 +256,6 @@ fn Plan.indexes_of(self, names: [Text]) -> List<Int> {
   }
 
   names.map(name => @index_of(name))
-}
-
-// Sorts an observation's values into bins, and returns a place for each of the plan's points.
-internal fn Plan.places_for(self, readings: [Reading]) -> List<Place> {
-  claim succeeds == @accepts(readings)
-  claim if succeeds { @are_places_of(result, readings) }
-
-  var places = List.filled(@points.size, Place.absent)
-  for reading in readings {
-    at = @index_of(reading.point)
-    if places[at] is not :absent { fail Mistake.point_repeated(reading.point) }
-    places[at] = if @points[at].bin_for(reading.value) is some(bin) { :bin(bin) } else { :stray }
-  }
-
-  places
-}
-
-// Whether each reading is of a declared point, and no two are of the same one.
-internal spec fn Plan.accepts(self, readings: [Reading]) -> Bool {
-  readings.all_distinct(reading => reading.point) and every reading in readings {
-    any point in @points { point.name == reading.point }
-  }
-}
-
-// Whether each reading is in its own point's bin, and no point has a place without a reading.
-internal spec fn Plan.are_places_of(self, places: [Place], readings: [Reading]) -> Bool {
-  places.size == @points.size
-    and (every reading in readings {
-      any at, point in @points { is_place_of(places[at], point, reading) }
-    })
-    and every at, point in @points {
-      places[at] is :absent or any reading in readings { is_place_of(places[at], point, reading) }
-    }
-}
-
-spec fn is_place_of(place: Place, point: Point, reading: Reading) -> Bool {
-  point.name == reading.point
-    and if point.bin_for(reading.value) is some(bin) { place == :bin(bin) } else { place is :stray }
-}
-
-internal fn Plan.ignores(self, scene: Scene) -> Bool {
-  @rules.any(rule => rule.effect is :ignore and scene.meets(rule.pattern))
-}
-
-// Returns a history with nothing in it, and room for all that a condition could ask about.
-internal fn Plan.blank_history(self) -> History {
-  claim result.is_blank() and result.has_shape(@points.size, @depth)
-
-  History.blank(@points.size, @depth)
-}
-
-// Returns a hash of every declaration, which tells plans apart without keeping a copy of either.
-internal fn Plan.fingerprint(self) -> Text {
-  points = @points.map(point => (point.name, point.bins, point.groups))
-  tables = @tables.map(table => (table.name, table.goal, table.axes))
-  codec.hex(sha256.sha256(json.encode((points, tables, copy @rules))))
 }
 
 // Returns the index of the table that has this name, and the cell that has these bins.

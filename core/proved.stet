@@ -4,8 +4,9 @@ import ./advice { Limit, Observation, Suggestion }
 import ./conditions { is_met }
 import ./counts { Counts }
 import ./history { Place, place_in }
-import ./plan { Plan, Reading, Selection }
+import ./plan { Plan, Selection }
 import ./points { Point, Value }
+import ./readings { Reading, are_accepted }
 import ./report { Report }
 import ./run { Run, Test }
 import ./scripts { Script, are_seen, is_clear, is_judged_as_observed, is_seen }
@@ -129,7 +130,8 @@ pub data Turn { is_kept: Bool, readings: List<Reading> }
 // Two tests take turns in a run, and one is discarded. That's never refused, and leaves the counts
 // of a second run, which only the other test was in.
 pub fn discard_one_of_two(start: Run, turns: [Turn]) -> (Run, Run) {
-  claim if is_sound(start.counts) and every turn in turns { start.plan.accepts(turn.readings) } {
+  claim if is_sound(start.counts)
+      and every turn in turns { are_accepted(start.plan, turn.readings) } {
     succeeds
   }
 
@@ -165,7 +167,7 @@ fn observe_in_both(
   readings: [Reading],
 ) {
   proved require are_twins(run, kept, alone, twin)
-  claim succeeds == run.plan.accepts(readings)
+  claim succeeds == are_accepted(run.plan, readings)
   claim if succeeds { are_twins(run, kept, alone, twin) }
   claim every share: Share {
     if succeeds and share.is_difference(old run.counts, old alone.counts) {

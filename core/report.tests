@@ -1,6 +1,7 @@
 import situations { when }
 import ./run { Run }
-import ./plan { Reading, Selection }
+import ./plan { Selection }
+import ./readings { Reading }
 import /fixtures/shop { action, currency, items }
 
 test "the untried refunds in two currencies make one hole" {

@@ -2,17 +2,20 @@
 import ./advice { Advice, Limit, advice_for }
 import ./conditions { Scene, is_met }
 import ./counts { Counts, add_hits, add_sightings, is_one_more, one_more }
+import ./fingerprints { fingerprint_of }
 import ./history { History, Place }
 import ./mistake { Mistake }
-import ./plan { Plan, Reading }
+import ./plan { Plan }
+import ./readings { Reading, are_accepted, are_places_of, places_for }
 import ./report { Report, report_for }
+import ./rules { is_ignored_by }
 import ./saved { LoadError }
 import ./shares { Share }
 import ./sums { MergeError, are_in_limit, can_add, is_sum }
 
 pub type Run { internal readonly plan: Plan, fingerprint: Text, internal readonly counts: Counts }
   claim @counts.fit(@plan)
-  claim if @plan.fingerprint() returns hash { @fingerprint == hash }
+  claim if fingerprint_of(@plan) returns hash { @fingerprint == hash }
 
   // A run keeps its plan, and nothing takes back a forbidden case.
   claim every pub method {
@@ -50,7 +53,7 @@ pub fn Run.new(take plan: Plan) -> Run {
   claim result.counts.are_zero()
   claim not result.counts.has_forbidden(result.plan)
 
-  Run { fingerprint: plan.fingerprint(), counts: Counts.zero(plan), plan }
+  Run { fingerprint: fingerprint_of(plan), counts: Counts.zero(plan), plan }
 }
 
 // A test needs no ending, and several can be under way at once.
@@ -63,7 +66,7 @@ pub fn Run.start_test(edit self, name: Str) -> Test {
   })
 
   @counts.tests = one_more(@counts.tests)
-  blank = @plan.blank_history()
+  blank = History.blank(@plan.points.size, @plan.depth)
   Test { name, fingerprint: @fingerprint, seen: blank, counted: blank }
 }
 
@@ -72,7 +75,7 @@ pub fn Run.start_test(edit self, name: Str) -> Test {
 pub fn Run.observe(edit self, edit test: Test, readings: [Reading]) fails Mistake {
   claim if (old test).is_for(old self) { test.is_for(self) }
   claim succeeds
-    == ((old test).is_for(old self) and not old test.is_discarded and @plan.accepts(readings))
+    == ((old test).is_for(old self) and not old test.is_discarded and are_accepted(@plan, readings))
   claim if fails { identical(self, old self) and identical(test, old test) }
   claim if succeeds {
     test.share.rose_with(old test.share, @counts, old @counts) and not test.is_discarded
@@ -80,7 +83,7 @@ pub fn Run.observe(edit self, edit test: Test, readings: [Reading]) fails Mistak
 
   claim if succeeds {
     test.seen.all.last() is some(places)
-      and @plan.are_places_of(places, readings)
+      and are_places_of(@plan, places, readings)
       and test.seen.follows(old test.seen, places)
       and has_matched(@plan, places, old test.seen.all, old test.counted.all, old @counts, @counts)
       and has_tallied(places, old @counts, @counts)
@@ -97,7 +100,7 @@ pub fn Run.observe(edit self, edit test: Test, readings: [Reading]) fails Mistak
 
   if not test.is_for(self) { fail Mistake.test_of_another_plan }
   if test.is_discarded { fail Mistake.test_discarded }
-  places = @plan.places_for(readings)
+  places = places_for(@plan, readings)
   @counts.observations = one_more(@counts.observations)
   test.share.observations = one_more(test.share.observations)
   strays = places.map(place => place is :stray)
@@ -106,7 +109,7 @@ pub fn Run.observe(edit self, edit test: Test, readings: [Reading]) fails Mistak
   // An ignored observation mustn't hide a forbidden case, whether it's a step or comes between two.
   seen = Scene { places, earlier: test.seen }
   counted = Scene { places, earlier: test.counted }
-  ignored = @plan.ignores(seen)
+  ignored = is_ignored_by(@plan.rules, seen)
   matches = @plan.rules.map(rule => {
     seen.meets(rule.pattern)
       or (rule.effect is :forbid(_) and not ignored and counted.meets(rule.pattern))
@@ -175,7 +178,7 @@ pub fn Run.to_json(self) -> Text {
 pub fn Run.from_json(take plan: Plan, source: [u8]) -> Run fails LoadError {
   claim if succeeds { identical(result.plan, plan) }
   claim every counts: Counts {
-    if saved.holds(source, plan.fingerprint(), counts) {
+    if saved.holds(source, fingerprint_of(plan), counts) {
       if counts.fit(plan) and are_in_limit(counts) {
         succeeds and result.counts == counts
       } else {

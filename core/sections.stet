@@ -5,8 +5,9 @@ import ./grid { Region, position_in }
 import ./holes { Status, has_gap, is_clear, is_gap }
 import ./lists
 import ./names { name_at }
-import ./plan { Plan, Rule, Selection, fits }
+import ./plan { Plan, Selection, fits }
 import ./points { Point }
+import ./rules { Rule }
 import ./tables { Table }
 import ./tally { Tally }
 import ./words
