@@ -68,9 +68,7 @@ pub fn Plan.point(edit self, name: Str, bins: [Bin], goal: Goal = 1) fails Mista
   }
 
   point = Point.new(name, bins)
-  table = @new_table(name, goal, [any_bin(@points.size, point)])
-  @table_indexes[name] = @tables.size
-  @tables.push(table)
+  push_table(edit @tables, edit @table_indexes, name, goal, [any_bin(@points.size, point)])
   @point_indexes[name] = @points.size
   @points.push(point)
 }
@@ -217,17 +215,26 @@ fn Plan.pattern_for_steps(self, name: Str, steps: [List<Text>]) -> Pattern {
 fn Plan.add_table(edit self, name: Str, goal: Goal, take axes: List<Condition>) {
   proved require fits(axes, @points) and is_proper(axes)
 
-  table = @new_table(name, goal, axes)
-  @depth = max(@depth, depth_of(table.axes))
-  @table_indexes[name] = @tables.size
-  @tables.push(table)
+  depth = depth_of(axes)
+  push_table(edit @tables, edit @table_indexes, name, goal, axes)
+  @depth = max(@depth, depth)
 }
 
-fn Plan.new_table(self, name: Str, goal: Goal, take axes: List<Condition>) -> Table {
+// This isn't a method, since a plan's claims don't hold while it has a point's table without the
+// point.
+fn push_table(
+  edit tables: List<Table>,
+  edit indexes: Map<Text, Int>,
+  name: Str,
+  goal: Goal,
+  take axes: List<Condition>,
+) {
   proved require every axis in axes { axis.bins.size > 0 and is_rising(axis.bins) }
 
-  if @table_indexes.has(name) { fail Mistake.name_taken(name) }
-  Table.new(name, goal, axes)
+  if indexes.has(name) { fail Mistake.name_taken(name) }
+  table = Table.new(name, goal, axes)
+  indexes[name] = tables.size
+  tables.push(table)
 }
 
 fn any_bin(index: Int, point: Point) -> Condition {
