@@ -1,7 +1,7 @@
 // What a run has counted.
 import json { Json }
-import ./conditions { Scene }
-import ./history { Place }
+import ./lists { is_rising }
+import ./outcomes { Outcome }
 import ./plan { Plan }
 import ./readings { Reading }
 import ./tables { Table }
@@ -53,6 +53,43 @@ pub fn Counts.zero(plan: Plan) -> Counts {
   }
 }
 
+// Adds an observation. The test's name and the readings are for an example, if it needs one.
+pub fn Counts.record(edit self, outcome: Outcome, test: Str, readings: [Reading]) {
+  proved require @have_room_for(outcome)
+  claim @tests == old @tests and @observations == old @observations + 1
+  claim @ignored == old @ignored + if outcome.is_ignored { 1 } else { 0 }
+  claim have_one_more_hit(@hits, old @hits, outcome.hits)
+  claim have_one_more_sighting(@matches, old @matches, outcome.matches)
+  claim have_one_more_sighting(@strays, old @strays, outcome.strays)
+
+  @observations = one_more(@observations)
+  if outcome.is_ignored { @ignored = one_more(@ignored) }
+  for at, (table, cell) in outcome.hits {
+    invariant have_one_more_hit(@hits, old @hits, outcome.hits[..at])
+
+    @hits[table][cell] = one_more(@hits[table][cell])
+  }
+
+  record_sightings(edit @matches, outcome.matches, test, readings)
+  record_sightings(edit @strays, outcome.strays, test, readings)
+}
+
+fn record_sightings(edit all: List<Sightings>, indexes: [Int], test: Str, readings: [Reading]) {
+  proved require is_rising(indexes) and every index in indexes { 0 <= index < all.size }
+  claim have_one_more_sighting(all, old all, indexes)
+
+  for at, index in indexes {
+    invariant have_one_more_sighting(all, old all, indexes[..at])
+
+    all[index] = match all[index] {
+      :seen(times, first) => :seen(one_more(times), first)
+      :unseen => :seen(1, Example { test, observation: readings.map(each => "{each}").join(", ") })
+    }
+  }
+}
+
+// The claims above are written in terms of these definitions, which are never compiled.
+
 pub spec fn Counts.are_zero(self) -> Bool {
   @tests == 0
     and @observations == 0
@@ -81,100 +118,28 @@ pub spec fn hits_fit(hits: [List<Count>], tables: [Table]) -> Bool {
   hits.size == tables.size and every at, table in tables { hits[at].size == table.grid.size }
 }
 
-// Adds one hit to each table that has a cell for this scene, and to the test's share.
-pub fn add_hits(
-  edit hits: List<List<Count>>,
-  edit share: Map<(Int, Int), Count>,
-  tables: [Table],
-  scene: Scene,
-) {
-  proved require hits_fit(hits, tables)
-  proved require every table in tables { scene.remembers(table.axes) }
-  claim hits_fit(hits, tables)
-  claim every at, table in tables {
-    is_one_more(hits[at], (old hits)[at], table, scene.earlier.all, scene.places)
-  }
-
-  claim hits_rose_alike(share, old share, hits, old hits)
-
-  for at, table in tables {
-    cell = table.cell_for(scene) else continue
-    hits[at][cell] = one_more(hits[at][cell])
-    edit added = share.get_or_insert((at, cell), 0)
-    added = one_more(added)
-  }
+// Whether there's a count for everything that an outcome lists.
+spec fn Counts.have_room_for(self, outcome: Outcome) -> Bool {
+  (every (table, cell) in outcome.hits { @hits.get(table)?.get(cell) is not none })
+    and (every at in outcome.matches { 0 <= at < @matches.size })
+    and every at in outcome.strays { 0 <= at < @strays.size }
 }
 
-// Adds an observation to each of the sightings that it was one of, and to the test's share.
-pub fn add_sightings(
-  edit all: List<Sightings>,
-  edit share: Map<Int, Count>,
-  were_seen: [Bool],
-  test: Str,
-  readings: [Reading],
-) {
-  proved require all.size == were_seen.size
-  claim all.size == were_seen.size
-  claim every at, was_seen in were_seen {
-    all[at].count() == (old all)[at].count() + if was_seen { 1 } else { 0 }
-  }
-
-  claim sightings_rose_alike(share, old share, all, old all)
-
-  for at, was_seen in were_seen {
-    if not was_seen { continue }
-    all[at] = match all[at] {
-      :seen(times, first) => :seen(one_more(times), first)
-      :unseen => :seen(1, Example { test, observation: readings.map(each => "{each}").join(", ") })
-    }
-
-    edit added = share.get_or_insert(at, 0)
-    added = one_more(added)
-  }
-}
-
-// Whether each cell that an observation hit went up by one, and the others stayed as they were.
-pub spec fn is_one_more(
-  after: [Count],
-  before: [Count],
-  table: Table,
-  earlier: [List<Place>],
-  places: [Place],
+// Whether each of some cells has one more hit than before, and the others are as they were.
+spec fn have_one_more_hit(
+  after: [List<Count>],
+  before: [List<Count>],
+  cells: [(Int, Int)],
 ) -> Bool {
-  after.size == before.size and every cell, count in before {
-    after[cell] == count + if table.is_hit(cell, earlier, places) { 1 } else { 0 }
-  }
-}
-
-// Whether a test's share of each cell rose by just as much as the cell's count did.
-pub spec fn hits_rose_alike(
-  share: Map<(Int, Int), Count>,
-  old_share: Map<(Int, Int), Count>,
-  hits: [List<Count>],
-  old_hits: [List<Count>],
-) -> Bool {
-  every table: Int, cell: Int {
-    if hits.get(table)?.get(cell) is some(count) {
-      old_hits.get(table)?.get(cell) is some(old_count)
-        and (share.get((table, cell)) else 0) - (old_share.get((table, cell)) else 0)
-          == count - old_count
-    } else {
-      share.get((table, cell)) == old_share.get((table, cell))
+  after.size == before.size and every table, hits in before {
+    after[table].size == hits.size and every cell, count in hits {
+      after[table][cell] == count + if cells.has((table, cell)) { 1 } else { 0 }
     }
   }
 }
 
-pub spec fn sightings_rose_alike(
-  share: Map<Int, Count>,
-  old_share: Map<Int, Count>,
-  all: [Sightings],
-  old_all: [Sightings],
-) -> Bool {
-  all.size == old_all.size and every at: Int {
-    if 0 <= at < all.size {
-      (share.get(at) else 0) - (old_share.get(at) else 0) == all[at].count() - old_all[at].count()
-    } else {
-      share.get(at) == old_share.get(at)
-    }
+spec fn have_one_more_sighting(after: [Sightings], before: [Sightings], indexes: [Int]) -> Bool {
+  after.size == before.size and every at, sightings in before {
+    after[at].count() == sightings.count() + if indexes.has(at) { 1 } else { 0 }
   }
 }

@@ -44,7 +44,7 @@ pub fn History.add(edit self, places: [Place]) {
   claim @follows(old self, places)
 
   for point, place in places {
-    if place is :absent { continue }
+    if place is :absent or @depth == 0 { continue }
     @recent[point].insert(0, place)
     @recent[point].pop()
   }

@@ -1,17 +1,17 @@
 // Counts the observations that tests submit.
 import ./advice { Advice, Limit, advice_for }
-import ./conditions { Scene, is_met }
-import ./counts { Counts, add_hits, add_sightings, is_one_more, one_more }
+import ./counts { Count, Counts, one_more }
 import ./fingerprints { fingerprint_of }
 import ./history { History, Place }
 import ./mistake { Mistake }
+import ./outcomes { is_ignored, is_match, outcome_of }
 import ./plan { Plan }
 import ./readings { Reading, are_accepted, are_places_of, places_for }
 import ./report { Report, report_for }
-import ./rules { is_ignored_by }
 import ./saved { LoadError }
 import ./shares { Share }
 import ./sums { MergeError, are_in_limit, can_add, is_sum }
+import ./tables { Table }
 
 pub type Run { internal readonly plan: Plan, fingerprint: Text, internal readonly counts: Counts }
   claim @counts.fit(@plan)
@@ -36,7 +36,7 @@ pub unique type Test {
   internal readonly counted: History,
 
   // The test keeps this, so that a run doesn't grow as tests go on.
-  internal readonly share: Share = Share {},
+  internal readonly share: Share = Share.new(),
   internal readonly is_discarded: Bool = false,
 }
 
@@ -101,30 +101,10 @@ pub fn Run.observe(edit self, edit test: Test, readings: [Reading]) fails Mistak
   if not test.is_for(self) { fail Mistake.test_of_another_plan }
   if test.is_discarded { fail Mistake.test_discarded }
   places = places_for(@plan, readings)
-  @counts.observations = one_more(@counts.observations)
-  test.share.observations = one_more(test.share.observations)
-  strays = places.map(place => place is :stray)
-  add_sightings(edit @counts.strays, edit test.share.strays, strays, test.name, readings)
-
-  // An ignored observation mustn't hide a forbidden case, whether it's a step or comes between two.
-  seen = Scene { places, earlier: test.seen }
-  counted = Scene { places, earlier: test.counted }
-  ignored = is_ignored_by(@plan.rules, seen)
-  matches = @plan.rules.map(rule => {
-    seen.meets(rule.pattern)
-      or (rule.effect is :forbid(_) and not ignored and counted.meets(rule.pattern))
-  })
-
-  add_sightings(edit @counts.matches, edit test.share.matches, matches, test.name, readings)
-
-  if ignored {
-    @counts.ignored = one_more(@counts.ignored)
-    test.share.ignored = one_more(test.share.ignored)
-  } else {
-    add_hits(edit @counts.hits, edit test.share.hits, @plan.tables, counted)
-    test.counted.add(places)
-  }
-
+  outcome = outcome_of(@plan, places, test.seen, test.counted)
+  @counts.record(outcome, test.name, readings)
+  test.share.record(outcome)
+  if not outcome.is_ignored { test.counted.add(places) }
   test.seen.add(places)
 }
 
@@ -238,12 +218,6 @@ pub fn Run.suggest(self, limit: Limit? = none) -> Advice {
 
 // The claims above are written in terms of these definitions, which are never compiled.
 
-spec fn is_ignored(plan: Plan, places: [Place], earlier: [List<Place>]) -> Bool {
-  any rule in plan.rules {
-    rule.effect is :ignore and is_met(rule.pattern, earlier, places)
-  }
-}
-
 // Whether an observation was counted once, and so was each of its values that's in no bin.
 spec fn has_tallied(places: [Place], before: Counts, after: Counts) -> Bool {
   after.tests == before.tests
@@ -254,8 +228,7 @@ spec fn has_tallied(places: [Place], before: Counts, after: Counts) -> Bool {
     }
 }
 
-// Whether each rule that an observation met was counted once more, and no other was. It meets a
-// rule after all that its test saw, or one that forbids after just what wasn't ignored.
+// Whether each rule that an observation met was counted once more, and no other was.
 spec fn has_matched(
   plan: Plan,
   places: [Place],
@@ -265,12 +238,8 @@ spec fn has_matched(
   after: Counts,
 ) -> Bool {
   before.fit(plan) and after.fit(plan) and every at, rule in plan.rules {
-    is_match = is_met(rule.pattern, seen, places)
-      or (rule.effect is :forbid(_)
-        and not is_ignored(plan, places, seen)
-        and is_met(rule.pattern, counted, places))
-
-    after.matches[at].count() == before.matches[at].count() + if is_match { 1 } else { 0 }
+    added = if is_match(plan, rule, places, seen, counted) { 1 } else { 0 }
+    after.matches[at].count() == before.matches[at].count() + added
   }
 }
 
@@ -284,5 +253,17 @@ spec fn has_hit(
 ) -> Bool {
   before.fit(plan) and after.fit(plan) and every at, table in plan.tables {
     is_one_more(after.hits[at], before.hits[at], table, earlier, places)
+  }
+}
+
+spec fn is_one_more(
+  after: [Count],
+  before: [Count],
+  table: Table,
+  earlier: [List<Place>],
+  places: [Place],
+) -> Bool {
+  after.size == before.size and every cell, count in before {
+    after[cell] == count + if table.is_hit(cell, earlier, places) { 1 } else { 0 }
   }
 }

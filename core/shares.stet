@@ -1,8 +1,9 @@
 // What one test has added to a run's counts, which is what discarding it takes back.
-import ./counts { Count, Counts, Sightings, hits_rose_alike, sightings_rose_alike }
+import ./counts { Count, Counts, Sightings, one_more }
+import ./outcomes { Outcome }
 
 // The maps have only what the test reached, so a short test's share is small in any plan.
-pub data Share {
+pub type Share {
   observations: Count = 0,
   ignored: Count = 0,
 
@@ -13,6 +14,27 @@ pub data Share {
   // can't hold the test.
   matches: Map<Int, Count> = Map(),
   strays: Map<Int, Count> = Map(),
+}
+
+pub fn Share.new() -> Share {
+  claim result.is_empty()
+
+  Share {}
+}
+
+pub fn Share.record(edit self, outcome: Outcome) {
+  @observations = one_more(@observations)
+  if outcome.is_ignored { @ignored = one_more(@ignored) }
+  raise_each(edit @hits, outcome.hits)
+  raise_each(edit @matches, outcome.matches)
+  raise_each(edit @strays, outcome.strays)
+}
+
+fn raise_each<K: Key + Plain>(edit counts: Map<K, Count>, keys: [K]) {
+  for key in keys {
+    edit count = counts.get_or_insert(key, 0)
+    count = one_more(count)
+  }
 }
 
 // Whether no count is too low to have this share in it.
@@ -71,6 +93,39 @@ pub spec fn Share.rose_with(self, earlier: Share, after: Counts, before: Counts)
     and hits_rose_alike(@hits, earlier.hits, after.hits, before.hits)
     and sightings_rose_alike(@matches, earlier.matches, after.matches, before.matches)
     and sightings_rose_alike(@strays, earlier.strays, after.strays, before.strays)
+}
+
+// Whether a test's share of each cell rose by just as much as the cell's count did.
+spec fn hits_rose_alike(
+  share: Map<(Int, Int), Count>,
+  old_share: Map<(Int, Int), Count>,
+  hits: [List<Count>],
+  old_hits: [List<Count>],
+) -> Bool {
+  every table: Int, cell: Int {
+    if hits.get(table)?.get(cell) is some(count) {
+      old_hits.get(table)?.get(cell) is some(old_count)
+        and (share.get((table, cell)) else 0) - (old_share.get((table, cell)) else 0)
+          == count - old_count
+    } else {
+      share.get((table, cell)) == old_share.get((table, cell))
+    }
+  }
+}
+
+spec fn sightings_rose_alike(
+  share: Map<Int, Count>,
+  old_share: Map<Int, Count>,
+  all: [Sightings],
+  old_all: [Sightings],
+) -> Bool {
+  all.size == old_all.size and every at: Int {
+    if 0 <= at < all.size {
+      (share.get(at) else 0) - (old_share.get(at) else 0) == all[at].count() - old_all[at].count()
+    } else {
+      share.get(at) == old_share.get(at)
+    }
+  }
 }
 
 // Whether some counts have one more test than others, and more observations and hits by this share.
