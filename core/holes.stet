@@ -3,54 +3,40 @@
 // Finding the very fewest is NP-hard, so this works as a logic minimizer does. It grows a region
 // around each unmet cell that isn't covered yet, and then drops those that the others make
 // needless.
+import ./board { Board }
 import ./cell_set { CellSet, Layer }
 import ./grid { Grid, Region }
 import ./lists { has_rising, is_rising }
 
-// An excluded cell is ignored or forbidden. It has no goal, so a region may reach across it.
-pub type Status = met | unmet | excluded
-
-// A grid's statuses, with the met and the unmet cells ready to be searched.
-type Board { grid: read Grid, statuses: [Status], met: CellSet, unmet: CellSet }
-  claim @statuses.size == @grid.size
-    and identical(@met.grid, @grid)
-    and identical(@unmet.grid, @grid)
-  claim every cell, status in @statuses {
-    @met.has(cell) == (status is :met) and @unmet.has(cell) == (status is :unmet)
-  }
-
 // The axes on which a region lacks a cell's position, each with that position.
 type Stretch = List<(Int, Int)>
 
-// Returns regions that hold every unmet cell and no met one. None is without an unmet cell.
-pub fn find(grid: Grid, statuses: [Status]) -> List<Region> {
-  require statuses.size == grid.size
-  claim every region in result { is_clear(grid, statuses, region) }
-  claim every region in result { has_gap(grid, statuses, region) }
-  claim covers_unmet(grid, statuses, result)
+// Returns regions that hold every unmet cell and no met one. None is without an unmet cell. An
+// excluded cell has no goal, so a region may reach across it.
+pub fn find(board: Board) -> List<Region> {
+  claim every region in result { board.has_none_met(region) }
+  claim every region in result { board.has_gap(region) }
+  claim covers_unmet(board, result)
 
-  met = CellSet.new(grid, statuses.map(status => status is :met))
-  unmet = CellSet.new(grid, statuses.map(status => status is :unmet))
-  board = Board { grid, statuses, met, unmet }
-  board.without_needless(board.grow_all())
+  without_needless(board, grow_all(board))
 }
 
-fn Board.grow_all(self) -> List<Region> {
-  claim every region in result { is_clear(@grid, @statuses, region) }
-  claim covers_unmet(@grid, @statuses, result)
+fn grow_all(board: Board) -> List<Region> {
+  claim every region in result { board.has_none_met(region) }
+  claim covers_unmet(board, result)
 
-  var regions = List<Region>(), uncovered = copy @unmet
-  for seed in 0..@grid.size {
-    invariant every cell, status in @statuses {
+  var regions = List<Region>(), uncovered = copy board.unmet
+  for seed in 0..board.table.grid.size {
+    invariant every cell, status in board.statuses {
       if uncovered.has(cell) {
         status is :unmet and cell >= seed
       } else {
-        status is not :unmet or covers(@grid, regions, cell)
+        status is not :unmet or covers(board.table.grid, regions, cell)
       }
     }
 
     if not uncovered.has(seed) { continue }
-    region = @region_around(uncovered, seed)
+    region = region_around(board, uncovered, seed)
     _ = uncovered.remove(region)
     regions.push(region)
   }
@@ -59,29 +45,29 @@ fn Board.grow_all(self) -> List<Region> {
 }
 
 // Returns a region that holds the seed, and can't be stretched to any other unmet cell.
-fn Board.region_around(self, uncovered: CellSet, seed: Int) -> Region {
-  proved require identical(uncovered.grid, @grid)
-  proved require 0 <= seed < @grid.size and @statuses[seed] is :unmet
-  claim is_clear(@grid, @statuses, result) and @grid.holds(result, seed)
+fn region_around(board: Board, uncovered: CellSet, seed: Int) -> Region {
+  proved require identical(uncovered.grid, board.table.grid)
+  proved require 0 <= seed < board.table.grid.size and board.statuses[seed] is :unmet
+  claim board.has_none_met(result) and board.table.grid.holds(result, seed)
   claim terminates
 
   // This leaves out the positions that only have excluded cells, which would mislead a reader.
-  var region = @unmet.trimmed(@best_around(uncovered, @grid.region_at(seed)))
+  var region = board.unmet.trimmed(best_around(board, uncovered, board.table.grid.region_at(seed)))
 
   // One of those may have stopped it short of another unmet cell.
-  reach = @unmet.trimmed(@reach_of(region))
+  reach = board.unmet.trimmed(reach_of(board, region))
   if reach == region { return region }
 
   // A cell that's out of reach stays so as the region grows, so one pass is enough. Those that no
   // region has yet go first, which makes for far fewer regions.
   var tried = Set<Stretch>()
-  for cell in uncovered.within(reach) + @unmet.within(reach) {
-    invariant is_clear(@grid, @statuses, region) and @grid.holds(region, seed)
+  for cell in uncovered.within(reach) + board.unmet.within(reach) {
+    invariant board.has_none_met(region) and board.table.grid.holds(region, seed)
 
     // Many cells call for the same stretch, which is only tried once.
-    stretch = stretch_to(@grid, region, cell)
+    stretch = stretch_to(board.table.grid, region, cell)
     if tried.has(stretch) { continue }
-    if @stretched(region, stretch) is some(wider) { region = wider }
+    if stretched(board, region, stretch) is some(wider) { region = wider }
     tried.add(stretch)
   }
 
@@ -90,14 +76,14 @@ fn Board.region_around(self, uncovered: CellSet, seed: Int) -> Region {
 
 // The axis that's widened first limits the others, so this tries starting from each, and keeps the
 // region that covers the most unmet cells that weren't covered yet.
-fn Board.best_around(self, uncovered: CellSet, start: Region) -> Region {
-  proved require identical(uncovered.grid, @grid) and is_clear(@grid, @statuses, start)
-  claim is_clear(@grid, @statuses, result) and @grid.encloses(result, start)
+fn best_around(board: Board, uncovered: CellSet, start: Region) -> Region {
+  proved require identical(uncovered.grid, board.table.grid) and board.has_none_met(start)
+  claim board.has_none_met(result) and board.table.grid.encloses(result, start)
 
-  reach = @reach_of(start)
+  reach = reach_of(board, start)
   var best = copy start, best_gain = 0
-  for first_axis in 0..@grid.lengths.size {
-    region = @grown(start, reach, first_axis)
+  for first_axis in 0..board.table.grid.lengths.size {
+    region = grown(board, start, reach, first_axis)
     if region == reach { return region }  // No axis limited another.
     if region == best { continue }
     gain = uncovered.count_within(region)
@@ -112,24 +98,24 @@ fn Board.best_around(self, uncovered: CellSet, start: Region) -> Region {
 
 // Widens a region until no position of its reach can be added. The first round only takes whole
 // axes, since those make a hole easiest to describe.
-fn Board.grown(self, start: Region, reach: Region, first_axis: Int) -> Region {
-  proved require is_clear(@grid, @statuses, start)
-    and @grid.fits(reach)
+fn grown(board: Board, start: Region, reach: Region, first_axis: Int) -> Region {
+  proved require board.has_none_met(start)
+    and board.table.grid.fits(reach)
     and has_sides_of(reach, start)
-  require 0 <= first_axis < @grid.lengths.size
-  claim is_clear(@grid, @statuses, result) and @grid.encloses(result, start)
+  require 0 <= first_axis < board.table.grid.lengths.size
+  claim board.has_none_met(result) and board.table.grid.encloses(result, start)
 
-  axis_count = @grid.lengths.size
+  axis_count = board.table.grid.lengths.size
   var region = copy start
   for turn in 0..2 * axis_count {
     // However the axes are chosen, no widening lets in a met cell.
-    invariant is_clear(@grid, @statuses, region) and @grid.encloses(region, start)
+    invariant board.has_none_met(region) and board.table.grid.encloses(region, start)
     invariant has_sides_of(reach, region)
 
     axis = (first_axis + turn) % axis_count
-    least = if turn < axis_count { @grid.lengths[axis] } else { region[axis].size + 1 }
+    least = if turn < axis_count { board.table.grid.lengths[axis] } else { region[axis].size + 1 }
     if reach[axis].size < least { continue }
-    side = @widest_side(region, axis, reach[axis])
+    side = widest_side(board, region, axis, reach[axis])
     if side.size >= least { region[axis] = side }
   }
 
@@ -150,17 +136,17 @@ fn stretch_to(grid: Grid, region: Region, cell: Int) -> Stretch {
 }
 
 // Returns none if the region would then hold a met cell.
-fn Board.stretched(self, region: Region, stretch: Stretch) -> Region? {
-  proved require is_clear(@grid, @statuses, region) and is_stretch(@grid, stretch)
+fn stretched(board: Board, region: Region, stretch: Stretch) -> Region? {
+  proved require board.has_none_met(region) and is_stretch(board.table.grid, stretch)
   claim if result is some(wider) {
-    is_clear(@grid, @statuses, wider) and @grid.encloses(wider, region)
+    board.has_none_met(wider) and board.table.grid.encloses(wider, region)
   }
 
   var wider = copy region
   for (axis, position) in stretch {
-    invariant is_clear(@grid, @statuses, wider) and @grid.encloses(wider, region)
+    invariant board.has_none_met(wider) and board.table.grid.encloses(wider, region)
 
-    if @met.has_any_in(Layer { region: wider, axis, position }) { return none }
+    if board.met.has_any_in(Layer { region: wider, axis, position }) { return none }
     wider[axis] = lists.with_member(wider[axis], position)
   }
 
@@ -169,24 +155,24 @@ fn Board.stretched(self, region: Region, stretch: Stretch) -> Region? {
 
 // Gives each of a region's sides every position that it could take alone. However the region grows,
 // it stays within those.
-fn Board.reach_of(self, region: Region) -> Region {
-  proved require is_clear(@grid, @statuses, region)
-  claim @grid.fits(result) and has_sides_of(result, region)
+fn reach_of(board: Board, region: Region) -> Region {
+  proved require board.has_none_met(region)
+  claim board.table.grid.fits(result) and has_sides_of(result, region)
 
   List.filled_by(region.size, axis => {
-    whole_axis = List.filled_by(@grid.lengths[axis], position => position)
+    whole_axis = List.filled_by(board.table.grid.lengths[axis], position => position)
     prove every position in region[axis] { whole_axis[position] == position }
-    @widest_side(region, axis, whole_axis)
+    widest_side(board, region, axis, whole_axis)
   })
 }
 
 // Returns those of some positions that a region's side could have without taking in a met cell.
-fn Board.widest_side(self, region: Region, axis: Int, positions: [Int]) -> List<Int> {
-  proved require is_clear(@grid, @statuses, region) and 0 <= axis < region.size
+fn widest_side(board: Board, region: Region, axis: Int, positions: [Int]) -> List<Int> {
+  proved require board.has_none_met(region) and 0 <= axis < region.size
   proved require is_rising(positions)
-    and every position in positions { 0 <= position < @grid.lengths[axis] }
+    and every position in positions { 0 <= position < board.table.grid.lengths[axis] }
   proved require every position in region[axis] { positions.has(position) }
-  claim is_clear(@grid, @statuses, region.with_item_at(axis, result))
+  claim board.has_none_met(region.with_item_at(axis, result))
   claim every position in result { positions.has(position) }
   claim every position in region[axis] { result.has(position) }
 
@@ -197,15 +183,16 @@ fn Board.widest_side(self, region: Region, axis: Int, positions: [Int]) -> List<
       if region[axis].has(done) { side.has(done) }
     }
 
-    invariant every cell, status in @statuses {
+    invariant every cell, status in board.statuses {
       every taken in side {
         if status is :met {
-          not (Layer { region, axis, position: taken }).holds(@grid.lengths, cell)
+          not (Layer { region, axis, position: taken }).holds(board.table.grid.lengths, cell)
         }
       }
     }
 
-    if has_rising(region[axis], position) or not @met.has_any_in(Layer { region, axis, position }) {
+    if has_rising(region[axis], position)
+        or not board.met.has_any_in(Layer { region, axis, position }) {
       side.push(position)
     }
   }
@@ -215,18 +202,18 @@ fn Board.widest_side(self, region: Region, axis: Int, positions: [Int]) -> List<
 
 // Keeps a region only if it has an unmet cell that's in no region that was kept or is still to
 // come.
-fn Board.without_needless(self, regions: [Region]) -> List<Region> {
-  proved require covers_unmet(@grid, @statuses, regions)
-  proved require every region in regions { is_clear(@grid, @statuses, region) }
-  claim every region in result { is_clear(@grid, @statuses, region) }
-  claim every region in result { has_gap(@grid, @statuses, region) }
-  claim covers_unmet(@grid, @statuses, result)
+fn without_needless(board: Board, regions: [Region]) -> List<Region> {
+  proved require covers_unmet(board, regions)
+  proved require every region in regions { board.has_none_met(region) }
+  claim every region in result { board.has_none_met(region) }
+  claim every region in result { board.has_gap(region) }
+  claim covers_unmet(board, result)
 
-  last_held = @last_held(regions)
-  var kept = List<Region>(), uncovered = copy @unmet
+  last_held = last_held(board, regions)
+  var kept = List<Region>(), uncovered = copy board.unmet
   for at, region in regions {
-    invariant every cell, status in @statuses {
-      if status is :unmet and not uncovered.has(cell) { covers(@grid, kept, cell) }
+    invariant every cell, status in board.statuses {
+      if status is :unmet and not uncovered.has(cell) { covers(board.table.grid, kept, cell) }
     }
 
     // Dropping a region never loses a cell: each is covered, or its last holder is still to come.
@@ -244,23 +231,24 @@ fn Board.without_needless(self, regions: [Region]) -> List<Region> {
 }
 
 // For each region, lists the unmet cells that it's the last to hold.
-fn Board.last_held(self, regions: [Region]) -> List<List<Int>> {
-  proved require every region in regions { @grid.fits(region) }
+fn last_held(board: Board, regions: [Region]) -> List<List<Int>> {
+  proved require every region in regions { board.table.grid.fits(region) }
   claim result.size == regions.size and every at, cells in result {
-    every cell in cells { is_gap(@grid, @statuses, regions[at], cell) }
+    every cell in cells { board.is_gap(regions[at], cell) }
   }
 
-  claim every cell, status in @statuses {
-    if status is :unmet and covers(@grid, regions, cell) {
+  claim every cell, status in board.statuses {
+    if status is :unmet and covers(board.table.grid, regions, cell) {
       any cells in result { cells.has(cell) }
     }
   }
 
-  var held = List.filled(regions.size, List<Int>()), left = copy @unmet
+  var held = List.filled(regions.size, List<Int>()), left = copy board.unmet
   for at, region in reverse regions {
-    invariant every cell, status in @statuses {
+    invariant every cell, status in board.statuses {
       if left.has(cell) {
-        status is :unmet and every done in at..regions.size { not @grid.holds(regions[done], cell) }
+        status is :unmet
+          and every done in at..regions.size { not board.table.grid.holds(regions[done], cell) }
       } else {
         status is not :unmet or any done in at..regions.size { held[done].has(cell) }
       }
@@ -274,24 +262,9 @@ fn Board.last_held(self, regions: [Region]) -> List<List<Int>> {
 
 // The claims above are written in terms of these definitions, which are never compiled.
 
-// Whether a region is part of the grid, and holds no cell that met its goal.
-pub spec fn is_clear(grid: Grid, statuses: [Status], region: Region) -> Bool {
-  grid.fits(region) and every cell, status in statuses {
-    if status is :met { not grid.holds(region, cell) }
-  }
-}
-
-pub spec fn is_gap(grid: Grid, statuses: [Status], region: Region, cell: Int) -> Bool {
-  grid.holds(region, cell) and statuses.get(cell) is some(:unmet)
-}
-
-pub spec fn has_gap(grid: Grid, statuses: [Status], region: Region) -> Bool {
-  any cell in 0..grid.size { is_gap(grid, statuses, region, cell) }
-}
-
-pub spec fn covers_unmet(grid: Grid, statuses: [Status], regions: [Region]) -> Bool {
-  every cell, status in statuses {
-    if status is :unmet { covers(grid, regions, cell) }
+pub spec fn covers_unmet(board: Board, regions: [Region]) -> Bool {
+  every cell, status in board.statuses {
+    if status is :unmet { covers(board.table.grid, regions, cell) }
   }
 }
 

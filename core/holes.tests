@@ -1,14 +1,28 @@
 import random
+import ./conditions { Condition }
+import ./counts { Count }
+import ./statuses { Status }
+import ./tables { Table }
+
+// Finds the holes in a table whose axes have these lengths.
+fn holes_for(lengths: [Size], statuses: [Status]) -> List<Region> {
+  axes = List.filled_by(lengths.size, point => {
+    Condition { point, bins: List.filled_by(lengths[point], bin => bin) }
+  })
+
+  hits: List<Count> = statuses.map(status => if status is :met { 1 } else { 0 })
+  find(Board.new(Table.new("cells", 1, axes), hits, statuses))
+}
 
 // Reads a picture, in which # is met, . is unmet and x is excluded. Spaces are only for the eye.
-fn holes_in(lengths: [grid.Length], picture: Str) -> List<Region> {
+fn holes_in(lengths: [Size], picture: Str) -> List<Region> {
   statuses = picture.replace(" ", "").bytes.map(mark => match mark {
     '#' => Status.met
     '.' => :unmet
     else => :excluded
   })
 
-  find(Grid.of(lengths) else panic("the picture is small"), statuses)
+  holes_for(lengths, statuses)
 }
 
 test "nothing unmet leaves no holes, and nothing met leaves one" {
@@ -42,7 +56,7 @@ fn is_inside(region: Region, cell: Int) -> Bool {
 }
 
 test "every hole is needed, and together they hold all that's unmet" (statuses: [Status; 36]) {
-  regions = find(try Grid.of([3, 3, 4]), statuses)
+  regions = holes_for([3, 3, 4], statuses)
   holder_counts = List.filled_by(36, cell => regions.count(region => is_inside(region, cell)))
   for cell, status in statuses {
     if status is :unmet { expect holder_counts[cell] > 0 }
@@ -56,7 +70,7 @@ test "every hole is needed, and together they hold all that's unmet" (statuses: 
 }
 
 test "no two holes could be one, whatever is excluded" (statuses: [Status; 36]) {
-  regions = find(try Grid.of([3, 3, 4]), statuses)
+  regions = holes_for([3, 3, 4], statuses)
   met = List.filled_by(36, cell => cell).filter(cell => statuses[cell] is :met)
   for at, region in regions {
     for earlier in regions[..at] {
@@ -77,7 +91,7 @@ test "no hole could take in another unmet cell, where most cells are excluded" (
   })
 
   cells = List.filled_by(144, cell => cell)
-  for region in find(try Grid.of([12, 12]), statuses) {
+  for region in holes_for([12, 12], statuses) {
     for cell in cells.filter(each => statuses[each] is :unmet) {
       (rows, columns) = (region[0] + [cell / 12], region[1] + [cell % 12])
       is_stopped =
@@ -93,5 +107,5 @@ type Position = Int where 0 <= it < 3
 test "a gap that one region describes is reported as that one hole" (gap: [Side; 3]) {
   region: Region = gap.map(side => [0, 1, 2].filter(position => side.has(position)))
   statuses = List.filled_by(36, cell => if is_inside(region, cell) { Status.unmet } else { :met })
-  expect find(try Grid.of([3, 3, 4]), statuses) == [region]
+  expect holes_for([3, 3, 4], statuses) == [region]
 }

@@ -4,7 +4,7 @@ import ./counts { Count }
 import ./plan { Plan }
 import ./scripts { Script, can_be_hit, cut_to_a_hit, is_script, is_table, sketch_for, steps_for }
 import ./search { Search }
-import ./sections { status_of, statuses_for }
+import ./statuses { status_of, statuses_for }
 import ./tables { Table }
 
 // An open goal is unmet, and could be hit by a script that keeps clear of every rule.

@@ -1,15 +1,14 @@
 // Judges one table's hits against its goal.
+import ./board { Board }
 import ./conditions { Pattern }
 import ./counts { Count }
 import ./grid { Region, position_in }
-import ./holes { Status, has_gap, is_clear, is_gap }
-import ./lists
+import ./holes
 import ./names { name_at }
 import ./plan { Plan, Selection, fits }
 import ./points { Point }
-import ./rules { Rule }
+import ./statuses { Status, judged, statuses_for }
 import ./tables { Table }
-import ./tally { Tally }
 import ./words
 
 // How many bins, combinations and sequences have a goal, and how many of those met it.
@@ -81,58 +80,40 @@ pub fn section_for(plan: Plan, table: Table, hits: [Count]) -> Section {
   met = statuses.count(status => status is :met)
   score = Score { met, goals: statuses.count(status => status is not :excluded) }
 
-  regions = holes.find(table.grid, statuses)
-  tally = Tally.new(table.grid, hits, statuses)
-  found = regions.map(region => hole_for(plan.points, table, tally, region))
+  board = Board.new(table, hits, statuses)
+  found = holes.find(board).map(region => hole_for(plan.points, board, region))
   Section { name: table.name, goal: table.goal, score, holes: found.sorted_by(hole => -hole.size) }
 }
 
-pub fn statuses_for(plan: Plan, table: Table, hits: [Count]) -> List<Status> {
-  proved require hits.size == table.grid.size
-  claim result == judged(plan, table, hits)
-
-  var statuses = hits.map(count => if count >= table.goal { Status.met } else { :unmet })
-  for at, rule in plan.rules {
-    invariant every cell, status in statuses {
-      status == status_of(plan.rules[..at], table, cell, hits[cell])
-    }
-
-    lists.set_all(edit statuses, table.cells_ruled_by(rule.pattern), :excluded)
+fn hole_for(points: [Point], board: Board, region: Region) -> Hole {
+  proved require fits(board.table.axes, points)
+  proved require board.has_none_met(region) and board.has_gap(region)
+  claim result.is_true_to(points, board.table, board.hits, board.statuses)
+  claim result.description == words.describe(points, board.table.narrowed(region))
+  claim every cell in 0..board.table.grid.size {
+    are_listed(result.sides, points, board.table, cell) == board.table.grid.holds(region, cell)
   }
 
-  statuses
-}
-
-fn hole_for(points: [Point], table: Table, tally: Tally, region: Region) -> Hole {
-  proved require identical(tally.grid, table.grid) and fits(table.axes, points)
-  proved require is_clear(table.grid, tally.statuses, region)
-    and has_gap(table.grid, tally.statuses, region)
-  claim result.is_true_to(points, table, tally.hits, tally.statuses)
-  claim result.description == words.describe(points, table.narrowed(region))
-  claim every cell in 0..table.grid.size {
-    are_listed(result.sides, points, table, cell) == table.grid.holds(region, cell)
-  }
-
+  table = board.table
   pattern = table.narrowed(region)
   proof narrowed_fits(points, table, region, pattern)
   sides = pattern.map(side => selection_for(points[side.point], side.bins))
   proof names_match_region(points, table, region, pattern, sides)
 
-  (size, untried) = tally.goals_in(region)
+  (size, untried) = board.goals_in(region)
   spec goals = range_list(0, table.grid.size).filter(cell => {
-    are_listed(sides, points, table, cell) and tally.statuses.get(cell) is not some(:excluded)
+    are_listed(sides, points, table, cell) and board.statuses.get(cell) is not some(:excluded)
   })
 
   prove every cell in 0..table.grid.size {
-    is_gap(table.grid, tally.statuses, region, cell)
+    board.is_gap(region, cell)
       == (are_listed(sides, points, table, cell)
-        and tally.statuses.get(cell) is not some(:excluded))
+        and board.statuses.get(cell) is not some(:excluded))
   }
 
-  prove goals == range_list(0, table.grid.size)
-    .filter(cell => is_gap(table.grid, tally.statuses, region, cell))
+  prove goals == range_list(0, table.grid.size).filter(cell => board.is_gap(region, cell))
   prove every cell in 0..table.grid.size {
-    if is_gap(table.grid, tally.statuses, region, cell) {
+    if board.is_gap(region, cell) {
       range_list(0, table.grid.size)[cell] == cell and goals.has(cell)
     }
   }
@@ -235,13 +216,4 @@ spec fn is_selection_of(side: Selection, point: Point, bins: [Int]) -> Bool {
   side.point == point.name
     and side.bins.size == bins.size
     and every at, name in side.bins { point.bins.get(bins[at])?.name == name }
-}
-
-spec fn judged(plan: Plan, table: Table, hits: [Count]) -> List<Status> {
-  range_list(0, hits.size).map(cell => status_of(plan.rules, table, cell, hits.get(cell) else 0))
-}
-
-pub spec fn status_of(rules: [Rule], table: Table, cell: Int, hits: Int) -> Status {
-  if any rule in rules { table.is_ruled_by(cell, rule.pattern) } { return :excluded }
-  if hits >= table.goal { :met } else { :unmet }
 }
