@@ -14,6 +14,7 @@ import ./core/readings
 import ./core/report
 import ./core/run
 import ./core/saved
+import ./core/scores
 import ./core/sections
 import ./core/sums
 import ./core/tables
@@ -38,7 +39,7 @@ pub type Report = report.Report
 pub type Finding = report.Finding
 pub type Failure = report.Failure
 pub type Percent = report.Percent
-pub type Score = sections.Score
+pub type Score = scores.Score
 pub type Section = sections.Section
 pub type Hole = sections.Hole
 

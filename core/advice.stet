@@ -2,15 +2,15 @@
 import json
 import ./counts { Counts }
 import ./names { has_names }
+import ./open_goals { open_goals_in }
 import ./plan { Plan }
 import ./points { Point, Value }
-import ./prospects { Prospect, prospect_of, prospects_for }
 import ./ranking { Pick, ranked }
 import ./readings { Reading }
-import ./report { total }
-import ./scripts { Script, bin_on, hits, is_clear, is_script, is_table, most_steps }
+import ./scores { Score, score_after, score_of, total_of }
+import ./scripts { Script, bin_on, can_be_hit, hits, is_clear, is_script, is_table, most_steps }
 import ./search { Search }
-import ./sections { Score }
+import ./statuses { Status, status_of, statuses_for }
 import ./tables { Table }
 import ./words { spelled }
 import ./packing
@@ -102,18 +102,17 @@ pub fn advice_for(plan: Plan, counts: Counts, limit: Limit?) -> Advice {
   claim if limit is none { result.hits_each_open_goal(plan, counts) }
 
   search = Search.new(plan, most_steps(plan))
-  all = List.filled_by(
-    plan.tables.size,
-    at => prospects_for(search, plan.tables[at], counts.hits[at]),
-  )
-  open = all.map(prospects => prospects.map(prospect => prospect is :open))
+  tables = plan.tables
+  statuses = List.filled_by(tables.size, at => statuses_for(plan, tables[at], counts.hits[at]))
+  open = List.filled_by(tables.size, at => open_goals_in(search, tables[at], statuses[at]))
+  blocked = blocked_goals(plan, statuses, open, proof_only(counts))
   spec was_open = open
 
   // A limit only cuts the list, since a script that's packed late may be ranked early.
   var picks = ranked(plan, counts.hits, open, packing.scripts_for(search, open))
   prove every at, table in plan.tables {
     every cell, count in counts.hits[at] {
-      if prospect_of(plan, table, cell, count) is :open {
+      if is_open(plan, table, cell, count) {
         was_open[at][cell] and any pick in picks { hits(pick.script, table, cell) }
       }
     }
@@ -125,15 +124,8 @@ pub fn advice_for(plan: Plan, counts: Counts, limit: Limit?) -> Advice {
   suggestions = picks.map(pick => suggestion_for(plan, values, pick))
   prove every at, pick in picks { suggestions[at].spells(pick.script, plan.points) }
 
-  met_before = all.map(prospects => prospects.count(prospect => prospect is :met))
-  Advice {
-    suggestions,
-    score: Score {
-      met: total(met_before + picks.map(pick => pick.meets)),
-      goals: total(all.map(prospects => prospects.count(prospect => prospect is not :no_goal))),
-    },
-    blocked: blocked_goals(plan, all, proof_only(counts)),
-  }
+  score = score_after(total_of(statuses.map(score_of)), picks.map(pick => pick.meets))
+  Advice { suggestions, score, blocked }
 }
 
 fn suggestion_for(plan: Plan, values: [List<Value>], pick: Pick) -> Suggestion {
@@ -154,14 +146,16 @@ fn suggestion_for(plan: Plan, values: [List<Value>], pick: Pick) -> Suggestion {
 
 fn blocked_goals(
   plan: Plan,
-  all: [List<Prospect>],
+  statuses: [List<Status>],
+  open: [List<Bool>],
   counts: ProofOnly<Counts>,
 ) -> List<BlockedGoal> {
   proved require counts.fit(plan)
-    and all.size == plan.tables.size
+    and statuses.size == open.size == plan.tables.size
     and every at, table in plan.tables {
-      all[at].size == table.grid.size and every cell, prospect in all[at] {
-        prospect == prospect_of(plan, table, cell, counts.hits[at][cell])
+      statuses[at].size == open[at].size == table.grid.size and every cell, status in statuses[at] {
+        (status is :unmet and not open[at][cell])
+          == is_blocked(plan, table, cell, counts.hits[at][cell])
       }
     }
 
@@ -169,8 +163,8 @@ fn blocked_goals(
 
   var blocked = List<BlockedGoal>()
   for at, table in plan.tables {
-    for cell, prospect in all[at] {
-      if prospect is :blocked { blocked.push(blocked_goal(plan, table, cell)) }
+    for cell, status in statuses[at] {
+      if status is :unmet and not open[at][cell] { blocked.push(blocked_goal(plan, table, cell)) }
     }
   }
 
@@ -218,7 +212,7 @@ internal spec fn Advice.is_true_to(self, plan: Plan, counts: Counts) -> Bool {
 internal spec fn Advice.hits_each_open_goal(self, plan: Plan, counts: Counts) -> Bool {
   counts.fit(plan) and every at, table in plan.tables {
     every cell, count in counts.hits[at] {
-      if prospect_of(plan, table, cell, count) is :open {
+      if is_open(plan, table, cell, count) {
         any suggestion in @suggestions {
           any script: Script {
             suggestion.spells(script, plan.points) and hits(script, table, cell)
@@ -227,6 +221,14 @@ internal spec fn Advice.hits_each_open_goal(self, plan: Plan, counts: Counts) ->
       }
     }
   }
+}
+
+spec fn is_open(plan: Plan, table: Table, cell: Int, count: Int) -> Bool {
+  status_of(plan.rules, table, cell, count) is :unmet and can_be_hit(plan, table, cell)
+}
+
+spec fn is_blocked(plan: Plan, table: Table, cell: Int, count: Int) -> Bool {
+  status_of(plan.rules, table, cell, count) is :unmet and not can_be_hit(plan, table, cell)
 }
 
 // Whether a script has one step, or else no more than some sequence that's a goal.
@@ -262,7 +264,7 @@ spec fn are_blocked(goals: [BlockedGoal], plan: Plan, counts: Counts) -> Bool {
   counts.fit(plan)
     and (every at, table in plan.tables {
       every cell, count in counts.hits[at] {
-        if prospect_of(plan, table, cell, count) is :blocked {
+        if is_blocked(plan, table, cell, count) {
           any goal in goals { goal.names(plan, table, cell) }
         }
       }
@@ -270,7 +272,7 @@ spec fn are_blocked(goals: [BlockedGoal], plan: Plan, counts: Counts) -> Bool {
     and every goal in goals {
       any at, table in plan.tables {
         any cell, count in counts.hits[at] {
-          goal.names(plan, table, cell) and prospect_of(plan, table, cell, count) is :blocked
+          goal.names(plan, table, cell) and is_blocked(plan, table, cell, count)
         }
       }
     }

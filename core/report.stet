@@ -2,7 +2,8 @@
 import json
 import ./counts { Counts, Example }
 import ./plan { Plan }
-import ./sections { Score, Section, section_for }
+import ./scores { Score, total_of }
+import ./sections { Section, section_for }
 
 pub type Report {
   pub readonly tests: Int,
@@ -87,31 +88,15 @@ pub fn report_for(plan: Plan, counts: Counts) -> Report {
 
   parts =
     List.filled_by(plan.tables.size, at => section_for(plan, plan.tables[at], counts.hits[at]))
-  score = Score {
-    met: total(parts.map(part => part.score.met)),
-    goals: total(parts.map(part => part.score.goals)),
-  }
-
   Report {
     tests: counts.tests,
     observations: counts.observations,
     ignored: counts.ignored,
-    score,
+    score: total_of(parts.map(part => part.score)),
     sections: parts,
     violations: violations(plan, counts),
     strays: strays(plan, counts),
   }
-}
-
-pub fn total(goals: [Int]) -> Int {
-  claim result == goals.sum()
-
-  var sum = 0
-  for each in goals {
-    sum = sum.checked_add(each) else panic("every goal has a count in memory")
-  }
-
-  sum
 }
 
 fn violations(plan: Plan, counts: Counts) -> List<Finding> {

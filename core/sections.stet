@@ -7,27 +7,10 @@ import ./holes
 import ./names { name_at }
 import ./plan { Plan, Selection, fits }
 import ./points { Point }
+import ./scores { Score, score_of }
 import ./statuses { Status, judged, statuses_for }
 import ./tables { Table }
 import ./words
-
-// How many bins, combinations and sequences have a goal, and how many of those met it.
-pub data Score { met: Int, goals: Int }
-
-// This rounds down, so it's 100 only if every goal was met.
-pub fn Score.percent(self) -> Int {
-  claim if 0 <= @met <= @goals { 0 <= result <= 100 and (result == 100) == (@met == @goals) }
-  claim if @met >= 0 and @goals > 0 { result * @goals <= 100 * @met < (result + 1) * @goals }
-
-  if @goals == 0 { return 100 }
-  Int.of(i128(@met) * 100 / @goals) else panic("no more goals are met than there are")
-}
-
-pub Score is Shown {
-  fn text(self) -> Text {
-    "{@met.with_commas()} of {@goals.with_noun("goal")} met ({@percent()}%)"
-  }
-}
 
 // The part of a report that's about one declaration.
 pub type Section {
@@ -77,12 +60,14 @@ pub fn section_for(plan: Plan, table: Table, hits: [Count]) -> Section {
   claim result.is_true_to(plan, table, hits)
 
   statuses = statuses_for(plan, table, hits)
-  met = statuses.count(status => status is :met)
-  score = Score { met, goals: statuses.count(status => status is not :excluded) }
-
   board = Board.new(table, hits, statuses)
   found = holes.find(board).map(region => hole_for(plan.points, board, region))
-  Section { name: table.name, goal: table.goal, score, holes: found.sorted_by(hole => -hole.size) }
+  Section {
+    name: table.name,
+    goal: table.goal,
+    score: score_of(statuses),
+    holes: found.sorted_by(hole => -hole.size),
+  }
 }
 
 fn hole_for(points: [Point], board: Board, region: Region) -> Hole {
