@@ -1,5 +1,4 @@
 // The tests to write next, and the goals that no such test could meet.
-import json
 import ./counts { Counts }
 import ./names { has_names }
 import ./open_goals { open_goals_in }
@@ -12,7 +11,7 @@ import ./scripts { Script, bin_on, can_be_hit, hits, is_clear, is_script, is_tab
 import ./search { Search }
 import ./statuses { Status, status_of, statuses_for }
 import ./tables { Table }
-import ./words { spelled }
+import ./words { describe_goal, describe_observation, spelled }
 import ./packing
 
 // The most suggestions to give.
@@ -68,18 +67,7 @@ pub type Observation { pub readonly bins: List<Text>, pub readonly readings: Lis
   claim @bins.size == @readings.size
 
 pub Observation is Shown {
-  fn text(self) -> Text {
-    List.filled_by(@bins.size, at => clause_for(@bins[at], @readings[at])).join(", and ")
-  }
-}
-
-// The value follows the bin's name, unless it would only repeat it.
-fn clause_for(bin: Str, reading: Reading) -> Text {
-  clause = "{spelled(reading.point)} is {spelled(bin)}"
-  match reading.value {
-    :number(number) => "{clause} ({number})"
-    :text(text) => if text == bin { clause } else { "{clause} ({json.quote(text)})" }
-  }
+  fn text(self) -> Text { describe_observation(@bins, @readings) }
 }
 
 // An unmet goal that no test could hit, if it gave every point a bin and kept clear of every rule.
@@ -181,19 +169,11 @@ fn blocked_goal(plan: Plan, table: Table, cell: Int) -> BlockedGoal {
     at => points[table.axes[at].point].bins[bin_on(table, at, cell)].name,
   )
 
-  // Each step of a sequence is of the same point, which only the first one names.
-  clauses = List.filled_by(bins.size, at => {
-    clause = "{spelled(points[table.axes[at].point].name)} is {spelled(bins[at])}"
-    if at == 0 {
-      clause
-    } else if table.axes[0].age > 0 {
-      "then {spelled(bins[at])}"
-    } else {
-      "and {clause}"
-    }
-  })
-
-  BlockedGoal { declaration: table.name, bins, description: clauses.join(", ") }
+  BlockedGoal {
+    declaration: table.name,
+    bins,
+    description: describe_goal(points, table.axes, bins),
+  }
 }
 
 // The claims above are written in terms of these definitions, which are never compiled.

@@ -14,6 +14,13 @@ pub fn Condition.has_subject_of(self, other: Condition, ago: Size) -> Bool {
 // Conditions that have to hold together. A sequence's come oldest first, and end at an age of 0.
 pub type Pattern = List<Condition>
 
+// Any other pattern is a combination, whose conditions are all about one observation.
+pub fn is_sequence(pattern: Pattern) -> Bool {
+  proved require pattern.size > 0
+
+  pattern[0].age > 0
+}
+
 // Returns how many of a point's earlier values a pattern looks at.
 pub fn depth_of(pattern: Pattern) -> Size {
   claim is_within(pattern, result)

@@ -115,7 +115,7 @@ pub fn Plan.combinations(edit self, name: Str, points: [Text], goal: Goal = 1) f
 pub fn Plan.sequences(edit self, name: Str, point: Str, steps: [List<Text>], goal: Goal = 1)
     fails Mistake {
   claim if succeeds {
-    @added_table(old self, name, goal) is some(table) and @is_sequence(table.axes, point, steps)
+    @added_table(old self, name, goal) is some(table) and @asks_for_steps(table.axes, point, steps)
   }
 
   @add_table(name, goal, @pattern_for_steps(point, steps))
@@ -143,7 +143,7 @@ pub fn Plan.all_sequences(edit self, name: Str, point: Str, length: Size, goal: 
 // counts toward no other goal either.
 pub fn Plan.ignore(edit self, combination: [Selection]) fails Mistake {
   claim if succeeds {
-    @added_rule(old self, :ignore) is some(pattern) and @is_combination(pattern, combination)
+    @added_rule(old self, :ignore) is some(pattern) and @asks_for_all(pattern, combination)
   }
 
   @add_rule(:ignore, @pattern_for(combination))
@@ -152,7 +152,7 @@ pub fn Plan.ignore(edit self, combination: [Selection]) fails Mistake {
 // Declares a combination that must never be observed. It has no goal, and seeing it fails the run.
 pub fn Plan.forbid(edit self, name: Str, combination: [Selection]) fails Mistake {
   claim if succeeds {
-    @added_rule(old self, :forbid(name)) is some(pattern) and @is_combination(pattern, combination)
+    @added_rule(old self, :forbid(name)) is some(pattern) and @asks_for_all(pattern, combination)
   }
 
   @add_rule(:forbid(name), @pattern_for(combination))
@@ -161,7 +161,8 @@ pub fn Plan.forbid(edit self, name: Str, combination: [Selection]) fails Mistake
 // Declares that no sequence that contains these steps has a goal. Its observations still count.
 pub fn Plan.ignore_sequence(edit self, point: Str, steps: [List<Text>]) fails Mistake {
   claim if succeeds {
-    @added_rule(old self, :ignore_sequence) is some(pattern) and @is_sequence(pattern, point, steps)
+    @added_rule(old self, :ignore_sequence) is some(pattern)
+      and @asks_for_steps(pattern, point, steps)
   }
 
   @add_rule(:ignore_sequence, @pattern_for_steps(point, steps))
@@ -170,7 +171,7 @@ pub fn Plan.ignore_sequence(edit self, point: Str, steps: [List<Text>]) fails Mi
 // Declares a sequence that no test may go through. Each step lists the bins that match it.
 pub fn Plan.forbid_sequence(edit self, name: Str, point: Str, steps: [List<Text>]) fails Mistake {
   claim if succeeds {
-    @added_rule(old self, :forbid(name)) is some(pattern) and @is_sequence(pattern, point, steps)
+    @added_rule(old self, :forbid(name)) is some(pattern) and @asks_for_steps(pattern, point, steps)
   }
 
   @add_rule(:forbid(name), @pattern_for_steps(point, steps))
@@ -190,7 +191,7 @@ fn Plan.add_rule(edit self, take effect: Effect, take pattern: Pattern) {
 
 fn Plan.pattern_for(self, combination: [Selection]) -> Pattern {
   claim if succeeds {
-    fits(result, @points) and is_proper(result) and @is_combination(result, combination)
+    fits(result, @points) and is_proper(result) and @asks_for_all(result, combination)
   }
 
   if combination.is_empty() { fail Mistake.no_points }
@@ -202,7 +203,7 @@ fn Plan.pattern_for(self, combination: [Selection]) -> Pattern {
 
 fn Plan.pattern_for_steps(self, name: Str, steps: [List<Text>]) -> Pattern {
   claim if succeeds {
-    fits(result, @points) and is_proper(result) and @is_sequence(result, name, steps)
+    fits(result, @points) and is_proper(result) and @asks_for_steps(result, name, steps)
   }
 
   point = @index_of(name)
@@ -323,14 +324,19 @@ internal spec fn Plan.added_rule(self, earlier: Plan, effect: Effect) -> Pattern
 }
 
 // Whether a pattern asks for these selections, all in one observation.
-internal spec fn Plan.is_combination(self, pattern: Pattern, combination: [Selection]) -> Bool {
+internal spec fn Plan.asks_for_all(self, pattern: Pattern, combination: [Selection]) -> Bool {
   pattern.size == combination.size and every at, condition in pattern {
     condition.age == 0 and @asks_for(condition, combination[at].point, combination[at].bins)
   }
 }
 
 // Whether a pattern asks for these steps in a point's successive values, ending with the newest.
-internal spec fn Plan.is_sequence(self, pattern: Pattern, point: Str, steps: [List<Text>]) -> Bool {
+internal spec fn Plan.asks_for_steps(
+  self,
+  pattern: Pattern,
+  point: Str,
+  steps: [List<Text>],
+) -> Bool {
   pattern.size == steps.size and every at, condition in pattern {
     condition.age == steps.size - 1 - at and @asks_for(condition, point, steps[at])
   }

@@ -74,7 +74,7 @@ fn hole_for(points: [Point], board: Board, region: Region) -> Hole {
   proved require fits(board.table.axes, points)
   proved require board.has_none_met(region) and board.has_gap(region)
   claim result.is_true_to(points, board.table, board.hits, board.statuses)
-  claim result.description == words.describe(points, board.table.narrowed(region))
+  claim result.description == words.describe_hole(points, board.table.narrowed(region))
   claim every cell in 0..board.table.grid.size {
     are_listed(result.sides, points, board.table, cell) == board.table.grid.holds(region, cell)
   }
@@ -104,7 +104,7 @@ fn hole_for(points: [Point], board: Board, region: Region) -> Hole {
   }
 
   prove size == goals.size and size > 0
-  Hole { sides, description: words.describe(points, pattern), size, untried }
+  Hole { sides, description: words.describe_hole(points, pattern), size, untried }
 }
 
 fn selection_for(point: Point, bins: [Int]) -> Selection {

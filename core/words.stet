@@ -1,9 +1,10 @@
-// Puts a hole into words.
+// Puts holes, blocked goals and suggested observations into words.
 import json
-import ./conditions { Pattern }
+import ./conditions { Pattern, is_sequence }
 import ./lists { are_indexes }
 import ./plan { fits }
-import ./points { Group, Point }
+import ./points { Group, Point, Value }
+import ./readings { Reading }
 
 // The words that descriptions are made of, apart from names.
 const own_words: List<Text> = ["and", "any", "anything", "but", "for", "is", "or", "then"]
@@ -15,13 +16,11 @@ type Wording = anything | anything_but(List<Int>) | any_of(Terms)
 data Terms { groups: List<Group>, bins: List<Int> }
 
 // A hole's sides are given as a pattern, whose conditions have only the hole's bins.
-pub fn describe(points: [Point], sides: Pattern) -> Text {
+pub fn describe_hole(points: [Point], sides: Pattern) -> Text {
   proved require fits(sides, points)
 
-  if sides[0].age > 0 {
-    point = points[sides[0].point]
-    steps = sides.map(side => phrase(point, side.bins))
-    return "{spelled(point.name)} is {steps.join(", then ")}"
+  if is_sequence(sides) {
+    return sentence(points, sides, sides.map(side => phrase(points[side.point], side.bins)))
   }
 
   narrow = sides.filter(side => not is_whole(points[side.point], side.bins))
@@ -29,17 +28,48 @@ pub fn describe(points: [Point], sides: Pattern) -> Text {
   any_of_whole = whole.map(side => "any {spelled(points[side.point].name)}").join(" and ")
   if narrow.is_empty() { return any_of_whole }
 
-  clauses = narrow.map(side => {
-    point = points[side.point]
-    "{spelled(point.name)} is {phrase(point, side.bins)}"
-  })
+  clauses = sentence(points, narrow, narrow.map(side => phrase(points[side.point], side.bins)))
+  if whole.is_empty() { clauses } else { "{clauses}, for {any_of_whole}" }
+}
 
-  if whole.is_empty() {
-    clauses.join(", and ")
-  } else {
-    "{clauses.join(", and ")}, for {any_of_whole}"
+// Names one goal's bin on each axis. It does so even for a point's only bin, where a hole would say
+// "any" of that point.
+pub fn describe_goal(points: [Point], axes: Pattern, bins: [Text]) -> Text {
+  proved require fits(axes, points) and bins.size == axes.size
+
+  sentence(points, axes, bins.map(bin => spelled(bin)))
+}
+
+pub fn describe_observation(bins: [Text], readings: [Reading]) -> Text {
+  proved require bins.size == readings.size
+
+  all_of(List.filled_by(bins.size, at => {
+    clause(readings[at].point, with_value(bins[at], readings[at].value))
+  }))
+}
+
+// The value follows the bin's name, unless it would only repeat it.
+fn with_value(bin: Str, value: Value) -> Text {
+  match value {
+    :number(number) => "{spelled(bin)} ({number})"
+    :text(text) => if text == bin { spelled(bin) } else { "{spelled(bin)} ({json.quote(text)})" }
   }
 }
+
+// Joins one phrase for each of a pattern's conditions. A sequence names its point only once.
+fn sentence(points: [Point], pattern: Pattern, phrases: [Text]) -> Text {
+  proved require pattern.size > 0 and phrases.size == pattern.size
+  proved require every condition in pattern { 0 <= condition.point < points.size }
+
+  if is_sequence(pattern) {
+    return clause(points[pattern[0].point].name, phrases.join(", then "))
+  }
+
+  all_of(List.filled_by(pattern.size, at => clause(points[pattern[at].point].name, phrases[at])))
+}
+
+fn clause(point: Str, what: Str) -> Text { "{spelled(point)} is {what}" }
+fn all_of(clauses: [Text]) -> Text { clauses.join(", and ") }
 
 fn is_whole(point: Point, bins: [Int]) -> Bool {
   proved require are_indexes(bins, point.bins.size)

@@ -40,13 +40,14 @@ test "a point that's wholly in a hole is mentioned last" {
   any_action = Condition { point: 0, bins: [0, 1, 2] }
   foreign = Condition { point: 1, bins: [1, 2, 3, 4] }
   any_currency = Condition { point: 1, bins: [0, 1, 2, 3, 4, 5] }
-  expect describe(sample_points(), [refund, foreign])
+  expect describe_hole(sample_points(), [refund, foreign])
     == "action is refund, and currency is any foreign"
-  expect describe(sample_points(), [refund, any_currency]) == "action is refund, for any currency"
-  expect describe(sample_points(), [any_action, any_currency]) == "any action and any currency"
+  expect describe_hole(sample_points(), [refund, any_currency])
+    == "action is refund, for any currency"
+  expect describe_hole(sample_points(), [any_action, any_currency]) == "any action and any currency"
 }
 
 test "a sequence names every step" {
   steps = [Condition { point: 0, age: 1, bins: [1, 2] }, Condition { point: 0, bins: [0, 1, 2] }]
-  expect describe(sample_points(), steps) == "action is refund or cancel, then anything"
+  expect describe_hole(sample_points(), steps) == "action is refund or cancel, then anything"
 }
