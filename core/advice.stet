@@ -7,7 +7,9 @@ import ./points { Point, Value }
 import ./ranking { Pick, ranked }
 import ./readings { Reading }
 import ./scores { Score, score_after, score_of, total_of }
-import ./scripts { Script, bin_on, can_be_hit, hits, is_clear, is_script, is_table, most_steps }
+import ./scripts {
+  Script, bin_on, can_be_hit, hits_somewhere, is_clear, is_script, is_table, most_steps,
+}
 import ./search { Search }
 import ./statuses { Status, status_of, statuses_for }
 import ./tables { Table }
@@ -101,7 +103,7 @@ pub fn advice_for(plan: Plan, counts: Counts, limit: Limit?) -> Advice {
   prove every at, table in plan.tables {
     every cell, count in counts.hits[at] {
       if is_open(plan, table, cell, count) {
-        was_open[at][cell] and any pick in picks { hits(pick.script, table, cell) }
+        was_open[at][cell] and any pick in picks { hits_somewhere(pick.script, table, cell) }
       }
     }
   }
@@ -195,7 +197,7 @@ internal spec fn Advice.hits_each_open_goal(self, plan: Plan, counts: Counts) ->
       if is_open(plan, table, cell, count) {
         any suggestion in @suggestions {
           any script: Script {
-            suggestion.spells(script, plan.points) and hits(script, table, cell)
+            suggestion.spells(script, plan.points) and hits_somewhere(script, table, cell)
           }
         }
       }

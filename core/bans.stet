@@ -1,6 +1,6 @@
 // A ban is a rule that's been placed at one step of a script, so that a search can test it as soon
 // as its last bin is chosen.
-import ./conditions { Pattern, depth_of, is_proper, is_within }
+import ./conditions { Pattern, depth_of, is_proper, fits_depth }
 import ./lists { has_rising, is_rising }
 import ./plan { Plan, fits }
 import ./scripts { Script, Steps, bin_at, meets_at }
@@ -64,7 +64,7 @@ fn ban_pattern(edit bans: Bans, pattern: Pattern, plan: ProofOnly<Plan>) {
 }
 
 fn terms_for(pattern: Pattern, end: Size, plan: ProofOnly<Plan>) -> Terms {
-  proved require fits(pattern, plan.points) and is_within(pattern, end)
+  proved require fits(pattern, plan.points) and fits_depth(pattern, end)
   claim result.size > 0 and are_terms(plan, result) and every slot, _ in result { slot.step <= end }
   claim every script: Script { all_hold(result, script) == meets_at(script, end, pattern) }
 

@@ -23,7 +23,7 @@ pub fn is_sequence(pattern: Pattern) -> Bool {
 
 // Returns how many of a point's earlier values a pattern looks at.
 pub fn depth_of(pattern: Pattern) -> Size {
-  claim is_within(pattern, result)
+  claim fits_depth(pattern, result)
   claim result == 0 or any condition in pattern { condition.age == result }
 
   var depth: Size = 0
@@ -82,7 +82,7 @@ pub spec fn Scene.remembers(self, pattern: Pattern) -> Bool {
 }
 
 // Whether a pattern looks at no more than some number of a point's earlier values.
-pub spec fn is_within(pattern: Pattern, depth: Int) -> Bool {
+pub spec fn fits_depth(pattern: Pattern, depth: Int) -> Bool {
   every condition in pattern { condition.age <= depth }
 }
 

@@ -1,5 +1,5 @@
 // Sorts a table's unmet goals into those that a test could hit, and those that are blocked.
-import ./conditions { is_within }
+import ./conditions { fits_depth }
 import ./scripts { Script, can_be_hit, cut_to_a_hit, is_script, is_table, sketch_for, steps_for }
 import ./search { Search }
 import ./statuses { Status }
@@ -8,7 +8,7 @@ import ./tables { Table }
 // Marks the goals that are open, which are unmet and could be hit by a script that keeps clear of
 // every rule. The other unmet goals are blocked.
 pub fn open_goals_in(search: Search, table: Table, statuses: [Status]) -> List<Bool> {
-  proved require is_table(search.plan, table) and is_within(table.axes, search.steps - 1)
+  proved require is_table(search.plan, table) and fits_depth(table.axes, search.steps - 1)
   proved require statuses.size == table.grid.size
   claim result.size == statuses.size
   claim every cell, status in statuses {
@@ -32,7 +32,7 @@ pub fn open_goals_in(search: Search, table: Table, statuses: [Status]) -> List<B
 }
 
 fn shortest_script(search: Search, table: Table, cell: Size, hint: Script) -> Script? {
-  proved require is_table(search.plan, table) and is_within(table.axes, search.steps - 1)
+  proved require is_table(search.plan, table) and fits_depth(table.axes, search.steps - 1)
   proved require is_script(search.plan, hint)
   claim (result is not none) == can_be_hit(search.plan, table, cell)
   claim if result is some(script) { is_script(search.plan, script) }

@@ -3,12 +3,12 @@
 // Finding the very fewest is NP-hard, so this is greedy. Each script starts from a goal that's
 // still wanted, and its other bins are then chosen one at a time, for the most goals that they
 // serve.
-import ./conditions { is_within }
+import ./conditions { fits_depth }
 import ./counts { Count, one_more }
 import ./lists { find_rising }
 import ./plan { Plan }
 import ./scripts {
-  Script, Sketch, bin_on, can_be_hit, cell_hit, completes, cut_to_a_hit, hits, is_clear,
+  Script, Sketch, bin_on, can_be_hit, cell_hit, completes, cut_to_a_hit, hits_somewhere, is_clear,
   is_most_steps, is_sketch, is_table, sketch_for, steps_for,
 }
 import ./search { Search }
@@ -38,7 +38,7 @@ pub fn scripts_for(search: Search, open: [List<Bool>]) -> List<Script> {
   claim every at, table in search.plan.tables {
     every cell, is_open in open[at] {
       if is_open {
-        any script in result { hits(script, table, cell) }
+        any script in result { hits_somewhere(script, table, cell) }
       }
     }
   }
@@ -94,11 +94,11 @@ fn tables_by_point(plan: Plan) -> List<List<Size>> {
 // Returns a sketch that hits a cell, with as much room for other goals as the rules allow, and one
 // way to complete it. The rules may only let the cell come first, or last.
 fn longest_start(search: Search, table: Table, cell: Size) -> (Sketch, Script) {
-  proved require is_table(search.plan, table) and is_within(table.axes, search.steps - 1)
+  proved require is_table(search.plan, table) and fits_depth(table.axes, search.steps - 1)
   proved require can_be_hit(search.plan, table, cell)
   claim is_start(search, result.0, result.1)
   claim every script: Script {
-    if completes(script, result.0) { hits(script, table, cell) }
+    if completes(script, result.0) { hits_somewhere(script, table, cell) }
   }
 
   least = steps_for(table)
@@ -296,7 +296,7 @@ spec fn is_progress(
       if is_wanted {
         open[at][cell]
       } else {
-        not open[at][cell] or any script in scripts { hits(script, table, cell) }
+        not open[at][cell] or any script in scripts { hits_somewhere(script, table, cell) }
       }
     }
   }
@@ -314,7 +314,7 @@ spec fn lost_only_hits(
       if is_wanted {
         before[at].cells[cell]
       } else {
-        not before[at].cells[cell] or hits(script, table, cell)
+        not before[at].cells[cell] or hits_somewhere(script, table, cell)
       }
     }
   }

@@ -1,6 +1,6 @@
 // The declarations of what matters. Names are checked and turned into indexes here, so that a typo
 // is refused at once, and a declaration that's refused changes nothing.
-import ./conditions { Condition, Pattern, depth_of, is_proper, is_within }
+import ./conditions { Condition, Pattern, depth_of, is_proper, fits_depth }
 import ./lists { are_indexes, is_rising }
 import ./mistake { Mistake }
 import ./names { cell_named, has_names }
@@ -24,9 +24,9 @@ pub type Plan {
   table_indexes: Map<Text, Int> = Map(),
   forbidden_names: Set<Text> = Set(),
 }
-  claim every table in @tables { fits(table.axes, @points) and is_within(table.axes, @depth) }
+  claim every table in @tables { fits(table.axes, @points) and fits_depth(table.axes, @depth) }
   claim every rule in @rules {
-    fits(rule.pattern, @points) and is_within(rule.pattern, @depth)
+    fits(rule.pattern, @points) and fits_depth(rule.pattern, @depth)
   }
   claim every table in @tables { is_proper(table.axes) }
   claim every rule in @rules { is_proper(rule.pattern) }

@@ -21,7 +21,7 @@ pub fn forbid_and_observe(
   combination: [Selection],
   script: [List<Reading>],
 ) -> Report {
-  claim if succeeds and any readings in script { holds(plan, readings, combination) } {
+  claim if succeeds and any readings in script { has_combination(plan, readings, combination) } {
     any found in result.violations { found.name == name }
   }
 
@@ -31,13 +31,13 @@ pub fn forbid_and_observe(
 
   var run = Run.new(strict), player = run.start_test("any")
   for at, readings in script {
-    invariant if any earlier in script[..at] { holds(plan, earlier, combination) } {
+    invariant if any earlier in script[..at] { has_combination(plan, earlier, combination) } {
       run.counts.matches[rule].count() > 0
     }
 
     spec before = player.seen.all
     run.observe(edit player, readings)
-    prove if holds(plan, readings, combination) {
+    prove if has_combination(plan, readings, combination) {
       is_met(run.plan.rules[rule].pattern, before, player.seen.all[before.size])
     }
   }
@@ -144,7 +144,7 @@ pub fn discard_one_of_two(start: Run, turns: [Turn]) -> (Run, Run) {
     invariant failed.is_for(run) and not failed.is_discarded and are_twins(run, kept, alone, twin)
     invariant failed.share.is_difference(run.counts, alone.counts)
     invariant if is_sound(start.counts) {
-      is_sound(alone.counts) and failed.share.is_within(run.counts)
+      is_sound(alone.counts) and failed.share.could_be_in(run.counts)
     }
 
     if turn.is_kept {
@@ -176,7 +176,7 @@ fn observe_in_both(
   }
 
   claim every share: Share {
-    if succeeds and share.is_within(old run.counts) { share.is_within(run.counts) }
+    if succeeds and share.could_be_in(old run.counts) { share.could_be_in(run.counts) }
   }
 
   run.observe(edit kept, readings)
@@ -187,7 +187,7 @@ fn observe_in_both(
 // A test can be discarded in a run that its own was saved, loaded and merged into.
 pub fn merge_and_discard(edit total: Run, shard: Run, edit failed: Test) {
   proved require failed.is_for(shard) and not failed.is_discarded
-  proved require failed.share.is_within(shard.counts)
+  proved require failed.share.could_be_in(shard.counts)
   claim if total.plan == shard.plan
       and is_sound(old total.counts)
       and can_add(old total.counts, shard.counts) {
@@ -262,7 +262,7 @@ fn submit_step(edit run: Run, edit player: Test, observation: Observation) {
 // The claims above are written in terms of these definitions, which are never compiled.
 
 // Whether each selection has a reading that's in one of its bins.
-spec fn holds(plan: Plan, readings: [Reading], combination: [Selection]) -> Bool {
+spec fn has_combination(plan: Plan, readings: [Reading], combination: [Selection]) -> Bool {
   every selection in combination {
     any reading in readings {
       reading.point == selection.point and any point in plan.points {

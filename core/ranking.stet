@@ -1,8 +1,8 @@
 // Puts scripts in order, and works out what each one does after those before it.
-import ./conditions { is_within }
+import ./conditions { fits_depth }
 import ./counts { Count, Positive, hits_fit, one_more }
 import ./plan { Plan }
-import ./scripts { Script, cell_hit, cut_is_clear, hits, hits_at, is_clear, steps_for }
+import ./scripts { Script, cell_hit, cut_is_clear, hits_at, hits_somewhere, is_clear, steps_for }
 import ./tables { Table }
 
 // A script, how many times to run it, and how many goals that newly meets.
@@ -31,8 +31,8 @@ pub fn ranked(
   claim every pick in result { pick.is_cut_from(scripts, plan) }
   claim every at, table in plan.tables {
     every cell, is_open in (old open)[at] {
-      if is_open and any script in scripts { hits(script, table, cell) } {
-        any pick in result { hits(pick.script, table, cell) }
+      if is_open and any script in scripts { hits_somewhere(script, table, cell) } {
+        any pick in result { hits_somewhere(pick.script, table, cell) }
       }
     }
   }
@@ -73,7 +73,7 @@ pub fn ranked(
       proof cut_is_clear(plan, script, gain.start, gain.end)
       picks.push(Pick { script: copy script[gain.start..gain.end], times, meets: gain.hits.size })
       prove every goal, _ in gain.hits {
-        hits(script[gain.start..gain.end], plan.tables[goal.0], goal.1)
+        hits_somewhere(script[gain.start..gain.end], plan.tables[goal.0], goal.1)
       } by {
         cut_keeps_hit(script, gain.start, gain.end, plan.tables[goal.0], goal.1)
       }
@@ -90,7 +90,7 @@ fn gain_of(script: Script, plan: Plan, open: [List<Bool>]) -> Gain {
   claim result.fits(script, plan)
   claim every at, table in plan.tables {
     every cell, is_open in open[at] {
-      if is_open and hits(script, table, cell) { result.hits.has((at, cell)) }
+      if is_open and hits_somewhere(script, table, cell) { result.hits.has((at, cell)) }
     }
   }
 
@@ -130,10 +130,10 @@ fn gain_of(script: Script, plan: Plan, open: [List<Bool>]) -> Gain {
 
 proof fn cut_keeps_hit(script: Script, start: Int, end: Int, table: Table, cell: Int) {
   require 0 <= start <= end <= script.size, hits_between(script, start, end, table, cell)
-  claim hits(script[start..end], table, cell)
+  claim hits_somewhere(script[start..end], table, cell)
 
   prove every step in start..end {
-    if hits_at(script, step, table, cell) and is_within(table.axes, step - start) {
+    if hits_at(script, step, table, cell) and fits_depth(table.axes, step - start) {
       hits_at(script[start..end], step - start, table, cell)
     }
   }
@@ -163,14 +163,14 @@ pub spec fn Pick.is_cut_from(self, scripts: [Script], plan: Plan) -> Bool {
 // Whether a script hits a cell, with only the steps from one to just before another.
 spec fn hits_between(script: Script, start: Int, end: Int, table: Table, cell: Int) -> Bool {
   any step in start..end {
-    hits_at(script, step, table, cell) and is_within(table.axes, step - start)
+    hits_at(script, step, table, cell) and fits_depth(table.axes, step - start)
   }
 }
 
 // Whether a script hits no open goal.
 spec fn is_spent(script: Script, plan: Plan, open: [List<Bool>]) -> Bool {
   open.size == plan.tables.size and every at, table in plan.tables {
-    every cell, is_open in open[at] { not (is_open and hits(script, table, cell)) }
+    every cell, is_open in open[at] { not (is_open and hits_somewhere(script, table, cell)) }
   }
 }
 
@@ -184,7 +184,7 @@ spec fn closed_only_hits(
   marks_fit(open, plan) and marks_fit(before, plan) and every at, table in plan.tables {
     every cell, was_open in before[at] {
       if was_open and not open[at][cell] {
-        any pick in picks { hits(pick.script, table, cell) }
+        any pick in picks { hits_somewhere(pick.script, table, cell) }
       }
     }
   }

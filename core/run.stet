@@ -115,7 +115,7 @@ pub fn Run.discard(edit self, edit test: Test) fails Mistake {
   claim succeeds
     == ((old test).is_for(old self)
       and not old test.is_discarded
-      and (old test.share).is_within(old @counts))
+      and (old test.share).could_be_in(old @counts))
   claim if fails { identical(self, old self) and identical(test, old test) }
   claim if succeeds {
     test.is_discarded
@@ -126,7 +126,7 @@ pub fn Run.discard(edit self, edit test: Test) fails Mistake {
 
   if not test.is_for(self) { fail Mistake.test_of_another_plan }
   if test.is_discarded { fail Mistake.test_discarded }
-  if not test.share.is_within(@counts) { fail Mistake.test_not_in_run }
+  if not test.share.could_be_in(@counts) { fail Mistake.test_not_in_run }
   test.share.take_from(edit @counts)
   test.is_discarded = true
 }
@@ -149,7 +149,7 @@ pub fn Run.merge(edit self, other: Run) fails MergeError {
 
 // Writes the counts, without the plan, for `from_json` to read in another process.
 pub fn Run.to_json(self) -> Text {
-  claim saved.holds(result, @fingerprint, @counts)
+  claim saved.is_save_of(result, @fingerprint, @counts)
 
   saved.encode(@fingerprint, @counts)
 }
@@ -158,7 +158,7 @@ pub fn Run.to_json(self) -> Text {
 pub fn Run.from_json(take plan: Plan, source: [u8]) -> Run fails LoadError {
   claim if succeeds { identical(result.plan, plan) }
   claim every counts: Counts {
-    if saved.holds(source, fingerprint_of(plan), counts) {
+    if saved.is_save_of(source, fingerprint_of(plan), counts) {
       if counts.fit(plan) and are_in_limit(counts) {
         succeeds and result.counts == counts
       } else {

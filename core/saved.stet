@@ -19,7 +19,7 @@ pub LoadError is Shown {
 }
 
 pub fn encode(fingerprint: Str, counts: Counts) -> Text {
-  claim holds(result, fingerprint, counts)
+  claim is_save_of(result, fingerprint, counts)
 
   json.encode(SavedRun { plan: fingerprint, counts })
 }
@@ -41,7 +41,7 @@ pub fn decode(fingerprint: Str, source: [u8]) -> Counts fails LoadError {
 }
 
 // Whether this is what's written for some counts of the plan that has this fingerprint.
-pub spec fn holds(source: [u8], fingerprint: Str, counts: Counts) -> Bool {
+pub spec fn is_save_of(source: [u8], fingerprint: Str, counts: Counts) -> Bool {
   any saved: SavedRun {
     json.spells(source, saved) and saved.plan == fingerprint and saved.counts == counts
   }

@@ -1,5 +1,5 @@
 // Tests that give every point a bin at every step, as suggested ones do.
-import ./conditions { Condition, Pattern, bin_in, depth_of, is_met, is_proper, is_within }
+import ./conditions { Condition, Pattern, bin_in, depth_of, is_met, is_proper, fits_depth }
 import ./grid { position_in, same_positions }
 import ./history { Place, place_in }
 import ./lists { find_rising }
@@ -27,7 +27,7 @@ pub fn blank_sketch(steps: Steps, plan: Plan) -> Sketch {
 // Returns how many observations it takes to hit one of a table's cells.
 pub fn steps_for(table: Table) -> Steps {
   proved require is_proper(table.axes)
-  claim is_within(table.axes, result - 1) and any axis in table.axes { axis.age == result - 1 }
+  claim fits_depth(table.axes, result - 1) and any axis in table.axes { axis.age == result - 1 }
 
   depth_of(table.axes) + 1
 }
@@ -53,7 +53,7 @@ pub fn bin_on(table: Table, axis: Int, cell: Int) -> Int {
 // Returns a sketch with just the bins that make it hit a cell at one of its steps.
 pub fn sketch_for(plan: Plan, table: Table, cell: Int, steps: Steps, end: Int) -> Sketch {
   proved require is_table(plan, table) and cell >= 0
-  proved require end < steps and is_within(table.axes, end)
+  proved require end < steps and fits_depth(table.axes, end)
   claim result.size == steps and is_sketch(plan, result)
   claim every script: Script {
     if script.size == steps {
@@ -118,7 +118,7 @@ pub proof fn cut_is_clear(plan: Plan, script: Script, start: Int, end: Int) {
 
 // If a cell can be hit at all, then it can by a script that's no longer than its sequence.
 pub proof fn cut_to_a_hit(plan: Plan, table: Table, cell: Int, steps: Int) {
-  require is_within(table.axes, steps - 1), any axis in table.axes { axis.age == steps - 1 }
+  require fits_depth(table.axes, steps - 1), any axis in table.axes { axis.age == steps - 1 }
   claim can_be_hit(plan, table, cell) == any script: Script {
     script.size == steps and is_clear(plan, script) and hits_at(script, steps - 1, table, cell)
   }
@@ -238,13 +238,15 @@ pub spec fn hits_at(script: [List<Int>], end: Int, table: Table, cell: Int) -> B
   }
 }
 
-pub spec fn hits(script: [List<Int>], table: Table, cell: Int) -> Bool {
+pub spec fn hits_somewhere(script: [List<Int>], table: Table, cell: Int) -> Bool {
   any end in 0..script.size { hits_at(script, end, table, cell) }
 }
 
 // Whether any clear script, however long, hits a cell.
 pub spec fn can_be_hit(plan: Plan, table: Table, cell: Int) -> Bool {
-  any script: Script { is_clear(plan, script) and hits(script, table, cell) }
+  any script: Script {
+    is_clear(plan, script) and hits_somewhere(script, table, cell)
+  }
 }
 
 pub spec fn is_table(plan: Plan, table: Table) -> Bool {
@@ -252,7 +254,7 @@ pub spec fn is_table(plan: Plan, table: Table) -> Bool {
 }
 
 pub spec fn is_most_steps(plan: Plan, steps: Int) -> Bool {
-  (every table in plan.tables { is_within(table.axes, steps - 1) })
+  (every table in plan.tables { fits_depth(table.axes, steps - 1) })
     and (steps == 1 or any table in plan.tables {
       any axis in table.axes { axis.age == steps - 1 }
     })

@@ -38,7 +38,7 @@ fn raise_each<K: Key + Plain>(edit counts: Map<K, Count>, keys: [K]) {
 }
 
 // Whether no count is too low to have this share in it.
-pub fn Share.is_within(self, counts: Counts) -> Bool {
+pub fn Share.could_be_in(self, counts: Counts) -> Bool {
   counts.tests >= 1
     and counts.observations >= @observations
     and counts.ignored >= @ignored
@@ -46,17 +46,17 @@ pub fn Share.is_within(self, counts: Counts) -> Bool {
     and @hits.all(((table, cell), times) => {
       counts.hits.get(table)?.get(cell) is some(count) and count >= times
     })
-    and are_within(@matches, counts.matches)
-    and are_within(@strays, counts.strays)
+    and could_be_among(@matches, counts.matches)
+    and could_be_among(@strays, counts.strays)
 }
 
-fn are_within(added: Map<Int, Count>, all: [Sightings]) -> Bool {
+fn could_be_among(added: Map<Int, Count>, all: [Sightings]) -> Bool {
   added.all((at, times) => all.get(at) is some(sightings) and sightings.count() >= times)
 }
 
 // Leaves the matches and the strays, so that a forbidden case still fails the run.
 pub fn Share.take_from(self, edit counts: Counts) {
-  proved require @is_within(counts)
+  proved require @could_be_in(counts)
   claim @is_difference(old counts, counts)
   claim counts.matches == old counts.matches and counts.strays == old counts.strays
 

@@ -10,10 +10,10 @@ import ./readings { Reading }
 const own_words: List<Text> = ["and", "any", "anything", "but", "for", "is", "or", "then"]
 
 // A way to name some of a point's bins.
-type Wording = anything | anything_but(List<Int>) | any_of(Terms)
+type Wording = anything | anything_but(List<Int>) | any_of(Listing)
 
 // Some of a point's groups, and some more of its bins.
-data Terms { groups: List<Group>, bins: List<Int> }
+data Listing { groups: List<Group>, bins: List<Int> }
 
 // A hole's sides are given as a pattern, whose conditions have only the hole's bins.
 pub fn describe_hole(points: [Point], sides: Pattern) -> Text {
@@ -86,9 +86,9 @@ fn phrase(point: Point, bins: [Int]) -> Text {
     :anything => "anything"
     :anything_but(others) =>
       "anything but {alternatives(others.map(bin => spelled(point.bins[bin].name)))}"
-    :any_of(terms) => alternatives(
-      terms.groups.map(group => "any {spelled(group.name)}")
-        + terms.bins.map(bin => spelled(point.bins[bin].name))
+    :any_of(listing) => alternatives(
+      listing.groups.map(group => "any {spelled(group.name)}")
+        + listing.bins.map(bin => spelled(point.bins[bin].name))
     )
   }
 }
@@ -114,19 +114,19 @@ fn wording_for(point: Point, bins: [Int]) -> Wording {
 
   if bins.size > 1 and is_whole(point, bins) { return :anything }
 
-  terms = terms_for(point, bins)
+  listing = listing_for(point, bins)
   var is_other = List.filled(point.bins.size, true)
   lists.set_all(edit is_other, bins, false)
   others = lists.indexes_where(is_other)
-  if 0 < others.size < terms.groups.size + terms.bins.size - 1 {
+  if 0 < others.size < listing.groups.size + listing.bins.size - 1 {
     :anything_but(others)
   } else {
-    :any_of(terms)
+    :any_of(listing)
   }
 }
 
 // Takes each group whose bins are all there, largest first, and then the bins that are left.
-fn terms_for(point: Point, bins: [Int]) -> Terms {
+fn listing_for(point: Point, bins: [Int]) -> Listing {
   claim every group in result.groups { point.groups.has(group) }
   claim every bin: Int { result.includes(bin) == bins.has(bin) }
 
@@ -146,7 +146,7 @@ fn terms_for(point: Point, bins: [Int]) -> Terms {
     }
   }
 
-  Terms { groups, bins: bins.filter(bin => not named.has(bin)) }
+  Listing { groups, bins: bins.filter(bin => not named.has(bin)) }
 }
 
 // Joins terms as in "a, b or c".
@@ -164,11 +164,11 @@ spec fn Wording.includes(self, bin: Int) -> Bool {
   match self {
     :anything => true
     :anything_but(others) => not others.has(bin)
-    :any_of(terms) => terms.includes(bin)
+    :any_of(listing) => listing.includes(bin)
   }
 }
 
-spec fn Terms.includes(self, bin: Int) -> Bool {
+spec fn Listing.includes(self, bin: Int) -> Bool {
   @bins.has(bin) or any group in @groups { group.bins.has(bin) }
 }
 
@@ -177,8 +177,8 @@ spec fn Wording.is_about(self, point: Point) -> Bool {
   match self {
     :anything => true
     :anything_but(others) => are_indexes(others, point.bins.size)
-    :any_of(terms) => terms.groups.size + terms.bins.size > 0
-      and (every group in terms.groups { point.groups.has(group) })
-      and every bin in terms.bins { 0 <= bin < point.bins.size }
+    :any_of(listing) => listing.groups.size + listing.bins.size > 0
+      and (every group in listing.groups { point.groups.has(group) })
+      and every bin in listing.bins { 0 <= bin < point.bins.size }
   }
 }

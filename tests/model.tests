@@ -123,19 +123,19 @@ fn bin_of(bins: [NamedBin], value: Value) -> Text? {
   bins.first_where(bin => bin.members is :others)?.name
 }
 
-fn is_within(observation: Observation, side: Selection) -> Bool {
+fn has_bin_of(observation: Observation, side: Selection) -> Bool {
   observation.get(side.point) is some(some(bin)) and side.bins.has(bin)
 }
 
 pub fn Shape.times_in(self, script: [Observation]) -> Int {
   if not @is_sequence {
-    return script.count(observation => @sides.all(side => is_within(observation, side)))
+    return script.count(observation => @sides.all(side => has_bin_of(observation, side)))
   }
 
   steps = script.filter(observation => observation.has(@sides[0].point))
   var found = 0
   for start in 0..=steps.size - @sides.size {
-    if indexes(@sides.size).all(at => is_within(steps[start + at], @sides[at])) { found += 1 }
+    if indexes(@sides.size).all(at => has_bin_of(steps[start + at], @sides[at])) { found += 1 }
   }
 
   found
@@ -227,7 +227,7 @@ pub fn Model.is_blocked(self, shape: Shape, cell: [Text]) -> Bool {
   sides = shape.narrowed_to(cell).sides
   steps = if shape.is_sequence { sides.map(side => [side].list()) } else { [sides] }
   not @can_go_on([], steps.map(step => {
-    observations.filter(observation => step.all(side => is_within(observation, side)))
+    observations.filter(observation => step.all(side => has_bin_of(observation, side)))
   }))
 }
 
