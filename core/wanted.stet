@@ -10,6 +10,10 @@ pub type Wanted {
   // By the positions that were asked for. What's crossed off stays so, so a scan can go on from
   // where it stopped, and needn't pass over the same cells for each script.
   scans: Map<List<Int?>, Scan> = Map(),
+
+  // A scan is kept only if it looked at this many cells. Most are shorter, and keeping those would
+  // cost more than doing them again. It never changes an answer.
+  shortest_kept: Size,
 }
   claim @first <= @cells.size
   claim every _, scan in @scans { scan.is_of(@cells) }
@@ -17,10 +21,10 @@ pub type Wanted {
 // How many of the cells that have some positions were looked at, and which of those were wanted.
 data Scan { looked_at: Size = 0, found: List<Size> = [] }
 
-pub fn Wanted.new(take cells: List<Bool>) -> Wanted {
+pub fn Wanted.new(take cells: List<Bool>, shortest_kept: Size = 64) -> Wanted {
   claim result.cells == cells
 
-  Wanted { first: cells.find(true) else cells.size, cells }
+  Wanted { first: cells.find(true) else cells.size, cells, shortest_kept }
 }
 
 pub fn Wanted.is_empty(self) -> Bool { @first == @cells.size }
@@ -43,10 +47,9 @@ pub fn Wanted.matching(edit self, grid: Grid, positions: [Int?], most: Size) -> 
     return copy scan.found.first_items(most)
   }
 
-  // Most scans are short, and keeping those would cost more than doing them again.
   var scan = Scan {}
   scan.go_on(@cells, grid, positions, most)
-  if scan.looked_at >= most { @scans[positions] = scan }
+  if scan.looked_at >= @shortest_kept { @scans[positions] = scan }
   scan.found
 }
 

@@ -4,7 +4,8 @@ test "the matching cells are the first that a look at every cell would find" (se
   var rng = random.new(seed)
   lengths = List.filled_by(rng.between(1, 4), _ => Length(rng.between(1, 4)))
   grid = Grid.of(lengths) else panic("it's small")
-  var cells = List.filled_by(grid.size, _ => rng.chance(0.7)), wanted = Wanted.new(cells)
+  var cells = List.filled_by(grid.size, _ => rng.chance(0.7))
+  var wanted = Wanted.new(cells, shortest_kept: rng.below(20))
   asked: List<List<Int?>> = List.filled_by(2, _ => {
     lengths.map(length => if rng.chance(0.5) { some(rng.below(length)) } else { none })
   })
