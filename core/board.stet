@@ -51,8 +51,26 @@ pub fn Board.goals_in(self, region: Region) -> (Int, Int) {
   spec goals = range_list(0, @table.grid.size).filter(cell => @is_gap(region, cell))
   claim result.0 == goals.size and result.1 == goals.count(cell => @hits.get(cell) == 0)
 
+  proof parts_add_up(self, region, @table.grid.size)
   size = @table.grid.size_of(region) - @excluded.count_within(region)
   (size, size - @tried.count_within(region))
+}
+
+// Up to any cell, each of a region's cells is excluded or a gap, and each gap was tried or has no
+// hits.
+proof fn parts_add_up(board: Board, region: Region, end: Int) {
+  require board.has_none_met(region), 0 <= end <= board.table.grid.size
+
+  spec grid = board.table.grid
+  spec cells = range_list(0, end)
+  spec gaps = cells.filter(cell => board.is_gap(region, cell))
+  claim cells.count(cell => grid.holds(region, cell))
+    == gaps.size + cells.count(cell => board.excluded.has(cell) and grid.holds(region, cell))
+  claim gaps.size
+    == gaps.count(cell => board.hits.get(cell) == 0)
+      + cells.count(cell => board.tried.has(cell) and grid.holds(region, cell))
+
+  if end > 0 { parts_add_up(board, region, end - 1) }
 }
 
 // The claims above are written in terms of these definitions, which are never compiled.

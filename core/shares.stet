@@ -23,6 +23,12 @@ pub fn Share.new() -> Share {
 }
 
 pub fn Share.record(edit self, outcome: Outcome) {
+  claim @observations == old @observations + 1
+  claim @ignored == old @ignored + if outcome.is_ignored { 1 } else { 0 }
+  claim are_raised(@hits, old @hits, outcome.hits)
+  claim are_raised(@matches, old @matches, outcome.matches)
+  claim are_raised(@strays, old @strays, outcome.strays)
+
   @observations = one_more(@observations)
   if outcome.is_ignored { @ignored = one_more(@ignored) }
   raise_each(edit @hits, outcome.hits)
@@ -31,7 +37,12 @@ pub fn Share.record(edit self, outcome: Outcome) {
 }
 
 fn raise_each<K: Key + Plain>(edit counts: Map<K, Count>, keys: [K]) {
-  for key in keys {
+  proved require keys.all_distinct(key => key)
+  claim are_raised(counts, old counts, keys)
+
+  for at, key in keys {
+    invariant are_raised(counts, old counts, keys[..at])
+
     edit count = counts.get_or_insert(key, 0)
     count = one_more(count)
   }
@@ -84,6 +95,17 @@ pub spec fn Share.is_empty(self) -> Bool {
     and @hits.size == 0
     and @matches.size == 0
     and @strays.size == 0
+}
+
+// Whether each of some keys has a count of one more than before, and the others are as they were.
+spec fn are_raised<K: Key + Plain>(after: Map<K, Count>, before: Map<K, Count>, keys: [K]) -> Bool {
+  every key: K {
+    if keys.has(key) {
+      after.get(key) is some(count) and count == (before.get(key) else 0) + 1
+    } else {
+      after.get(key) == before.get(key)
+    }
+  }
 }
 
 // Whether this share rose from an earlier one by just what some counts rose by.
