@@ -28,7 +28,7 @@ pub type Board {
   }
 
 pub fn Board.new(table: Table, hits: [Count], statuses: [Status]) -> Board {
-  proved require hits.size == statuses.size == table.grid.size
+  require hits.size == statuses.size == table.grid.size
   claim identical(result.table, table) and result.hits == hits and result.statuses == statuses
 
   were_tried = List.filled_by(hits.size, cell => statuses[cell] is :unmet and hits[cell] > 0)
