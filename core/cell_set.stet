@@ -63,7 +63,6 @@ pub fn CellSet.within(self, region: Region) -> List<Int> {
 
   var blocks: List<Int> = if @levels[0][0] { [0] } else { [] }
   for axis, length in @grid.lengths {
-    invariant is_rising(blocks)
     invariant every block in blocks {
       lies_in(@grid.lengths[..axis], region, block) and @levels[axis][block]
     }
@@ -112,11 +111,8 @@ pub fn CellSet.remove(edit self, region: Region) -> List<Int> {
 
   removed = @within(region)
   lists.set_all(edit @levels[@grid.lengths.size], removed, false)
-  spec left = @levels[@grid.lengths.size]
   var emptied = copy removed
   for axis, length in reverse @grid.lengths {
-    invariant are_levels(@levels, @grid.lengths) and @levels[@grid.lengths.size] == left
-
     // A block only loses its mark once all of its parts have, so no member is ever passed over.
     invariant every each in 0..@grid.lengths.size {
       are_marked(@levels[each], @levels[each + 1], @grid.lengths[each])

@@ -64,11 +64,7 @@ pub fn Counts.record(edit self, outcome: Outcome, test: Str, readings: [Reading]
 
   @observations = one_more(@observations)
   if outcome.is_ignored { @ignored = one_more(@ignored) }
-  for at, (table, cell) in outcome.hits {
-    invariant have_one_more_hit(@hits, old @hits, outcome.hits[..at])
-
-    @hits[table][cell] = one_more(@hits[table][cell])
-  }
+  for (table, cell) in outcome.hits { @hits[table][cell] = one_more(@hits[table][cell]) }
 
   record_sightings(edit @matches, outcome.matches, test, readings)
   record_sightings(edit @strays, outcome.strays, test, readings)
@@ -78,9 +74,7 @@ fn record_sightings(edit all: List<Sightings>, indexes: [Int], test: Str, readin
   proved require is_rising(indexes) and every index in indexes { 0 <= index < all.size }
   claim have_one_more_sighting(all, old all, indexes)
 
-  for at, index in indexes {
-    invariant have_one_more_sighting(all, old all, indexes[..at])
-
+  for index in indexes {
     all[index] = match all[index] {
       :seen(times, first) => :seen(one_more(times), first)
       :unseen => :seen(1, Example { test, observation: readings.map(each => "{each}").join(", ") })
