@@ -1,6 +1,6 @@
 import situations { when }
 import ./scripts { most_steps }
-import /fixtures/plans { names, plan_of }
+import ../fixtures/plans { names, plan_of }
 
 // Packs all of a plan's goals, none of which may be blocked, and expects each to be hit.
 fn packed(plan: Plan) -> List<Script> {

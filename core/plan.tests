@@ -1,5 +1,5 @@
 import situations { when }
-import /fixtures/shop
+import ../fixtures/shop
 
 test "points and combinations share one set of names" {
   var plan = shop.plan()

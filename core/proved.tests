@@ -1,6 +1,6 @@
 // The claims on these functions are about calls that succeed, so this shows that ordinary ones do.
 import situations { when }
-import /fixtures/shop { action, items }
+import ../fixtures/shop { action, items }
 
 test "a forbidden combination is reported" {
   empty_refund = [when("action", ["refund"]), when("items", ["empty"])]

@@ -2,7 +2,7 @@ import situations { when }
 import ./run { Run }
 import ./plan { Selection }
 import ./readings { Reading }
-import /fixtures/shop { action, currency, items }
+import ../fixtures/shop { action, currency, items }
 
 test "the untried refunds in two currencies make one hole" {
   var run = Run.new(shop.plan()), checkout = run.start_test("checkout")

@@ -1,6 +1,6 @@
 import situations { when }
-import /fixtures/runs { play, steps }
-import /fixtures/shop { action, currency, items }
+import ../fixtures/runs { play, steps }
+import ../fixtures/shop { action, currency, items }
 import ./points
 
 test "an observation hits its bins and their combination" {

@@ -2,7 +2,7 @@ import situations { when }
 import ./plan { Plan }
 import ./points { Bin }
 import ./run { Run }
-import /fixtures/shop { action, items }
+import ../fixtures/shop { action, items }
 
 fn small_plan(most_items: Int = 9, forbidden: Str = "refund") -> Plan {
   var small = Plan.new()

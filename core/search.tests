@@ -1,6 +1,6 @@
 import random { Rng }
 import situations { when }
-import /fixtures/plans { names, plan_of }
+import ../fixtures/plans { names, plan_of }
 
 // Ignores any two of these points being in the same bin.
 fn keep_apart(edit plan: Plan, points: [Text], bin_count: Size) {

@@ -1,8 +1,8 @@
 // Times a real build's reports on plans whose rules allow few of many pairs.
 import random { Rng }
 import situations { Plan, Report, Run, Score, when }
-import /fixtures/plans { names, plan_of }
-import /fixtures/runs { play, readings_of, steps }
+import ../fixtures/plans { names, plan_of }
+import ../fixtures/runs { play, readings_of, steps }
 import ./helpers { check_answer, check_time, is_in_a_hole }
 
 // A path is one test's values of a single point, or else one observation of several.

@@ -1,7 +1,7 @@
 // Asks a real build what to test next in two large plans, and then does as it says.
 import situations { Advice, Run, Score }
-import /fixtures/plans { names, pairs_of_twenty, plan_of }
-import /fixtures/runs { submit }
+import ../fixtures/plans { names, pairs_of_twenty, plan_of }
+import ../fixtures/runs { submit }
 import ./helpers { check_answer, check_time }
 
 fn follow(edit run: Run, advice: Advice, most: Int, expected: Score) {

@@ -2,8 +2,8 @@
 // sparsely, densely, and then a million times. Each run is saved, read back and merged on the way.
 import random
 import situations { Run }
-import /fixtures/plans { names, plan_of }
-import /fixtures/runs { readings_of }
+import ../fixtures/plans { names, plan_of }
+import ../fixtures/runs { readings_of }
 import ./helpers { check_answer }
 
 fn try_run(observations: Int) {

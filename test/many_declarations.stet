@@ -1,7 +1,7 @@
 // Times a real build as it declares plans that have a great many names.
 import random { Rng }
 import situations { Mistake, Plan, Run, Score, when }
-import /fixtures/plans { plan_of }
+import ../fixtures/plans { plan_of }
 import ./helpers { check_answer, check_time }
 
 fn combine(edit plan: Plan, indexes: [Int]) {

@@ -2,8 +2,8 @@
 // and then one of a million observations.
 import random
 import situations { Plan, Run, Score }
-import /fixtures/plans { names, plan_of }
-import /fixtures/runs { readings_of }
+import ../fixtures/plans { names, plan_of }
+import ../fixtures/runs { readings_of }
 import ./helpers { check_answer, check_time }
 
 fn try_and_discard(plan: Plan, tests: Int, length: Int) {

@@ -1,8 +1,8 @@
 // Times a real build's reports on hits that follow a pattern, and so leave many broad holes.
 import random { Rng }
 import situations { Report, Run, Score }
-import /fixtures/plans { names, plan_of }
-import /fixtures/runs { play, readings_of }
+import ../fixtures/plans { names, plan_of }
+import ../fixtures/runs { play, readings_of }
 import ./helpers { check_answer, check_time, is_in_a_hole }
 
 // Combines all of some points, and hits each combination that passes a test.

@@ -1,7 +1,7 @@
 // Times a real build's suggestions for a large set of combinations, and then with more beside it.
 import random { Rng }
 import situations { Advice, Plan, Run, Score }
-import /fixtures/plans { names, plan_of }
+import ../fixtures/plans { names, plan_of }
 import ./helpers { check_answer, check_time }
 
 // What's added about doubles the work, so it mustn't take many times as long.

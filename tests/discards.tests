@@ -1,7 +1,7 @@
 // Examples of discarding a test.
 import situations { Plan, Run, number, text, when }
-import /fixtures/runs { play, steps, summary }
-import /fixtures/shop { readme_plan, readme_run }
+import ../fixtures/runs { play, steps, summary }
+import ../fixtures/shop { readme_plan, readme_run }
 
 fn coin() -> Plan {
   var plan = Plan.new()

@@ -1,7 +1,7 @@
 // Follows a run's suggestions on drawn plans, and judges them by the model and by real reports.
 import random { Rng }
 import situations { Advice, Reading, Run, Suggestion, Value }
-import /fixtures/runs { observations_of, play, submit }
+import ../fixtures/runs { observations_of, play, submit }
 import ./agreement { expect_agreement, real_plan }
 import ./draws
 import ./model { Declaration, Model, NamedBin, Script }

@@ -1,6 +1,6 @@
 // Examples of forbidden sequences that have ignored observations among their steps.
 import situations { Plan, Reading, Run, text, when }
-import /fixtures/runs { play, summary }
+import ../fixtures/runs { play, summary }
 
 fn actions(names: Str) -> List<List<Reading>> { names.words().map(name => [text("action", name)]) }
 

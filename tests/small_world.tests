@@ -2,7 +2,7 @@
 // world is small, so that rules, goals and observations often meet, and a failure shrinks well.
 import random
 import situations { Plan, Reading, Run, Selection, text, when }
-import /fixtures/runs { play }
+import ../fixtures/runs { play }
 import ./agreement { expect_agreement, real_plan }
 import ./model { Declaration, Model }
 

@@ -1,8 +1,8 @@
 // Examples of what a run suggests.
 import situations { Advice, Bin, Plan, Run, Score, Value, number, text, when }
-import /fixtures/plans { all_pairs, pairs_of_twenty }
-import /fixtures/runs { submit }
-import /fixtures/shop { readme_plan, readme_run }
+import ../fixtures/plans { all_pairs, pairs_of_twenty }
+import ../fixtures/runs { submit }
+import ../fixtures/shop { readme_plan, readme_run }
 
 // Returns the bins of each suggestion, as in "pay live, refund trial".
 fn outline(advice: Advice) -> List<Text> {

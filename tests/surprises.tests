@@ -1,7 +1,7 @@
 // Examples of what could surprise a user. README.md warns of most of them.
 import situations { Plan, Run, Score, text, when }
-import /fixtures/runs { play, steps, summary }
-import /fixtures/shop { action }
+import ../fixtures/runs { play, steps, summary }
+import ../fixtures/shop { action }
 
 fn plan_with(actions: [Text] = ["pay", "refund"]) -> Plan {
   var plan = Plan.new()
