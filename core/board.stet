@@ -65,10 +65,12 @@ proof fn parts_add_up(board: Board, region: Region, end: Int) {
   spec cells = range_list(0, end)
   spec gaps = cells.filter(cell => board.is_gap(region, cell))
   claim cells.count(cell => grid.holds(region, cell))
-    == gaps.size + cells.count(cell => board.excluded.has(cell) and grid.holds(region, cell))
+    == gaps.size + cells.count(
+      cell => board.statuses.get(cell) is some(:excluded) and grid.holds(region, cell)
+    )
   claim gaps.size
     == gaps.count(cell => board.hits.get(cell) == 0)
-      + cells.count(cell => board.tried.has(cell) and grid.holds(region, cell))
+      + cells.count(cell => board.is_gap(region, cell) and board.hits.get(cell) != 0)
 
   if end > 0 { parts_add_up(board, region, end - 1) }
 }

@@ -73,8 +73,19 @@ pub fn forbid_sequence_and_observe(
       run.counts.matches[rule].count() > 0
     }
 
+    spec before = player.seen.all
     run.observe(edit player, readings)
     prove recalls(player.seen.all, index, point, values_of(point, script[..at + 1]))
+
+    // Either this observation completes the sequence, or it leaves the point out and an earlier one
+    // did.
+    spec places = player.seen.all[before.size]
+    spec values = values_of(point, script[..at + 1])
+    prove if places[index] is :absent { values == values_of(point, script[..at]) }
+    prove if places[index] is not :absent and ends_with(point, values, steps) {
+      is_met(run.plan.rules[rule].pattern, before, places)
+    }
+
     prove if ends_with(point, values_of(point, script[..at + 1]), steps) {
       run.counts.matches[rule].count() > 0
     }
