@@ -13,6 +13,19 @@ fn blocked(advice: Advice) -> List<Text> {
   advice.blocked.map(goal => "{goal.declaration}: {goal.bins.join(" ")}")
 }
 
+test "the shop's report is as README.md shows it" {
+  expect "{readme_run(["USD", "EUR", "JPY"]).report()}" == """
+    10 of 13 goals met (76%), by 4 observations in 3 tests
+
+    action: 2 of 2 goals met (100%)
+    currency: 3 of 3 goals met (100%)
+    cart: 1 of 2 goals met (50%)
+      never tried: cart is empty (1 goal)
+    payments: 4 of 6 goals met (66%)
+      never tried: action is refund, and currency is any foreign (2 goals)
+    """
+}
+
 test "three tests finish the shop, and a limit takes the first of them" {
   var run = readme_run(["USD", "EUR", "JPY"])
   advice = run.suggest()
