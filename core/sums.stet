@@ -90,7 +90,7 @@ spec fn example_of(sightings: Sightings) -> Example? {
   if sightings is :seen(_, first) { first } else { none }
 }
 
-// Whether no sum would be over the limit that NOTES.md gives.
+// Whether no sum would be over the limit that README.md gives.
 pub spec fn can_add(first: Counts, second: Counts) -> Bool {
   is_in_limit(first.tests + second.tests)
     and is_in_limit(first.observations + second.observations)

@@ -1,5 +1,5 @@
-// A slow model that keeps every observation, and reads the rules straight from NOTES.md. It works
-// with names alone, and calls nothing of the package's.
+// A slow model that keeps every observation, and reads the rules straight from README.md and
+// NOTES.md. It works with names alone, and calls nothing of the package's.
 import situations { Mistake, Reading, Selection, Value }
 
 pub type Members = range(low: Int, high: Int) | texts(List<Text>) | others
